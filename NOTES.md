@@ -1,0 +1,15 @@
+# Notes
+
+## Open questions
+- SPEC.md doesn't say when a byte "matters" to a reader. Here it matters if flipping one of its bits
+  makes the reader refuse the file or read something else. "Most" is taken as more than half.
+
+## What must always hold
+1. Every file that the forge writes opens, unchanged, as a maze, as a route and as a jingle.
+2. The route leads from the maze's entrance to its exit, a cell at a time, and never crosses a wall.
+3. Most of a written file's bytes matter to more than one reader.
+4. A reader judges a file by its bytes alone, and shares nothing with the search. It refuses random
+   or damaged data with a reason, and never crashes.
+5. A search that runs out of budget says so, and writes nothing.
+6. Undoing a choice puts back exactly what was possible before it, at the cost of only what changed.
+7. A maze of 12 by 12 cells is forged within seconds.

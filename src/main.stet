@@ -1,0 +1,36 @@
+// The command line. This is the only module that touches files or prints.
+import cli
+import io
+import system
+import ./drawing
+import ./maze
+
+// Forges and reads files that are a maze, the route through it and a victory jingle, all at once.
+type Command =
+  | maze(file: cli.File)  // read a file as a maze, and draw it
+
+Command is cli.Cli
+
+// Returns what to print.
+fn run(command: Command) -> Text {
+  match command {
+    :maze(file) => drawing.draw_maze(maze.read(io.read(file.path())))
+  }
+}
+
+fn report(exit_code: u8, message: Str) -> u8 {
+  io.report(exit_code, "forge: {system.unquoted_line(message)}")
+}
+
+fn main() -> u8 {
+  command = cli.read<Command>("forge") catch e { return cli.report(e) }
+  output = run(command) catch e {
+    return match e {
+      maze.Flaw(flaw) => report(1, "not a maze: {flaw}")
+      io.Error(error) => report(2, "{error}")
+    }
+  }
+
+  io.with_stdout(add => add(output)) catch e { return report(2, "output was lost: {e}") }
+  0
+}

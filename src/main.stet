@@ -4,10 +4,12 @@ import io
 import system
 import ./drawing
 import ./maze
+import ./route
 
 // Forges and reads files that are a maze, the route through it and a victory jingle, all at once.
 type Command =
-  | maze(file: cli.File)  // read a file as a maze, and draw it
+  | maze(file: cli.File)   // read a file as a maze, and draw it
+  | route(file: cli.File)  // read a file as a route, and draw it
 
 Command is cli.Cli
 
@@ -15,6 +17,7 @@ Command is cli.Cli
 fn run(command: Command) -> Text {
   match command {
     :maze(file) => drawing.draw_maze(maze.read(io.read(file.path())))
+    :route(file) => drawing.draw_route(route.read(io.read(file.path())))
   }
 }
 
@@ -27,6 +30,7 @@ fn main() -> u8 {
   output = run(command) catch e {
     return match e {
       maze.Flaw(flaw) => report(1, "not a maze: {flaw}")
+      route.Flaw(flaw) => report(1, "not a route: {flaw}")
       io.Error(error) => report(2, "{error}")
     }
   }

@@ -34,9 +34,34 @@ test "maze draws a maze" with scenarios {
   })
 }
 
+test "route draws a route, with no walls" with scenarios {
+  with_tool(() => {
+    write_file("detour", samples.route_file(6, 6, samples.walk("EESWSSSSSEEEEE")))
+    picture = """
+
+        ● ● ● ● ●   ·   ·   ·   ·
+                ●
+        ·   ● ● ●   ·   ·   ·   ·
+            ●
+        ·   ●   ·   ·   ·   ·   ·
+            ●
+        ·   ●   ·   ·   ·   ·   ·
+            ●
+        ·   ●   ·   ·   ·   ·   ·
+            ●
+        ·   ●   ·   ·   ·   ·   ·
+            ●
+        ·   ● ● ● ● ● ● ● ● ● ● ●
+
+      """
+    expect run_command("route detour") == CommandResult { stdout: "{picture}\n" }
+  })
+}
+
 test "a file that's refused or missing is reported" with scenarios {
   with_tool(() => {
     expect run_command("maze empty") == refusal(1, "not a maze: it has no header")
+    expect run_command("route empty") == refusal(1, "not a route: it has no header")
     expect run_command("maze x") == refusal(2, "\"x\": no such file or folder")
   })
 }

@@ -1,4 +1,5 @@
 // Files that are written by hand, for the tests of several modules.
+import ./grid { Cell }
 
 // Encodes a maze from a sketch, which has a line for each row of boundaries. A period is a door,
 // and anything else is a wall.
@@ -25,3 +26,21 @@ const comb_sketch = """
     """
 
 pub fn comb() -> List<u8> { maze_file(8, 7, comb_sketch) }
+
+// Returns the cells that moves such as "ESSW" pass through, from the top left one.
+pub fn walk(moves: Str) -> List<Cell> {
+  var cells: List<Cell> = [grid.top_left], column = 0, row = 0
+  for move in moves.bytes {
+    column += Int(move == 'E') - Int(move == 'W')
+    row += Int(move == 'S') - Int(move == 'N')
+    cells.push(Cell { column, row })
+  }
+
+  cells
+}
+
+pub fn route_file(goal_column: u8, goal_row: u8, cells: [Cell]) -> List<u8> {
+  var file: List<u8> = [goal_column, goal_row]
+  for cell in reverse cells { file.extend([u8(cell.row), u8(cell.column)]) }
+  file
+}

@@ -1,0 +1,57 @@
+// The route reader. FORMATS.md describes the format.
+must not panic
+
+import ./grid { Cell, Coordinate }
+
+const header_size = 2
+
+pub data Route { goal: Cell, cells: List<Cell> }
+
+// A number is the waypoint that's at fault, counted from 0.
+pub type Flaw =
+  | no_header
+  | goal_too_near
+  | wrong_start
+  | strays(Int)
+  | jumps(Int)
+  | revisits(Int)
+  | never_arrives
+
+Flaw is Shown {
+  fn text(self) -> Text {
+    match self {
+      :no_header => "it has no header"
+      :goal_too_near => "its goal is too near the start"
+      :wrong_start => "it doesn't start in the top left cell"
+      :strays(step) => "step {step} goes off the map"
+      :jumps(step) => "step {step} doesn't go to a neighboring cell"
+      :revisits(step) => "step {step} returns to an earlier cell"
+      :never_arrives => "it never reaches its goal"
+    }
+  }
+}
+
+pub fn read(file: [u8]) -> Route fails Flaw {
+  if file.size < header_size { fail :no_header }
+  goal = Cell { column: digit(file[0]), row: digit(file[1]) }
+  if min(goal.column, goal.row) + 1 < grid.min_side { fail :goal_too_near }
+
+  var cells = List<Cell>()
+  for step in 0..(file.size - header_size) / 2 {
+    at = file.size - 1 - 2 * step
+    cell = Cell { column: digit(file[at]), row: digit(file[at - 1]) }
+    if step == 0 and cell != grid.top_left { fail :wrong_start }
+    if cell.column > goal.column or cell.row > goal.row { fail :strays(step) }
+    if cells.last() is some(previous) and not previous.touches(cell) { fail :jumps(step) }
+    if cells.has(cell) { fail :revisits(step) }
+
+    cells.push(cell)
+    if cell == goal { return Route { goal, cells } }
+  }
+
+  fail :never_arrives
+}
+
+pub fn Route.steps(self) -> Int { @cells.size - 1 }
+
+fn digit(byte: u8) -> Coordinate { Int(byte & 0xf) }

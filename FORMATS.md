@@ -28,3 +28,32 @@ The route reader looks at each byte's **digit**, and works backward from the end
   that are left aren't read.
 
 The route reader knows nothing of walls. Whether a route solves a maze is asked once both are read.
+
+## Jingle
+The jingle reader looks at each byte's **remainder**, when it's divided by 3, 5, 7 or 9.
+
+- Byte 0 modulo 7 is the major key: C, D, Eb, F, G, A or Bb. The tempo is 120 beats a minute, plus a
+  quarter of byte 1, rounded down.
+- Then come as many bars of 33 bytes as fit, at least two, and 3 bytes for the final chord. The
+  bytes that are left, at most 32, aren't read.
+- A bar starts with its chord, modulo 5: I, ii, IV, V or vi. It goes on with four beats, each
+  followed by an off-beat. Each of those eight has a byte for the lead, the harmony, the bass and
+  the drum. The final chord has no drum.
+- A voice's byte modulo 9 is a degree of the scale, from 0 for the low tonic to 7 for the high one,
+  or 8 to hold the note before. The harmony sounds an octave below the lead, and the bass two.
+- The drum's byte modulo 3 is a kick, a snare or a hi-hat.
+
+The music has to follow these rules.
+
+1. **Chords.** The first bar is I and the last is V. I may lead to any other chord, ii to V, IV to
+   I, ii or V, V to I or vi, and vi to ii or IV.
+2. **Beats.** On a beat each voice strikes a note of the chord. The bass has the root on a bar's
+   first beat, and the root or the fifth on the others. The harmony doesn't double the lead.
+3. **Movement.** From one beat to the next, or to the final chord, the lead moves by 1 to 4 degrees,
+   and the harmony by at most 3.
+4. **Off-beats.** The harmony and the bass hold their notes or strike them again. The lead holds, or
+   plays a note that's within 2 degrees of its last and within 1 of its next.
+5. **Rhythm.** The lead holds on the same off-beats as it did two bars earlier.
+6. **Drums.** Beats go kick, snare, kick, snare, and an off-beat has a kick or a hi-hat.
+7. **Victory.** In the final chord the lead has the high tonic, the harmony has the third or the
+   fifth, and the bass has the low tonic.

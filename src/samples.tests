@@ -44,3 +44,15 @@ pub fn route_file(goal_column: u8, goal_row: u8, cells: [Cell]) -> List<u8> {
   for cell in reverse cells { file.extend([u8(cell.row), u8(cell.column)]) }
   file
 }
+
+// A jingle in D, at 130 beats a minute, on I, IV and V. A line is a bar: its chord, and then the
+// lead, harmony, bass and drum of each beat and off-beat.
+pub fn fanfare() -> List<u8> {
+  score = """
+    0  0200 1802 2441 8882 4200 3200 2441 8882
+    2  3530 4882 5301 8882 7530 6882 5301 8882
+    3  4140 5882 6411 8882 4140 5882 6411 8882
+    740
+    """
+  concat([[1, 40], score.bytes.filter(symbol => symbol.is_digit()).map(symbol => symbol - '0')])
+}

@@ -3,13 +3,16 @@ import cli
 import io
 import system
 import ./drawing
+import ./jingle
 import ./maze
 import ./route
+import ./score
 
 // Forges and reads files that are a maze, the route through it and a victory jingle, all at once.
 type Command =
-  | maze(file: cli.File)   // read a file as a maze, and draw it
-  | route(file: cli.File)  // read a file as a route, and draw it
+  | maze(file: cli.File)    // read a file as a maze, and draw it
+  | route(file: cli.File)   // read a file as a route, and draw it
+  | jingle(file: cli.File)  // read a file as a jingle, and print its score
 
 Command is cli.Cli
 
@@ -18,6 +21,7 @@ fn run(command: Command) -> Text {
   match command {
     :maze(file) => drawing.draw_maze(maze.read(io.read(file.path())))
     :route(file) => drawing.draw_route(route.read(io.read(file.path())))
+    :jingle(file) => score.write(jingle.read(io.read(file.path())))
   }
 }
 
@@ -31,6 +35,7 @@ fn main() -> u8 {
     return match e {
       maze.Flaw(flaw) => report(1, "not a maze: {flaw}")
       route.Flaw(flaw) => report(1, "not a route: {flaw}")
+      jingle.Flaw(flaw) => report(1, "not a jingle: {flaw}")
       io.Error(error) => report(2, "{error}")
     }
   }

@@ -58,10 +58,34 @@ test "route draws a route, with no walls" with scenarios {
   })
 }
 
+test "jingle prints a score" with scenarios {
+  with_tool(() => {
+    write_file("fanfare", samples.fanfare())
+    sheet = """
+      D major, 130 beats a minute, in eighth notes
+
+              | I                               | IV                              |
+         lead | D5  E5  F#5 -   A5  G5  F#5 -   | G5  A5  B5  -   D6  C#6 B5  -   |
+      harmony | F#4 -   A4  -   F#4 F#4 A4  -   | B4  -   G4  -   B4  -   G4  -   |
+         bass | D3  D3  A3  -   D3  D3  A3  -   | G3  -   D3  -   G3  -   D3  -   |
+         drum | K   x   S   x   K   K   S   x   | K   x   S   x   K   x   S   x   |
+
+              | V                               | I                               |
+         lead | A5  B5  C#6 -   A5  B5  C#6 -   | D6  -   -   -   -   -   -   -   |
+      harmony | E4  -   A4  -   E4  -   A4  -   | A4  -   -   -   -   -   -   -   |
+         bass | A3  -   E3  -   A3  -   E3  -   | D3  -   -   -   -   -   -   -   |
+         drum | K   x   S   x   K   x   S   x   |                                 |
+      """
+    expect run_command("jingle fanfare") == CommandResult { stdout: "{sheet}\n" }
+  })
+}
+
 test "a file that's refused or missing is reported" with scenarios {
   with_tool(() => {
     expect run_command("maze empty") == refusal(1, "not a maze: it has no header")
     expect run_command("route empty") == refusal(1, "not a route: it has no header")
+    expect run_command("jingle empty")
+      == refusal(1, "not a jingle: it's too short for 2 bars and a final chord")
     expect run_command("maze x") == refusal(2, "\"x\": no such file or folder")
   })
 }

@@ -1,0 +1,32 @@
+// The size of the maze that's being forged, and where its boundaries fall in the file.
+//
+// The search has its own account of each format, here and in the three modules of rules. It calls
+// nothing of the readers', so a slip on one side is caught by the other.
+import ./byte_set { ByteSet }
+import ./domains { Domains }
+import ./grid { Side }
+
+pub const header_size = 2
+
+pub const doors: ByteSet = byte_set.matching(value => value.count_ones() % 2 == 0)
+pub const walls: ByteSet = doors.complement()
+
+pub data Shape { width: Side, height: Side }
+
+pub fn Shape.cell_count(self) -> Size { @width * @height }
+
+pub fn Shape.file_size(self) -> Size { header_size + 2 * @cell_count() - @width - @height }
+
+// Returns the byte for the boundary between a cell and the one to its right.
+pub fn Shape.right_of(self, column: Size, row: Size) -> Size {
+  header_size + row * (2 * @width - 1) + column
+}
+
+// Returns the byte for the boundary between a cell and the one below it.
+pub fn Shape.below(self, column: Size, row: Size) -> Size { @right_of(column, row) + @width - 1 }
+
+// The maze and the route both find the bottom right cell in the header.
+pub fn Shape.narrow_header(self, edit domains: Domains) {
+  domains.narrow(0, byte_set.with_digits(u16(1) << (@width - 1)))
+  domains.narrow(1, byte_set.with_digits(u16(1) << (@height - 1)))
+}

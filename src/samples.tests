@@ -45,6 +45,19 @@ pub fn route_file(goal_column: u8, goal_row: u8, cells: [Cell]) -> List<u8> {
   file
 }
 
+pub const comb_solution = "EEEEESSSSSSEE"
+
+// Writes a route over the end of a maze's file, and flips a high bit where that would move a wall.
+pub fn with_route(maze: [u8], moves: Str) -> List<u8> {
+  var file = copy maze
+  for i, digit in route_file(0, 0, walk(moves))[2..].reversed() {
+    edit byte = file[file.size - 1 - i]
+    byte = if (byte ^ digit).count_ones() % 2 == 0 { digit } else { digit | 0x10 }
+  }
+
+  file
+}
+
 // A jingle in D, at 130 beats a minute, on I, IV and V. A line is a bar: its chord, and then the
 // lead, harmony, bass and drum of each beat and off-beat.
 pub fn fanfare() -> List<u8> {

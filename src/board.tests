@@ -1,0 +1,23 @@
+fn has(board: Board, column: Int, row: Int) -> Bool {
+  0 <= column < 16 and 0 <= row < 16 and (board.rows[row] >> column) & 1 == 1
+}
+
+test "a step from every cell at once is a step from each" (board: Board, passages: Passages) {
+  next = board.neighbors(passages)
+  for row in 0..16 {
+    for column in 0..16 {
+      expect has(next, column, row)
+        == ((has(board, column - 1, row) and has(passages.right, column - 1, row))
+          or (has(board, column + 1, row) and has(passages.right, column, row))
+          or (has(board, column, row - 1) and has(passages.down, column, row - 1))
+          or (has(board, column, row + 1) and has(passages.down, column, row)))
+    }
+  }
+}
+
+test "a crossing has the columns and rows that made it" (columns: Lines, rows: Lines) {
+  board = Board.crossing(columns, rows)
+  expect board.size() == columns.count_ones() * rows.count_ones()
+  expect board.used_columns() == if rows == 0 { 0 } else { columns }
+  expect board.used_rows() == if columns == 0 { 0 } else { rows }
+}

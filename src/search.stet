@@ -1,0 +1,165 @@
+// The search: it makes a choice, narrows every byte under all three sets of rules, and backtracks
+// on a contradiction.
+import random { Rng }
+import ./byte_set { ByteSet }
+import ./domains { Contradiction, Domains, Mark }
+import ./jingle_rules
+import ./maze_rules { MazeRules }
+import ./remainders { Network }
+import ./route_rules { RouteRules }
+import ./shape { Shape, doors, walls }
+
+// An early choice can doom a search without showing it. So after this many dead ends, the search
+// undoes everything and starts afresh.
+const dead_ends_per_attempt = 100
+
+pub data Effort { choices: Size = 0, dead_ends: Size = 0, attempts: Size = 0 }
+pub data Found { file: List<u8>, effort: Effort }
+pub data OutOfBudget { effort: Effort }
+
+// A choice settles what a byte means to one format, which leaves the most room for the others.
+type Aspect = digit | parity | remainder
+data Question { at: Size, aspect: Aspect }
+
+// If a choice leads nowhere, its byte has to have one of the values that weren't chosen.
+data Choice { mark: Mark, question: Size, chosen: ByteSet }
+
+type Search {
+  shape: Shape,
+  domains: Domains,
+  maze: MazeRules,
+  route: RouteRules,
+  jingle: Network,
+  rng: Rng,
+  budget: Size,
+  effort: Effort = Effort {},
+}
+
+// The budget is the most choices that it may make. The same arguments always give the same answer.
+pub fn find(shape: Shape, seed: u64, budget: Size) -> Found fails OutOfBudget {
+  var search = Search {
+    shape,
+    domains: Domains.new(shape.file_size()),
+    maze: MazeRules.new(shape),
+    route: RouteRules.new(shape, 0),
+    jingle: jingle_rules.network(shape.file_size()),
+    rng: random.new(seed),
+    budget,
+  }
+
+  while not search.attempt() { search.domains.undo(0) }
+
+  // The values that are left for a byte all mean the same, so any of them will do.
+  var file = List<u8>()
+  for at in 0..shape.file_size() { file.push(search.any_value(at)) }
+  Found { file, effort: search.effort }
+}
+
+// Returns whether it answered every question.
+fn Search.attempt(edit self) -> Bool {
+  @spend_choice()  // The route's length is the first choice.
+  @effort.attempts += 1
+  steps = @choose_route_length()
+  @route = RouteRules.new(@shape, steps)
+  questions = @agenda(steps)
+  @start() catch _ { return false }
+
+  var choices = List<Choice>(), next: Size = 0
+  last_dead_end = @effort.dead_ends + dead_ends_per_attempt
+  while next < questions.size {
+    chosen = @propose(questions[next]) else {
+      next += 1
+      continue
+    }
+
+    @spend_choice()
+    choices.push(Choice { mark: @domains.mark(), question: next, chosen })
+    var allowed = chosen
+    while not @assume(questions[next].at, allowed) {
+      @effort.dead_ends += 1
+      if @effort.dead_ends == last_dead_end { return false }
+      choice = choices.pop() else return false
+      @domains.undo(choice.mark)
+      next = choice.question
+      allowed = choice.chosen.complement()
+    }
+  }
+
+  true
+}
+
+fn Search.spend_choice(edit self) {
+  if @effort.choices >= @budget { fail OutOfBudget { effort: @effort } }
+  @effort.choices += 1
+}
+
+// A route that visits 35 to 50 percent of the cells winds, and still leaves room for false trails.
+// Every step away from the exit has to be made up by one toward it, so detours come in pairs.
+fn Search.choose_route_length(edit self) -> Size {
+  shortest = @shape.width + @shape.height - 2
+  wanted = @shape.cell_count() * @rng.between(35, 50) / 100
+  shortest + (wanted - shortest).round_down(2)
+}
+
+fn Search.agenda(edit self, steps: Size) -> List<Question> {
+  var questions = List<Question>()
+  for waypoint in 0..=steps {
+    at = route_rules.column_byte(@shape, waypoint)
+    questions.extend([Question { at, aspect: :digit }, Question { at: at - 1, aspect: :digit }])
+  }
+
+  for at in reverse 0..@shape.file_size() {
+    questions.extend([Question { at, aspect: :remainder }, Question { at, aspect: :parity }])
+  }
+
+  questions
+}
+
+// Returns the values that give one answer to the question, or none if it has only one answer left.
+// An answer is as likely as the share of the byte's values that it keeps.
+fn Search.propose(edit self, question: Question) -> ByteSet? {
+  value = @any_value(question.at)
+  alike = match question.aspect {
+    :digit => byte_set.with_digits(byte_set.only(value).digits())
+    :parity => if doors.has(value) { doors } else { walls }
+    :remainder => @jingle.alike(question.at, value)
+  }
+
+  if @domains.sets[question.at].overlaps(alike.complement()) { alike } else { none }
+}
+
+fn Search.any_value(edit self, at: Size) -> u8 {
+  set = @domains.sets[at]
+  set.nth(@rng.below(set.size())) else panic("a byte always has a value left")
+}
+
+fn Search.start(edit self) {
+  @shape.narrow_header(edit @domains)
+  @jingle.narrow_all(edit @domains)
+  @settle(@domains.mark())
+}
+
+// Narrows a byte, and then all that follows from that. Returns false on a contradiction.
+fn Search.assume(edit self, at: Size, allowed: ByteSet) -> Bool {
+  mark = @domains.mark()
+  {
+    @domains.narrow(at, allowed)
+    @settle(mark)
+  } catch Contradiction(_) {
+    return false
+  }
+
+  true
+}
+
+// Takes the three sets of rules in turn, until none has anything to add to the others' work.
+fn Search.settle(edit self, since: Mark) {
+  var mark = since
+  loop {
+    @jingle.narrow_since(edit @domains, mark)
+    mark = @domains.mark()
+    @route.narrow(edit @domains)
+    @maze.narrow(edit @domains)
+    if @domains.mark() == mark { return }
+  }
+}

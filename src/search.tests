@@ -1,0 +1,41 @@
+import ./grid { Side }
+import ./jingle
+import ./maze
+import ./route
+
+const dozen = Shape { width: 12, height: 12 }
+
+test "what it finds opens in all three readers" (width: Side, height: Side, seed: u64) {
+  file = find(Shape { width, height }, seed, 100_000).file
+  drawn = maze.read(file)
+  expect drawn.width == width and drawn.height == height
+  expect route.read(file).goal == drawn.exit()
+  expect jingle.read(file).bars.size >= 2
+}
+
+test "a seed repeats its file, and another seed gives another" {
+  expect find(dozen, 1, 100_000) == find(dozen, 1, 100_000)
+  expect find(dozen, 1, 100_000).file != find(dozen, 2, 100_000).file
+}
+
+test "it recovers from dead ends, and from attempts that are doomed" {
+  efforts = List
+    .filled_by(10, seed => seed)
+    .map(seed => find(Shape { width: 16, height: 16 }, u64(seed), 100_000).effort)
+  expect efforts.any(effort => effort.attempts == 1 and effort.dead_ends > 0)
+  expect efforts.any(effort => effort.attempts > 1)
+}
+
+test "it makes as many choices as its budget allows, and no more" (seed: u64) {
+  found = find(dozen, seed, 100_000)
+  needed = found.effort.choices
+  expect find(dozen, seed, needed) == found
+  for budget in [0, needed - 1] {
+    _ = find(dozen, seed, budget) catch e {
+      expect e.effort.choices == budget
+      continue
+    }
+
+    panic("it overspent")
+  }
+}

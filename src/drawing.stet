@@ -23,6 +23,15 @@ pub fn draw_route(route: Route) -> Text {
   canvas.text()
 }
 
+pub fn draw_solution(maze: Maze, route: Route) -> Text {
+  require route.goal == maze.exit()
+
+  var canvas = Canvas.new(maze.exit())
+  canvas.add_walls(maze)
+  canvas.add_route(route)
+  canvas.text()
+}
+
 fn Canvas.new(last: Cell) -> Canvas {
   Canvas { lines: List.filled(2 * last.row + 3, List.filled(4 * last.column + 5, Char(' '))) }
 }

@@ -80,6 +80,15 @@ test "jingle prints a score" with scenarios {
   })
 }
 
+const forged_report: [u8] = embed "../test/forged.out"
+
+test "show draws the route in the maze, and prints the tune" with scenarios {
+  with_tool(() => {
+    write_file("forged", samples.forged())
+    expect run_command("show forged") == CommandResult { stdout: forged_report.utf8_lossy() }
+  })
+}
+
 test "a file that's refused or missing is reported" with scenarios {
   with_tool(() => {
     expect run_command("maze empty") == refusal(1, "not a maze: it has no header")

@@ -1,4 +1,5 @@
-// Files that are written by hand, for the tests of several modules.
+// Files for the tests of several modules. All but the last are written by hand.
+import codec
 import ./grid { Cell }
 
 // Encodes a maze from a sketch, which has a line for each row of boundaries. A period is a door,
@@ -68,4 +69,13 @@ pub fn fanfare() -> List<u8> {
     740
     """
   concat([[1, 40], score.bytes.filter(symbol => symbol.is_digit()).map(symbol => symbol - '0')])
+}
+
+// A file that the search once found, with a maze of 7 by 7.
+pub fn forged() -> List<u8> {
+  hex = """
+    a6565f4af7ab90a64387fcca77fcb5db8000082f90faa8867d85634c7748ca1df5487a9e0a04437566a686
+    7516f4a6a3351374f38494b5b45535f4d54345a3a67206e295b294a2036262d2a14270613081b1404190f0
+    """
+  codec.from_hex(hex.replace("\n", "")) else never
 }

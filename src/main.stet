@@ -3,24 +3,39 @@ import cli
 import io
 import system
 import ./drawing
+import ./grid { Side }
 import ./jingle
 import ./maze
 import ./polyglot { Polyglot }
 import ./route
 import ./score
+import ./search
+import ./shape { Shape }
 
 // Forges and reads files that are a maze, the route through it and a victory jingle, all at once.
 type Command =
-  | show(file: cli.File)    // check a file in all three readers, and show what they read
-  | maze(file: cli.File)    // read a file as a maze, and draw it
-  | route(file: cli.File)   // read a file as a route, and draw it
-  | jingle(file: cli.File)  // read a file as a jingle, and print its score
+  | make(file: cli.File, Make)  // search for such a file, write it and show it
+  | show(file: cli.File)        // check a file in all three readers, and show what they read
+  | maze(file: cli.File)        // read a file as a maze, and draw it
+  | route(file: cli.File)       // read a file as a route, and draw it
+  | jingle(file: cli.File)      // read a file as a jingle, and print its score
+
+data Make {
+  width: Side = 12,        // the maze's columns
+  height: Side = 12,       // the maze's rows
+  seed: u64?,              // repeat an earlier search
+  budget: Size = 100_000,  // the most choices that the search may make
+}
 
 Command is cli.Cli
+Make is cli.Cli
+
+data GaveUp { seed: u64, budget: Size }
 
 // Returns what to print.
 fn run(command: Command) -> Text {
   match command {
+    :make(file, options) => make(file.path(), options)
     :show(file) => describe(polyglot.check(io.read(file.path())))
     :maze(file) => drawing.draw_maze(maze.read(io.read(file.path())))
     :route(file) => drawing.draw_route(route.read(io.read(file.path())))
@@ -28,13 +43,31 @@ fn run(command: Command) -> Text {
   }
 }
 
+fn make(path: Path, options: Make) -> Text {
+  seed = options.seed else u64(Random.below(1_000_000_000))
+  shape = Shape { width: options.width, height: options.height }
+  found = search.find(shape, seed, options.budget) catch _ {
+    fail GaveUp { seed, budget: options.budget }
+  }
+
+  // The readers have the last word. If they refuse, the search has a bug.
+  checked = polyglot.check(found.file) catch e { panic("seed {seed} gave a bad file: {e}") }
+  io.save(path, found.file)
+
+  choices = found.effort.choices.with_noun("choice", "choices")
+  contradictions = found.effort.contradictions.with_noun("contradiction", "contradictions")
+  "{describe(checked)}Seed {seed} took {choices}, and met {contradictions}.\n"
+}
+
 fn describe(found: Polyglot) -> Text {
+  size = "{found.maze.width} by {found.maze.height}"
+  shared = "{found.bytes_shared_by(2)} matter to more than one reader"
   """
-    A maze of {found.maze.width} by {found.maze.height}, and its route of {found.route.steps()} steps
+    A maze of {size}, and its route of {found.route.steps()} steps
 
     {drawing.draw_solution(found.maze, found.route)}
     {score.write(found.jingle)}
-    Of {found.reader_counts.size} bytes, {found.bytes_shared_by(2)} matter to more than one reader, and {found.bytes_shared_by(3)} to all three.
+    Of {found.reader_counts.size} bytes, {shared}, and {found.bytes_shared_by(3)} to all three.
 
     """
 }
@@ -47,6 +80,10 @@ fn main() -> u8 {
   command = cli.read<Command>("forge") catch e { return cli.report(e) }
   output = run(command) catch e {
     return match e {
+      GaveUp(spent) => report(
+        1,
+        "seed {spent.seed} used up its budget of {spent.budget} choices, so nothing was written",
+      )
       maze.Flaw(flaw) => report(1, "not a maze: {flaw}")
       route.Flaw(flaw) => report(1, "not a route: {flaw}")
       jingle.Flaw(flaw) => report(1, "not a jingle: {flaw}")

@@ -1,5 +1,8 @@
 // These tests run the real main on a simulated machine.
-import server/scenarios { CommandResult, run_command, write_file }
+import server/scenarios {
+  CommandResult, check_all_or_nothing, check_concurrent, read_file, read_file_bytes, run_command,
+  write_file,
+}
 import ./samples
 
 fn with_tool(scene: fn()) {
@@ -96,5 +99,60 @@ test "a file that's refused or missing is reported" with scenarios {
     expect run_command("jingle empty")
       == refusal(1, "not a jingle: it's too short for 2 bars and a final chord")
     expect run_command("maze x") == refusal(2, "\"x\": no such file or folder")
+  })
+}
+
+test "make writes a file that the readers open, and shows what show does" with scenarios {
+  with_tool(() => {
+    made = run_command("make out --width 9 --height 8 --seed 5")
+    shown = run_command("show out")
+    expect made.exit_code == 0 and shown.exit_code == 0
+    expect shown.stdout.starts_with("A maze of 9 by 8")
+    expect made.stdout.starts_with("{shown.stdout}Seed 5 took ")
+    for reader in ["maze", "route", "jingle"] { expect run_command("{reader} out").exit_code == 0 }
+  })
+}
+
+test "make prints the seed that it picked, which forges the same file again" with scenarios {
+  with_tool(() => {
+    made = run_command("make first")
+    seed = made.stdout.lines().last()?.words().get(1) else panic("no seed was printed")
+    expect run_command("make second --seed {seed}") == made
+    expect read_file_bytes("first") == read_file_bytes("second")
+    expect read_file_bytes("first")?.size == 266
+  })
+}
+
+test "a search that runs out of budget says so, and writes nothing" with scenarios {
+  with_tool(() => {
+    write_file("old", "keep me")
+    budget = each(0, 50)
+    gave_up = refusal(1, "seed 1 used up its budget of {budget} choices, so nothing was written")
+    expect run_command("make new --seed 1 --budget {budget}") == gave_up
+    expect run_command("make old --seed 1 --budget {budget}") == gave_up
+    expect read_file("new") is none and read_file("old") == "keep me"
+  })
+}
+
+test "bad options and a place that can't be written are refused" with scenarios {
+  with_tool(() => {
+    options = each("--width 6", "--height 17", "--budget -1", "--seed x")
+    expect run_command("make out {options}").exit_code == 2 and read_file("out") is none
+    expect run_command("make nowhere/out") == refusal(2, "\"nowhere/out\": no such file or folder")
+  })
+}
+
+test "whatever fails during make, the file is the old one or the new one" with scenarios {
+  with_tool(() => {
+    write_file("out", samples.forged())
+    check_all_or_nothing("make out --width 7 --height 7 --seed 1", reads: ["show out"])
+  })
+}
+
+test "a file that's shown while it's forged is the old one or the new one" with scenarios {
+  with_tool(() => {
+    write_file("out", samples.forged())
+    other = each("show out", "make out --width 8 --height 7 --seed 2")
+    check_concurrent("make out --width 7 --height 7 --seed 1", other)
   })
 }

@@ -9,11 +9,11 @@ import ./remainders { Network }
 import ./route_rules { RouteRules }
 import ./shape { Shape, doors, walls }
 
-// An early choice can doom a search without showing it. So after this many dead ends, the search
-// undoes everything and starts afresh.
-const dead_ends_per_attempt = 100
+// An early choice can doom a search without showing it. So after this many contradictions, the
+// search undoes everything and starts afresh.
+const contradictions_per_attempt = 100
 
-pub data Effort { choices: Size = 0, dead_ends: Size = 0, attempts: Size = 0 }
+pub data Effort { choices: Size = 0, contradictions: Size = 0, attempts: Size = 0 }
 pub data Found { file: List<u8>, effort: Effort }
 pub data OutOfBudget { effort: Effort }
 
@@ -65,7 +65,7 @@ fn Search.attempt(edit self) -> Bool {
   @start() catch _ { return false }
 
   var choices = List<Choice>(), next: Size = 0
-  last_dead_end = @effort.dead_ends + dead_ends_per_attempt
+  last_contradiction = @effort.contradictions + contradictions_per_attempt
   while next < questions.size {
     chosen = @propose(questions[next]) else {
       next += 1
@@ -76,8 +76,8 @@ fn Search.attempt(edit self) -> Bool {
     choices.push(Choice { mark: @domains.mark(), question: next, chosen })
     var allowed = chosen
     while not @assume(questions[next].at, allowed) {
-      @effort.dead_ends += 1
-      if @effort.dead_ends == last_dead_end { return false }
+      @effort.contradictions += 1
+      if @effort.contradictions == last_contradiction { return false }
       choice = choices.pop() else return false
       @domains.undo(choice.mark)
       next = choice.question

@@ -18,11 +18,11 @@ test "a seed repeats its file, and another seed gives another" {
   expect find(dozen, 1, 100_000).file != find(dozen, 2, 100_000).file
 }
 
-test "it recovers from dead ends, and from attempts that are doomed" {
+test "it recovers from contradictions, and from attempts that are doomed" {
   efforts = List
     .filled_by(10, seed => seed)
     .map(seed => find(Shape { width: 16, height: 16 }, u64(seed), 100_000).effort)
-  expect efforts.any(effort => effort.attempts == 1 and effort.dead_ends > 0)
+  expect efforts.any(effort => effort.attempts == 1 and effort.contradictions > 0)
   expect efforts.any(effort => effort.attempts > 1)
 }
 

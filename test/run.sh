@@ -18,6 +18,16 @@ expect_text() {
   grep -qF -- "$2" "$1" || { echo "expected '$2' in $1, but got: $(cat "$1")"; exit 1; }
 }
 
+expect_exit 0 "$PROGRAM" make prize
+expect_text out 'A maze of 12 by 12'
+for reader in maze route jingle show; do
+  expect_exit 0 "$PROGRAM" "$reader" prize
+done
+
+expect_exit 1 "$PROGRAM" make unfinished --budget 10
+expect_text err 'nothing was written'
+test ! -e unfinished
+
 printf 'hello' > noise
 expect_exit 1 "$PROGRAM" maze noise
 expect_text err 'not a maze'

@@ -47,8 +47,15 @@ pub fn RouteRules.narrow(edit self, edit domains: Domains) {
   for i in 1..@places.size {
     from = @settled_cell(domains, i - 1) else continue
     to = @settled_cell(domains, i) else continue
-    domains.narrow(boundary(@shape, from, to), doors)
+    domains.narrow(@shape.between(from, to), doors)
   }
+}
+
+// Returns the cells of the waypoints that are settled.
+pub fn RouteRules.cells(self, domains: Domains) -> List<Cell> {
+  var cells = List<Cell>()
+  for i in 0..@places.size { cells.push(@settled_cell(domains, i) else continue) }
+  cells
 }
 
 // A cell that one waypoint has settled on is closed to all the others.
@@ -96,12 +103,4 @@ fn find_passages(shape: Shape, domains: Domains) -> Passages {
   }
 
   passages
-}
-
-fn boundary(shape: Shape, from: Cell, to: Cell) -> Size {
-  if from.row == to.row {
-    shape.right_of(min(from.column, to.column), from.row)
-  } else {
-    shape.below(from.column, min(from.row, to.row))
-  }
 }

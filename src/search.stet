@@ -8,17 +8,19 @@ import ./maze_rules { MazeRules }
 import ./remainders { Network }
 import ./route_rules { RouteRules }
 import ./shape { Shape, doors, walls }
+import ./trails
 
-// An early choice can doom a search without showing it. So after this many contradictions, the
+// An early choice can doom an attempt without showing it. So after this many contradictions, the
 // search undoes everything and starts afresh.
-const contradictions_per_attempt = 100
+const patience = 100
 
 pub data Effort { choices: Size = 0, contradictions: Size = 0, attempts: Size = 0 }
 pub data Found { file: List<u8>, effort: Effort }
 pub data OutOfBudget { effort: Effort }
 
 // A choice settles what a byte means to one format, which leaves the most room for the others.
-type Aspect = digit | parity | remainder
+// A door is a parity too, for which the search tries a door first.
+type Aspect = digit | parity | door | remainder
 data Question { at: Size, aspect: Aspect }
 
 // If a choice leads nowhere, its byte has to have one of the values that weren't chosen.
@@ -49,7 +51,7 @@ pub fn find(shape: Shape, seed: u64, budget: Size) -> Found fails OutOfBudget {
 
   while not search.attempt() { search.domains.undo(0) }
 
-  // The values that are left for a byte all mean the same, so any of them will do.
+  // The values that are left for a byte differ only in what no rule cares about, such as the tempo.
   var file = List<u8>()
   for at in 0..shape.file_size() { file.push(search.any_value(at)) }
   Found { file, effort: search.effort }
@@ -61,11 +63,16 @@ fn Search.attempt(edit self) -> Bool {
   @effort.attempts += 1
   steps = @choose_route_length()
   @route = RouteRules.new(@shape, steps)
-  questions = @agenda(steps)
   @start() catch _ { return false }
 
+  // The route goes first, since it's the hardest to fit in among the others' choices.
+  @answer(route_questions(@shape, steps)) and @answer(@remaining_questions())
+}
+
+// Makes a choice for each question in turn, and backtracks as far as the first of them.
+fn Search.answer(edit self, questions: [Question]) -> Bool {
   var choices = List<Choice>(), next: Size = 0
-  last_contradiction = @effort.contradictions + contradictions_per_attempt
+  last_contradiction = @effort.contradictions + patience
   while next < questions.size {
     chosen = @propose(questions[next]) else {
       next += 1
@@ -101,14 +108,21 @@ fn Search.choose_route_length(edit self) -> Size {
   shortest + (wanted - shortest).round_down(2)
 }
 
-fn Search.agenda(edit self, steps: Size) -> List<Question> {
+fn route_questions(shape: Shape, steps: Size) -> List<Question> {
   var questions = List<Question>()
   for waypoint in 0..=steps {
-    at = route_rules.column_byte(@shape, waypoint)
+    at = route_rules.column_byte(shape, waypoint)
     questions.extend([Question { at, aspect: :digit }, Question { at: at - 1, aspect: :digit }])
   }
 
-  for at in reverse 0..@shape.file_size() {
+  questions
+}
+
+// The end of the file has the least room, as the route is written there, so it's settled first.
+fn Search.remaining_questions(edit self) -> List<Question> {
+  wishes = trails.plan(@shape, @route.cells(@domains), @domains, edit @rng)
+  var questions = wishes.map(at => Question { at, aspect: :door })
+  for at in reverse shape.header_size..@shape.file_size() {
     questions.extend([Question { at, aspect: :remainder }, Question { at, aspect: :parity }])
   }
 
@@ -122,6 +136,7 @@ fn Search.propose(edit self, question: Question) -> ByteSet? {
   alike = match question.aspect {
     :digit => byte_set.with_digits(byte_set.only(value).digits())
     :parity => if doors.has(value) { doors } else { walls }
+    :door => if @domains.sets[question.at].overlaps(doors) { doors } else { walls }
     :remainder => @jingle.alike(question.at, value)
   }
 

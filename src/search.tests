@@ -39,3 +39,17 @@ test "it makes as many choices as its budget allows, and no more" (seed: u64) {
     panic("it overspent")
   }
 }
+
+// Doors that are chosen one by one leave over a quarter of the cells as dead ends.
+test "false trails are long, so there are few dead ends" {
+  var dead_ends = 0
+  for seed in 0..10 {
+    drawn = maze.read(find(dozen, u64(seed), 100_000).file)
+    for number in 0..144 {
+      cell = grid.Cell { column: number % 12, row: number / 12 }
+      dead_ends += Int(dozen.neighbors(cell).count(next => drawn.has_door(cell, next)) == 1)
+    }
+  }
+
+  expect dead_ends < 10 * 144 / 5
+}

@@ -4,7 +4,7 @@
 // nothing of the readers', so a slip on one side is caught by the other.
 import ./byte_set { ByteSet }
 import ./domains { Domains }
-import ./grid { Side }
+import ./grid { Cell, Side }
 
 pub const header_size = 2
 
@@ -24,6 +24,25 @@ pub fn Shape.right_of(self, column: Size, row: Size) -> Size {
 
 // Returns the byte for the boundary between a cell and the one below it.
 pub fn Shape.below(self, column: Size, row: Size) -> Size { @right_of(column, row) + @width - 1 }
+
+pub fn Shape.between(self, from: Cell, to: Cell) -> Size {
+  require from.touches(to)
+
+  if from.row == to.row {
+    @right_of(min(from.column, to.column), from.row)
+  } else {
+    @below(from.column, min(from.row, to.row))
+  }
+}
+
+pub fn Shape.neighbors(self, cell: Cell) -> List<Cell> {
+  var cells = List<Cell>()
+  if cell.column > 0 { cells.push(Cell { ..cell, column: cell.column - 1 }) }
+  if cell.row > 0 { cells.push(Cell { ..cell, row: cell.row - 1 }) }
+  if cell.column + 1 < @width { cells.push(Cell { ..cell, column: cell.column + 1 }) }
+  if cell.row + 1 < @height { cells.push(Cell { ..cell, row: cell.row + 1 }) }
+  cells
+}
 
 // The maze and the route both find the bottom right cell in the header.
 pub fn Shape.narrow_header(self, edit domains: Domains) {

@@ -9,8 +9,8 @@ import ./maze
 import ./polyglot { Polyglot }
 import ./route
 import ./score
-import ./search
-import ./shape { Shape }
+import ./search/search
+import ./search/shape { Shape }
 
 // Forges and reads files that are a maze, the route through it and a victory jingle, all at once.
 type Command =

@@ -4,7 +4,7 @@
 // nothing of the readers', so a slip on one side is caught by the other.
 import ./byte_set { ByteSet }
 import ./domains { Domains }
-import ./grid { Cell, Side }
+import /src/grid { Cell, Side }
 
 pub const header_size = 2
 

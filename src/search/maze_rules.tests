@@ -1,6 +1,6 @@
-import ./maze
+import /src/maze
 import ./pinning { allows, partly_pinned, pinned, pinned_where, succeeds_at }
-import ./samples
+import /src/samples
 
 const comb_shape = Shape { width: 8, height: 7 }
 

@@ -6,7 +6,7 @@
 import ./board { Board, Passages }
 import ./byte_set
 import ./domains { Contradiction, Domains }
-import ./grid { Cell }
+import /src/grid { Cell }
 import ./shape { Shape, doors }
 
 // places has the cells where each waypoint may be. It's scratch space, worked out anew on each

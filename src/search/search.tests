@@ -1,7 +1,7 @@
-import ./grid { Side }
-import ./jingle
-import ./maze
-import ./route
+import /src/grid { Side }
+import /src/jingle
+import /src/maze
+import /src/route
 
 const dozen = Shape { width: 12, height: 12 }
 

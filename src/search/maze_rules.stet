@@ -3,7 +3,7 @@
 // It keeps nothing between calls, so there's nothing to undo but the bytes' own sets.
 import arrays
 import ./domains { Contradiction, Domains }
-import ./grid
+import /src/grid
 import ./shape { Shape, doors, walls }
 
 const max_cells = grid.max_side * grid.max_side

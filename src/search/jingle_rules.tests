@@ -1,8 +1,8 @@
 import ./byte_set
 import ./domains { Domains }
-import ./jingle
+import /src/jingle
 import ./pinning { allows, partly_pinned, pinned, succeeds_at }
-import ./samples { fanfare }
+import /src/samples { fanfare }
 
 test "a choice spreads to the bytes that are linked to it" {
   rules = network(fanfare().size)

@@ -4,7 +4,7 @@
 // each trail as far as it will go before it starts another.
 import random { Rng }
 import ./domains { Domains }
-import ./grid { Cell, max_side }
+import /src/grid { Cell, max_side }
 import ./shape { Shape, doors }
 
 // Returns the bytes of the doors to open, in the order to try them.

@@ -1,5 +1,5 @@
 // A set of cells as a bitboard, so that a step is taken from all of them at once.
-import ./grid { Cell, max_side }
+import /src/grid { Cell, max_side }
 
 // A set of columns or of rows, with a bit for each.
 pub type Lines = u16

@@ -1,5 +1,5 @@
 import ./pinning { allows, partly_pinned, pinned, succeeds_at }
-import ./samples { comb, comb_solution, with_route }
+import /src/samples { comb, comb_solution, with_route }
 
 const comb_shape = Shape { width: 8, height: 7 }
 

@@ -12,6 +12,16 @@ import ./score
 import ./search/search
 import ./search/shape { Shape }
 
+// Nothing is ever written but what the search found within its budget, and all three readers
+// passed.
+claim before io.save(_, bytes, _) { polyglot.check(bytes) returned _ }
+
+claim before io.save(_, bytes, _) {
+  any search.find(_, _, _) returned found { found.file == bytes }
+}
+
+claim never uses files except [io.read, io.save]
+
 // Forges and reads files that are a maze, the route through it and a victory jingle, all at once.
 type Command =
   | make(file: cli.File, Make)  // search for such a file, write it and show it

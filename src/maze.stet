@@ -26,6 +26,8 @@ Flaw is Shown {
 }
 
 pub fn read(file: [u8]) -> Maze fails Flaw {
+  claim if succeeds { result.is_spelled_by(file) }
+
   if file.size < header_size { fail :no_header }
   width = Side.of(Int(file[0] & 0xf) + 1) else fail :too_small
   height = Side.of(Int(file[1] & 0xf) + 1) else fail :too_small
@@ -38,6 +40,13 @@ pub fn read(file: [u8]) -> Maze fails Flaw {
   // It takes one door fewer than there are cells to join them all, and any other closes a loop.
   if maze.doors.count(is_door => is_door) >= width * height { fail :has_loop }
   maze
+}
+
+pub spec fn Maze.is_spelled_by(self, file: [u8]) -> Bool {
+  file.size == 2 + @doors.size
+    and @width == file[0] % 16 + 1
+    and @height == file[1] % 16 + 1
+    and every i, is_door in @doors { is_door == (file[2 + i].count_ones() % 2 == 0) }
 }
 
 pub fn Maze.exit(self) -> Cell { Cell { column: @width - 1, row: @height - 1 } }

@@ -1,4 +1,5 @@
 // Opens one file in all three readers, and checks what none of them can check alone.
+import ./grid { Cell }
 import ./jingle { Jingle }
 import ./maze { Maze }
 import ./route { Route }
@@ -18,6 +19,15 @@ Flaw is Shown {
 }
 
 pub fn check(file: [u8]) -> Polyglot {
+  // All three readers accept these very bytes.
+  claim if succeeds {
+    result.maze == maze.read(file)
+      and result.route == route.read(file)
+      and result.jingle == jingle.read(file)
+  }
+
+  claim if succeeds { solves(result.route.cells, file) }
+
   the_maze = maze.read(file)
   the_route = route.read(file)
   the_jingle = jingle.read(file)
@@ -60,4 +70,35 @@ fn count_reader<E>(edit counts: [Int], file: [u8], reads_the_same: fn([u8]) -> B
 
     damaged[at] = byte
   }
+}
+
+// Whether the cells lead from entrance to exit of the maze in the file, without crossing a wall.
+// This and can_step are written from FORMATS.md, on the raw bytes, and use nothing of the readers'.
+spec fn solves(cells: [Cell], file: [u8]) -> Bool {
+  file.size >= 2
+    and cells.first() is some(start)
+    and start.column == 0
+    and start.row == 0
+    and cells.last() is some(end)
+    and end.column == file[0] % 16
+    and end.row == file[1] % 16
+    and every i in 1..cells.size {
+      can_step(cells[i - 1], cells[i], file) or can_step(cells[i], cells[i - 1], file)
+    }
+}
+
+// Whether there's a door from a cell to the one on its right, or to the one below it.
+spec fn can_step(from: Cell, to: Cell, file: [u8]) -> Bool {
+  if file.size < 2 or to.column > file[0] % 16 or to.row > file[1] % 16 { return false }
+  width = Int(file[0] % 16) + 1
+  on_right = 2 + from.row * (2 * width - 1) + from.column
+  at = if to.row == from.row and to.column == from.column + 1 {
+    on_right
+  } else if to.column == from.column and to.row == from.row + 1 {
+    on_right + width - 1
+  } else {
+    return false
+  }
+
+  file.get(at) is some(byte) and byte.count_ones() % 2 == 0
 }

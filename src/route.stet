@@ -32,6 +32,26 @@ Flaw is Shown {
 }
 
 pub fn read(file: [u8]) -> Route fails Flaw {
+  // The route is the one that the file's digits spell out.
+  claim if succeeds {
+    result.goal.column == file[0] % 16
+      and result.goal.row == file[1] % 16
+      and 2 + 2 * result.cells.size <= file.size
+      and every i, cell in result.cells {
+        cell.column == file[file.size - 1 - 2 * i] % 16
+          and cell.row == file[file.size - 2 - 2 * i] % 16
+      }
+  }
+
+  // It runs from the top left cell to the goal, and visits no cell twice.
+  claim if succeeds {
+    result.cells.first() == grid.top_left and result.cells.last() == result.goal
+  }
+
+  claim if succeeds {
+    every i, cell in result.cells { not result.cells[..i].has(cell) }
+  }
+
   if file.size < header_size { fail :no_header }
   goal = Cell { column: digit(file[0]), row: digit(file[1]) }
   if min(goal.column, goal.row) + 1 < grid.min_side { fail :goal_too_near }

@@ -13,3 +13,10 @@
 5. A search that runs out of budget says so, and writes nothing.
 6. Undoing a choice puts back exactly what was possible before it, at the cost of only what changed.
 7. A maze of 12 by 12 cells is forged within seconds.
+
+## Other rules
+- A forged route takes about 35 to 50 percent as many steps as the maze has cells. The route reader
+  accepts any length.
+- A choice, which the budget counts, is a guess at what one byte means to one format, or at the
+  route's length. Trying the other values after a contradiction costs nothing more.
+- `make` writes its file whole or not at all, and before it prints anything.

@@ -39,7 +39,17 @@ type Search {
 
 // The budget is the most choices that it may make. The same arguments always give the same answer.
 pub fn find(shape: Shape, seed: u64, budget: Size) -> Found fails OutOfBudget {
-  var search = Search {
+  var search = Search.new(shape, seed, budget)
+  while not search.attempt() { search.domains.undo(0) }
+
+  // The values that are left for a byte differ only in what no rule cares about, such as the tempo.
+  var file = List<u8>()
+  for at in 0..shape.file_size() { file.push(search.any_value(at)) }
+  Found { file, effort: search.effort }
+}
+
+fn Search.new(shape: Shape, seed: u64, budget: Size) -> Search {
+  Search {
     shape,
     domains: Domains.new(shape.file_size()),
     maze: MazeRules.new(shape),
@@ -48,13 +58,6 @@ pub fn find(shape: Shape, seed: u64, budget: Size) -> Found fails OutOfBudget {
     rng: random.new(seed),
     budget,
   }
-
-  while not search.attempt() { search.domains.undo(0) }
-
-  // The values that are left for a byte differ only in what no rule cares about, such as the tempo.
-  var file = List<u8>()
-  for at in 0..shape.file_size() { file.push(search.any_value(at)) }
-  Found { file, effort: search.effort }
 }
 
 // Returns whether it answered every question.

@@ -1,7 +1,9 @@
 import /src/grid { Side }
 import /src/jingle
 import /src/maze
+import /src/polyglot
 import /src/route
+import ./pinning { allows, partly_pinned, pinned, succeeds_at }
 
 const dozen = Shape { width: 12, height: 12 }
 
@@ -11,6 +13,38 @@ test "what it finds opens in all three readers" (width: Side, height: Side, seed
   expect drawn.width == width and drawn.height == height
   expect route.read(file).goal == drawn.exit()
   expect jingle.read(file).bars.size >= 2
+  expect 2 * polyglot.check(file).bytes_shared_by(2) > file.size
+}
+
+// Returns a search for files of the same size and route length as a good one.
+fn search_like(file: [u8]) -> Search {
+  drawn = maze.read(file)
+  var search = Search.new(Shape { width: drawn.width, height: drawn.height }, 0, 0)
+  search.route = RouteRules.new(search.shape, route.read(file).steps())
+  search
+}
+
+test "the three sets of rules together never rule out a good file" (side: Side, seed: u64) {
+  file = find(Shape { width: side, height: side }, seed, 100_000).file
+  var search = search_like(file)
+  search.domains = partly_pinned(file, seed)
+  search.start()
+  expect allows(search.domains, file)
+}
+
+test "the rules and the readers agree on which changes to a byte spoil a file" {
+  seed = u64(each(0..4))
+  good = find(dozen, seed, 100_000).file
+  var search = search_like(good), rng = random.new(seed)
+  for at in 2..good.size {
+    // The parity is kept, since a moved wall would hide what the route and the jingle say.
+    var file = copy good
+    file[at] ^= u8(rng.below(256))
+    if doors.has(file[at]) != doors.has(good[at]) { file[at] ^= 0x80 }
+
+    search.domains = pinned(file)
+    expect succeeds_at(() => search.start()) == succeeds_at(() => { _ = polyglot.check(file) })
+  }
 }
 
 test "a seed repeats its file, and another seed gives another" {

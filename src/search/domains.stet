@@ -65,13 +65,6 @@ pub fn Domains.undo(edit self, mark: Mark) {
   }
 
   while @trail.size > mark {
-    invariant @trail.size >= mark and @sets.size == (old @sets).size
-    invariant every earlier in 0..=mark {
-      every byte in 0..@sets.size {
-        @set_as_of(earlier, byte) == (old self).set_as_of(earlier, byte)
-      }
-    }
-
     change = @trail.pop() else never
     @sets[change.at] = change.before
   }

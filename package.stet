@@ -5,7 +5,7 @@ limits src/main.stet
   may edit args
   only src/main may use ports
 
-  // The readers and the search are written apart, and meet only in main. Neither can call the other.
+  // The readers and the search meet only in main. Neither can call the other.
   only src/main, src/polyglot, src/drawing may use src/maze.stet, src/route.stet
   only src/main, src/polyglot may use src/jingle.stet, src/polyglot.stet
   only src/main, src/search/ may use src/search/

@@ -1,8 +1,6 @@
 // A set of byte values, as 256 bits.
 must not panic
 
-import arrays
-
 // The value v is bit v % 64 of word v / 64. So each 16 bits hold one value of each digit, which is
 // a byte's low four bits, and a word holds four such lanes.
 pub type ByteSet { words: [u64; 4] }
@@ -65,7 +63,9 @@ pub fn ByteSet.union(self, other: ByteSet) -> ByteSet {
 pub fn ByteSet.complement(self) -> ByteSet {
   claim every value: u8 { result.has(value) == not @has(value) }
 
-  ByteSet { words: arrays.map(@words, word => ~word) }
+  var words = @words
+  for i in 0..4 { words[i] = ~words[i] }
+  ByteSet { words }
 }
 
 // Returns the digits of the set's values, by folding its sixteen lanes into one.

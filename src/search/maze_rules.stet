@@ -1,7 +1,6 @@
 // Narrows the bytes to those that can still make a maze with one way between any two cells.
 //
 // It keeps nothing between calls, so there's nothing to undo but the bytes' own sets.
-import arrays
 import ./domains { Contradiction, Domains }
 import /src/grid
 import ./shape { Shape, doors, walls }
@@ -97,7 +96,13 @@ fn MazeRules.open_bridges(
 // The groups of cells that doors join, as a union-find. A cell that's its own parent leads a group.
 type Rooms { parents: [CellNumber; max_cells] = separate_cells }
 
-const separate_cells: [CellNumber; max_cells] = arrays.filled_by(cell => u8(cell))
+const separate_cells: [CellNumber; max_cells] = number_cells()
+
+fn number_cells() -> [CellNumber; max_cells] {
+  var cells = [u8(0); max_cells]
+  for cell in 0..max_cells { cells[cell] = u8(cell) }
+  cells
+}
 
 fn Rooms.leader(edit self, cell: CellNumber) -> CellNumber {
   var current = cell

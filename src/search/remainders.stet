@@ -1,5 +1,4 @@
 // A network of rules about bytes' remainders, each of which ties one byte or two.
-import arrays
 import ./byte_set { ByteSet }
 import ./domains { Domains, Mark }
 
@@ -14,9 +13,18 @@ type Remainders = u16
 pub data Slot { at: Size, modulus: Modulus }
 
 // classes[m][r] has the values that leave r when they're divided by m.
-const classes: [[ByteSet; max_modulus]; max_modulus + 1] = arrays.filled_by(modulus => {
-  arrays.filled_by(left => byte_set.matching(value => modulus > 0 and Int(value) % modulus == left))
-})
+const classes: Classes = sort_into_classes()
+
+type Classes = [[ByteSet; max_modulus]; max_modulus + 1]
+
+fn sort_into_classes() -> Classes {
+  var sets = [[byte_set.nothing; max_modulus]; max_modulus + 1]
+  for m in 1..=max_modulus {
+    for r in 0..m { sets[m][r] = byte_set.matching(value => Int(value) % m == r) }
+  }
+
+  sets
+}
 
 // partners[r] has the remainders of the other byte that go with a remainder of r in this one.
 data Link { other: Slot, partners: [Remainders; max_modulus] }

@@ -62,6 +62,11 @@ pub fn read(file: [u8]) -> Jingle fails Flaw {
   jingle
 }
 
+// Whether the byte is in the header, a bar or the final chord.
+pub fn Jingle.reads(self, at: Size) -> Bool {
+  at < header_size + @bars.size * bar_size + ending_size
+}
+
 fn decode(file: [u8]) -> Jingle fails Flaw {
   bar_count = (file.size - header_size - ending_size) / bar_size
   if bar_count < min_bars { fail :too_short }

@@ -5,7 +5,7 @@ import ./maze { Maze }
 import ./route { Route }
 
 // reader_counts has, for each byte, how many of the readers it matters to.
-pub data Polyglot { maze: Maze, route: Route, jingle: Jingle, reader_counts: List<Int> }
+pub data Polyglot { maze: Maze, route: Route, jingle: Jingle, reader_counts: List<u8> }
 
 pub type Flaw = crosses_wall(step: Int) | too_little_shared
 
@@ -38,10 +38,11 @@ pub fn check(file: [u8]) -> Polyglot {
     if not the_maze.has_door(cells[step - 1], cells[step]) { fail Flaw.crosses_wall(step) }
   }
 
-  var reader_counts = List.filled(file.size, 0)
-  count_reader(edit reader_counts, file, other => maze.read(other) == the_maze)
-  count_reader(edit reader_counts, file, other => route.read(other) == the_route)
-  count_reader(edit reader_counts, file, other => jingle.read(other) == the_jingle)
+  // A byte matters to a reader if flipping one of its bits makes it fail, or read something else.
+  // In these formats, that's so of every byte that a reader reads, and the maze's reads them all.
+  reader_counts = List.filled_by(file.size, at => {
+    1 + u8(Int(the_route.reads(at, file.size))) + u8(Int(the_jingle.reads(at)))
+  })
 
   // With today's formats this can't fail. It keeps a change to one of them from breaking the rule.
   polyglot = Polyglot { maze: the_maze, route: the_route, jingle: the_jingle, reader_counts }
@@ -52,24 +53,6 @@ pub fn check(file: [u8]) -> Polyglot {
 // Returns how many bytes matter to at least this many readers.
 pub fn Polyglot.bytes_shared_by(self, readers: Int) -> Int {
   @reader_counts.count(count => count >= readers)
-}
-
-// A byte matters to a reader if flipping one of its bits makes it fail, or read something else.
-fn count_reader<E>(edit counts: [Int], file: [u8], reads_the_same: fn([u8]) -> Bool fails E) {
-  require counts.size == file.size
-
-  var damaged = copy file
-  for at, byte in file {
-    for bit in 0..8 {
-      damaged[at] = byte ^ (u8(1) << bit)
-      if not (reads_the_same(damaged) catch _ { false }) {
-        counts[at] += 1
-        break
-      }
-    }
-
-    damaged[at] = byte
-  }
 }
 
 // Whether the cells lead from entrance to exit of the maze in the file, without crossing a wall.

@@ -1,4 +1,7 @@
+import ./grid { Side }
 import ./samples { forged }
+import ./search/search
+import ./search/shape { Shape }
 
 test "a forged file passes, and each byte is counted for the readers that it matters to" {
   polyglot = check(forged())
@@ -6,7 +9,7 @@ test "a forged file passes, and each byte is counted for the readers that it mat
   // The maze needs every byte, the jingle the first 71, and the route the header and the last 46.
   expect polyglot.route.steps() == 22
   expect polyglot.reader_counts
-    == List.filled_by(86, at => 1 + Int(at < 71) + Int(at < 2 or at >= 40))
+    == List.filled_by(86, at => u8(1 + Int(at < 71) + Int(at < 2 or at >= 40)))
 }
 
 test "a file that any one reader refuses is refused" {
@@ -34,4 +37,38 @@ test "no single flipped bit goes unnoticed past the header" {
   var file = forged()
   file[each(2..86)] ^= u8(1) << each(0..8)
   expect check(file) fails _
+}
+
+// A byte matters to a reader if flipping one of its bits makes it fail, or read something else.
+fn count_reader<E>(edit counts: [u8], file: [u8], reads_the_same: fn([u8]) -> Bool fails E) {
+  require counts.size == file.size
+
+  var damaged = copy file
+  for at, byte in file {
+    for bit in 0..8 {
+      damaged[at] = byte ^ (u8(1) << bit)
+      if not (reads_the_same(damaged) catch _ { false }) {
+        counts[at] += 1
+        break
+      }
+    }
+
+    damaged[at] = byte
+  }
+}
+
+fn counts_by_flipping(file: [u8]) -> List<u8> {
+  (the_maze, the_route, the_jingle) = (maze.read(file), route.read(file), jingle.read(file))
+  var counts = List.filled(file.size, u8(0))
+  count_reader(edit counts, file, other => maze.read(other) == the_maze)
+  count_reader(edit counts, file, other => route.read(other) == the_route)
+  count_reader(edit counts, file, other => jingle.read(other) == the_jingle)
+  counts
+}
+
+expect check(forged()).reader_counts == counts_by_flipping(forged())
+
+test "the bytes that a reader reads are those that matter" (width: Side, height: Side, seed: u64) {
+  file = search.find(Shape { width, height }, seed, 100_000).file
+  expect check(file).reader_counts == counts_by_flipping(file)
 }

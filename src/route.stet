@@ -74,4 +74,9 @@ pub fn read(file: [u8]) -> Route fails Flaw {
 
 pub fn Route.steps(self) -> Int { @cells.size - 1 }
 
+// Whether the byte is in the header or a waypoint of the file that this route was read from.
+pub fn Route.reads(self, at: Size, file_size: Size) -> Bool {
+  at < header_size or at >= file_size - 2 * @cells.size
+}
+
 fn digit(byte: u8) -> Coordinate { Int(byte & 0xf) }

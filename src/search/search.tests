@@ -1,9 +1,12 @@
+import codec
 import /src/grid { Side }
 import /src/jingle
 import /src/maze
 import /src/polyglot
 import /src/route
 import ./pinning { allows, partly_pinned, pinned, succeeds_at }
+import ./plain/search as plain
+import ./plain/shape as plain_shape
 
 const dozen = Shape { width: 12, height: 12 }
 
@@ -14,6 +17,47 @@ test "what it finds opens in all three readers" (width: Side, height: Side, seed
   expect route.read(file).goal == drawn.exit()
   expect jingle.read(file).bars.size >= 2
   expect 2 * polyglot.check(file).bytes_shared_by(2) > file.size
+}
+
+// Returns the file, if there is one, and the choices, contradictions and attempts that it took.
+fn outcome(shape: Shape, seed: u64, budget: Size) -> (List<u8>?, [Int; 3]) {
+  found = find(shape, seed, budget) catch e {
+    return (none, [e.effort.choices, e.effort.contradictions, e.effort.attempts])
+  }
+
+  (found.file, [found.effort.choices, found.effort.contradictions, found.effort.attempts])
+}
+
+fn plain_outcome(shape: Shape, seed: u64, budget: Size) -> (List<u8>?, [Int; 3]) {
+  same_shape = plain_shape.Shape { width: shape.width, height: shape.height }
+  found = plain.find(same_shape, seed, budget) catch e {
+    return (none, [e.effort.choices, e.effort.contradictions, e.effort.attempts])
+  }
+
+  (found.file, [found.effort.choices, found.effort.contradictions, found.effort.attempts])
+}
+
+test "it does just what the plain search does" (shape: Shape, seed: u64, short_budget: u8) {
+  set_time_limit(120s)
+  for budget in [Int(short_budget), 100_000] {
+    expect outcome(shape, seed, budget) == plain_outcome(shape, seed, budget)
+  }
+}
+
+test "it does so on a puzzle maker's batch too" {
+  (side, seed) = if each(true, false) { (12, each(1..=10)) } else { (16, each(2, 3, 12, 17)) }
+  shape = Shape { width: side, height: side }
+  expect outcome(shape, u64(seed), 100_000) == plain_outcome(shape, u64(seed), 100_000)
+}
+
+test "a seed still gives the file that it always has" {
+  hex = """
+    f64691a677e17b0c65361a8951aba33e7ecff62851bba88fabcd1a8e5ce81f7441cd1d1cee88c1480686a6
+    4596f45504c525e5c6947664757474743384825552d6f2a64185c1b44163b19342627252f1f2c0e1d0a0c0
+    """
+  (file, effort) = outcome(Shape { width: 7, height: 7 }, 1, 100_000)
+  expect file == codec.from_hex(hex.replace("\n", ""))
+  expect effort[..2] == [69, 0]
 }
 
 // Returns a search for files of the same size and route length as a good one.

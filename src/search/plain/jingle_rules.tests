@@ -1,0 +1,132 @@
+// The jingle's rules, as a network over the bytes. Each add_ function is a rule in FORMATS.md.
+import ./remainders { Network, Slot }
+
+const first_bar = 2
+const bar_size = 33
+const ending_size = 3
+
+// What a voice's remainder means, apart from the degrees between.
+const low_tonic = 0
+const high_tonic = 7
+const hold = 8
+
+const kick = 0
+const snare = 1
+
+// A chord's remainder is its place here. Each has its root, and the chords that it may lead to.
+table Chord | root: Int | leads_to: Str {
+  one       | 0         | "two four five six"
+  two       | 1         | "five"
+  four      | 3         | "one two five"
+  five      | 4         | "one six"
+  six       | 5         | "two four"
+}
+
+// The bytes of a beat, an off-beat or the final chord, which has no drum.
+data Voices { lead: Slot, harmony: Slot, bass: Slot, drum: Slot }
+
+pub fn network(file_size: Size) -> Network {
+  var rules = Network.new(file_size)
+  bar_count = (file_size - first_bar - ending_size) / bar_size
+  ending = voices_at(first_bar + bar_count * bar_size)
+  add_chords(edit rules, bar_count)
+  add_victory(edit rules, ending)
+  for bar in 0..bar_count {
+    for count in 0..4 {
+      beat = voices(bar, 2 * count)
+      off_beat = voices(bar, 2 * count + 1)
+      next = if count < 3 {
+        voices(bar, 2 * count + 2)
+      } else if bar + 1 < bar_count {
+        voices(bar + 1, 0)
+      } else {
+        ending
+      }
+
+      add_beat(edit rules, chord(bar), beat, is_downbeat: count == 0)
+      add_movement(edit rules, beat, next)
+      add_off_beat(edit rules, beat, off_beat, next)
+      if bar >= 2 {
+        add_rhythm(edit rules, voices(bar - 2, 2 * count + 1), off_beat)
+      }
+
+      add_drums(edit rules, beat, off_beat, count)
+    }
+  }
+
+  rules
+}
+
+fn chord(bar: Size) -> Slot { Slot { at: first_bar + bar * bar_size, modulus: 5 } }
+
+fn voices(bar: Size, eighth: Size) -> Voices { voices_at(chord(bar).at + 1 + 4 * eighth) }
+
+fn voices_at(at: Size) -> Voices {
+  Voices {
+    lead: Slot { at, modulus: 9 },
+    harmony: Slot { at: at + 1, modulus: 9 },
+    bass: Slot { at: at + 2, modulus: 9 },
+    drum: Slot { at: at + 3, modulus: 3 },
+  }
+}
+
+fn add_chords(edit rules: Network, bar_count: Size) {
+  rules.restrict(chord(0), c => Chord.all[c] == :one)
+  rules.restrict(chord(bar_count - 1), c => Chord.all[c] == :five)
+  for bar in 1..bar_count {
+    rules.link(
+      chord(bar - 1),
+      chord(bar),
+      (a, b) => Chord.all[a].leads_to.words().has(Chord.all[b].name),
+    )
+  }
+}
+
+fn add_beat(edit rules: Network, chord_slot: Slot, beat: Voices, is_downbeat: Bool) {
+  for voice in [beat.lead, beat.harmony] {
+    rules.link(
+      chord_slot,
+      voice,
+      (c, note) => [0, 2, 4].any(interval => is_tone(c, interval, note)),
+    )
+  }
+
+  rules.link(
+    chord_slot,
+    beat.bass,
+    (c, note) => is_tone(c, 0, note) or (not is_downbeat and is_tone(c, 4, note)),
+  )
+  rules.link(beat.lead, beat.harmony, (a, b) => a % 7 != b % 7)
+}
+
+// Whether the note is the interval above the chord's root, in any octave.
+fn is_tone(chord_number: Int, interval: Int, note: Int) -> Bool {
+  note != hold and note % 7 == (Chord.all[chord_number].root + interval) % 7
+}
+
+fn add_movement(edit rules: Network, beat: Voices, next: Voices) {
+  rules.link(beat.lead, next.lead, (a, b) => 1 <= (a - b).abs() <= 4)
+  rules.link(beat.harmony, next.harmony, (a, b) => (a - b).abs() <= 3)
+}
+
+fn add_off_beat(edit rules: Network, beat: Voices, off_beat: Voices, next: Voices) {
+  rules.link(off_beat.harmony, beat.harmony, (off, on) => off == hold or off == on)
+  rules.link(off_beat.bass, beat.bass, (off, on) => off == hold or off == on)
+  rules.link(off_beat.lead, beat.lead, (off, on) => off == hold or (off - on).abs() <= 2)
+  rules.link(off_beat.lead, next.lead, (off, on) => off == hold or (off - on).abs() <= 1)
+}
+
+fn add_rhythm(edit rules: Network, earlier: Voices, off_beat: Voices) {
+  rules.link(earlier.lead, off_beat.lead, (a, b) => (a == hold) == (b == hold))
+}
+
+fn add_drums(edit rules: Network, beat: Voices, off_beat: Voices, count: Int) {
+  rules.restrict(beat.drum, drum => drum == [kick, snare, kick, snare][count])
+  rules.restrict(off_beat.drum, drum => drum != snare)
+}
+
+fn add_victory(edit rules: Network, ending: Voices) {
+  rules.restrict(ending.lead, note => note == high_tonic)
+  rules.restrict(ending.harmony, note => note is 2 | 4)
+  rules.restrict(ending.bass, note => note == low_tonic)
+}

@@ -1,0 +1,183 @@
+// The plain search, which the tests compare the fast one with. It lists every value of each byte,
+// and works each rule out anew after every choice. This folder shares no code with the one above.
+import random { Rng }
+import ./byte_set { ByteSet }
+import ./domains { Contradiction, Domains, Mark }
+import ./jingle_rules
+import ./maze_rules { MazeRules }
+import ./remainders { Network }
+import ./route_rules { RouteRules }
+import ./shape { Shape, doors, walls }
+import ./trails
+
+// An early choice can doom an attempt without showing it. So after this many contradictions, the
+// search undoes everything and starts afresh.
+const patience = 100
+
+pub data Effort { choices: Size = 0, contradictions: Size = 0, attempts: Size = 0 }
+pub data Found { file: List<u8>, effort: Effort }
+pub data OutOfBudget { effort: Effort }
+
+// A choice settles what a byte means to one format, which leaves the most room for the others.
+// A door is a parity too, for which the search tries a door first.
+type Aspect = digit | parity | door | remainder
+data Question { at: Size, aspect: Aspect }
+
+// If a choice leads nowhere, its byte has to have one of the values that weren't chosen.
+data Choice { mark: Mark, question: Size, chosen: ByteSet }
+
+type Search {
+  shape: Shape,
+  domains: Domains,
+  maze: MazeRules,
+  route: RouteRules,
+  jingle: Network,
+  rng: Rng,
+  budget: Size,
+  effort: Effort = Effort {},
+}
+
+// The budget is the most choices that it may make. The same arguments always give the same answer.
+pub fn find(shape: Shape, seed: u64, budget: Size) -> Found fails OutOfBudget {
+  var search = Search.new(shape, seed, budget)
+  while not search.attempt() { search.domains.undo(0) }
+
+  // The values that are left for a byte differ only in what no rule cares about, such as the tempo.
+  var file = List<u8>()
+  for at in 0..shape.file_size() { file.push(search.any_value(at)) }
+  Found { file, effort: search.effort }
+}
+
+fn Search.new(shape: Shape, seed: u64, budget: Size) -> Search {
+  Search {
+    shape,
+    domains: Domains.new(shape.file_size()),
+    maze: MazeRules.new(shape),
+    route: RouteRules.new(shape, 0),
+    jingle: jingle_rules.network(shape.file_size()),
+    rng: random.new(seed),
+    budget,
+  }
+}
+
+// Returns whether it answered every question.
+fn Search.attempt(edit self) -> Bool {
+  @spend_choice()  // The route's length is the first choice.
+  @effort.attempts += 1
+  steps = @choose_route_length()
+  @route = RouteRules.new(@shape, steps)
+  @start() catch _ { return false }
+
+  // The route goes first, since it's the hardest to fit in among the others' choices.
+  @answer(route_questions(@shape, steps)) and @answer(@remaining_questions())
+}
+
+// Makes a choice for each question in turn, and backtracks as far as the first of them.
+fn Search.answer(edit self, questions: [Question]) -> Bool {
+  var choices = List<Choice>(), next: Size = 0
+  last_contradiction = @effort.contradictions + patience
+  while next < questions.size {
+    chosen = @propose(questions[next]) else {
+      next += 1
+      continue
+    }
+
+    @spend_choice()
+    choices.push(Choice { mark: @domains.mark(), question: next, chosen })
+    var allowed = chosen
+    while not @assume(questions[next].at, allowed) {
+      @effort.contradictions += 1
+      if @effort.contradictions == last_contradiction { return false }
+      choice = choices.pop() else return false
+      @domains.undo(choice.mark)
+      next = choice.question
+      allowed = choice.chosen.complement()
+    }
+  }
+
+  true
+}
+
+fn Search.spend_choice(edit self) {
+  if @effort.choices >= @budget { fail OutOfBudget { effort: @effort } }
+  @effort.choices += 1
+}
+
+// A route that visits 35 to 50 percent of the cells winds, and still leaves room for false trails.
+// Every step away from the exit has to be made up by one toward it, so detours come in pairs.
+fn Search.choose_route_length(edit self) -> Size {
+  shortest = @shape.width + @shape.height - 2
+  wanted = @shape.cell_count() * @rng.between(35, 50) / 100
+  shortest + (wanted - shortest).round_down(2)
+}
+
+fn route_questions(shape: Shape, steps: Size) -> List<Question> {
+  var questions = List<Question>()
+  for waypoint in 0..=steps {
+    at = route_rules.column_byte(shape, waypoint)
+    questions.extend([Question { at, aspect: :digit }, Question { at: at - 1, aspect: :digit }])
+  }
+
+  questions
+}
+
+// The end of the file has the least room, as the route is written there, so it's settled first.
+fn Search.remaining_questions(edit self) -> List<Question> {
+  wishes = trails.plan(@shape, @route.cells(@domains), @domains, edit @rng)
+  var questions = wishes.map(at => Question { at, aspect: :door })
+  for at in reverse shape.header_size..@shape.file_size() {
+    questions.extend([Question { at, aspect: :remainder }, Question { at, aspect: :parity }])
+  }
+
+  questions
+}
+
+// Returns the values that give one answer to the question, or none if it has only one answer left.
+// An answer is as likely as the share of the byte's values that it keeps.
+fn Search.propose(edit self, question: Question) -> ByteSet? {
+  value = @any_value(question.at)
+  alike = match question.aspect {
+    :digit => byte_set.with_digits(byte_set.only(value).digits())
+    :parity => if doors.has(value) { doors } else { walls }
+    :door => if @domains.sets[question.at].overlaps(doors) { doors } else { walls }
+    :remainder => @jingle.alike(question.at, value)
+  }
+
+  if @domains.sets[question.at].overlaps(alike.complement()) { alike } else { none }
+}
+
+fn Search.any_value(edit self, at: Size) -> u8 {
+  set = @domains.sets[at]
+  set.nth(@rng.below(set.size())) else panic("a byte always has a value left")
+}
+
+fn Search.start(edit self) {
+  @shape.narrow_header(edit @domains)
+  @jingle.narrow_all(edit @domains)
+  @settle(@domains.mark())
+}
+
+// Narrows a byte, and then all that follows from that. Returns false on a contradiction.
+fn Search.assume(edit self, at: Size, allowed: ByteSet) -> Bool {
+  mark = @domains.mark()
+  {
+    @domains.narrow(at, allowed)
+    @settle(mark)
+  } catch Contradiction(_) {
+    return false
+  }
+
+  true
+}
+
+// Takes the three sets of rules in turn, until none has anything to add to the others' work.
+fn Search.settle(edit self, since: Mark) {
+  var mark = since
+  loop {
+    @jingle.narrow_since(edit @domains, mark)
+    mark = @domains.mark()
+    @route.narrow(edit @domains)
+    @maze.narrow(edit @domains)
+    if @domains.mark() == mark { return }
+  }
+}

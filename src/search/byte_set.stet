@@ -1,91 +1,151 @@
-// A set of byte values, as 256 bits.
+// A set of byte values, kept as what the formats can tell of them.
+//
+// Every rule is about a byte's digit, its parity or its remainder. So whatever the rules leave is
+// the values that have one of some faces and one of some remainders, and that takes 6 bytes.
 must not panic
 
-// The value v is bit v % 64 of word v / 64. So each 16 bits hold one value of each digit, which is
-// a byte's low four bits, and a word holds four such lanes.
-pub type ByteSet { words: [u64; 4] }
-
-ByteSet is Equal
-
-// A set of digits, with a bit for each.
+// A set of digits, which are a byte's low four bits, with a bit for each.
 pub type Digits = u16
 
-pub const nothing = ByteSet { words: [0; 4] }
-pub const anything = ByteSet { words: [u64.max_value(); 4] }
+// A value's face is its digit, plus 16 if its high four bits have an odd number of 1s. That gives
+// its parity too. This is a set of faces, with a bit for each.
+pub type Faces = u32
 
-pub fn matching(is_member: fn(u8) -> Bool) -> ByteSet {
-  var set = nothing
-  for value in 0..256 {
-    if is_member(u8(value)) { set = set.union(only(u8(value))) }
+// Bits 0 to 8 are the remainders by 9, and bits 9 to 13 are those by 5. A value needs only one of
+// its two bits, so all the rules about a byte have to use the same kind.
+pub type Remainders = u16 where it <= any_remainder
+
+pub const remainder_bits = 14
+pub const any_remainder = (1 << remainder_bits) - 1
+
+// A set is tight if each of its faces and remainders is that of a value in it.
+pub data ByteSet { faces: Faces = u32.max_value(), remainders: Remainders = any_remainder }
+
+pub const anything = ByteSet {}
+
+// The faces of the values that have an even number of 1 bits.
+pub const even_faces: Faces = 0x6996_9669
+
+fn face_of(value: u8) -> Faces {
+  u32(1) << (Int(value % 16) + 16 * ((value / 16).count_ones() % 2))
+}
+
+pub fn remainders_of(value: u8) -> Remainders {
+  (u16(1) << (value % 9)) | (u16(512) << (value % 5))
+}
+
+pub fn faces_with(digits: Digits) -> Faces { u32(digits) * 0x1_0001 }
+
+pub fn digits_of(faces: Faces) -> Digits { u16.wrap(faces | (faces >> 16)) }
+
+pub fn ByteSet.has(self, value: u8) -> Bool {
+  @faces & face_of(value) != 0 and @remainders & remainders_of(value) != 0
+}
+
+// Returns a tight set's values that have one of the faces, as a tight set.
+pub inline fn ByteSet.with_faces(self, allowed: Faces) -> ByteSet {
+  faces = @faces & allowed
+  possible = remainders_by_faces[0][faces & 0xff]
+    | remainders_by_faces[1][(faces >> 8) & 0xff]
+    | remainders_by_faces[2][(faces >> 16) & 0xff]
+    | remainders_by_faces[3][faces >> 24]
+  ByteSet { faces, remainders: @remainders & possible }
+}
+
+// Returns a tight set's values that have one of the remainders, as a tight set.
+pub inline fn ByteSet.with_remainders(self, allowed: u16) -> ByteSet {
+  remainders = @remainders & allowed
+  possible = faces_by_remainders[0][remainders & 0x7f] | faces_by_remainders[1][remainders >> 7]
+  ByteSet { faces: @faces & possible, remainders }
+}
+
+// A set's values, as 256 bits. The value v is bit v % 64 of word v / 64.
+pub type Values { words: [u64; 4] }
+
+pub inline fn ByteSet.values(self) -> Values {
+  // The high digits 0 to 3 have an even, an odd, an odd and an even number of 1s, and so have 12
+  // to 15. For the two words between, it's the other way around.
+  outer = u64(@faces) | (u64(@faces.rotate_left(16)) << 32)
+  inner = outer.rotate_left(32)
+  var words = [outer, inner, inner, outer]
+  for i in 0..4 {
+    words[i] &= values_by_remainders[0][@remainders & 31][i]
+      | values_by_remainders[1][(@remainders >> 5) & 31][i]
+      | values_by_remainders[2][@remainders >> 10][i]
   }
 
-  set
+  Values { words }
 }
 
-pub fn only(value: u8) -> ByteSet {
-  claim every other: u8 { result.has(other) == (other == value) }
-
-  var words = [u64(0); 4]
-  words[value / 64] = u64(1) << (value % 64)
-  ByteSet { words }
+pub inline fn Values.size(self) -> Int {
+  @words[0].count_ones() + @words[1].count_ones() + @words[2].count_ones() + @words[3].count_ones()
 }
 
-pub fn with_digits(digits: Digits) -> ByteSet {
-  claim every value: u8 { result.has(value) == ((digits >> (value % 16)) & 1 == 1) }
+// Returns the value that has this many below it. It halves the range eight times, with no branch.
+pub inline fn Values.nth(self, rank: Int) -> u8 {
+  require 0 <= rank < @size()
 
-  ByteSet { words: [u64(digits) * 0x0001_0001_0001_0001; 4] }
+  in_low_half = @words[0].count_ones() + @words[1].count_ones()
+  half = Int(rank >= in_low_half)
+  var left = rank - in_low_half * half
+  in_low_word = @words[2 * half].count_ones()
+  quarter = Int(left >= in_low_word)
+  left -= in_low_word * quarter
+
+  word = @words[2 * half + quarter]
+  var bit = 0
+  for width in [32, 16, 8, 4, 2, 1] {
+    bit |= width * Int((word & ((u64(1) << (bit | width)) - 1)).count_ones() <= left)
+  }
+
+  u8(128 * half + 64 * quarter + bit)
 }
 
-pub fn ByteSet.has(self, value: u8) -> Bool { (@words[value / 64] >> (value % 64)) & 1 == 1 }
+// Each table is indexed by a piece of a set, and then by that piece's bits.
+const remainders_by_faces: [[u16; 256]; 4] = tabulate_remainders()
+const faces_by_remainders: [[Faces; 128]; 2] = tabulate_faces()
+const values_by_remainders: [[[u64; 4]; 32]; 3] = tabulate_values()
 
-pub fn ByteSet.is_empty(self) -> Bool { (@words[0] | @words[1] | @words[2] | @words[3]) == 0 }
-
-pub fn ByteSet.size(self) -> Int { @words.sum(word => word.count_ones()) }
-
-pub fn ByteSet.overlaps(self, other: ByteSet) -> Bool { not @intersection(other).is_empty() }
-
-pub fn ByteSet.intersection(self, other: ByteSet) -> ByteSet {
-  claim every value: u8 { result.has(value) == (@has(value) and other.has(value)) }
-
-  var words = @words
-  for i in 0..4 { words[i] &= other.words[i] }
-  ByteSet { words }
-}
-
-pub fn ByteSet.union(self, other: ByteSet) -> ByteSet {
-  claim every value: u8 { result.has(value) == (@has(value) or other.has(value)) }
-
-  var words = @words
-  for i in 0..4 { words[i] |= other.words[i] }
-  ByteSet { words }
-}
-
-pub fn ByteSet.complement(self) -> ByteSet {
-  claim every value: u8 { result.has(value) == not @has(value) }
-
-  var words = @words
-  for i in 0..4 { words[i] = ~words[i] }
-  ByteSet { words }
-}
-
-// Returns the digits of the set's values, by folding its sixteen lanes into one.
-pub fn ByteSet.digits(self) -> Digits {
-  var lanes = @words[0] | @words[1] | @words[2] | @words[3]
-  lanes |= lanes >> 32
-  u16.wrap(lanes | (lanes >> 16))
-}
-
-// Returns the value that has this many below it in the set.
-pub fn ByteSet.nth(self, rank: Size) -> u8? {
-  var left: Size = rank
-  for i, word in @words {
-    var rest = word
-    while rest != 0 {
-      if left == 0 { return u8(64 * i + rest.trailing_zeros()) }
-      left -= 1
-      rest &= rest - 1  // This clears the lowest bit that's set.
+fn tabulate_remainders() -> [[u16; 256]; 4] {
+  var found = [[u16(0); 256]; 4]
+  for piece in 0..4 {
+    for bits in 0..256 {
+      set = ByteSet { faces: u32(bits) << (8 * piece) }
+      for value in 0..256 {
+        if set.has(u8(value)) { found[piece][bits] |= remainders_of(u8(value)) }
+      }
     }
   }
 
-  none
+  found
+}
+
+fn tabulate_faces() -> [[Faces; 128]; 2] {
+  var found = [[u32(0); 128]; 2]
+  for piece in 0..2 {
+    for bits in 0..128 {
+      for value in 0..256 {
+        if Int(remainders_of(u8(value)) >> (7 * piece)) & bits != 0 {
+          found[piece][bits] |= face_of(u8(value))
+        }
+      }
+    }
+  }
+
+  found
+}
+
+fn tabulate_values() -> [[[u64; 4]; 32]; 3] {
+  var found = [[[u64(0); 4]; 32]; 3]
+  for piece in 0..3 {
+    for bits in 0..32 {
+      for value in 0..256 {
+        if Int(remainders_of(u8(value)) >> (5 * piece)) & bits != 0 {
+          found[piece][bits][value / 64] |= u64(1) << (value % 64)
+        }
+      }
+    }
+  }
+
+  found
 }

@@ -3,12 +3,22 @@
 // Nothing is copied when a choice is made. Each narrowing leaves the set that it replaced on a
 // trail, and undoing pops the trail, so it costs only as much as what changed. The trail also tells
 // the rules which bytes to look at again.
-import ./byte_set { ByteSet }
+import ./byte_set { ByteSet, Digits, Faces, Remainders }
 
-type Change { at: Size, before: ByteSet }
+// This is room for the largest file, and for a vector that starts at its last byte.
+pub const capacity = 512
 
-pub type Domains { pub readonly sets: List<ByteSet>, trail: List<Change> }
-  claim every change in @trail { change.at < @sets.size }
+pub type Position = u16 where it < capacity
+
+// A byte, and the set that it had before it was narrowed.
+pub data Change { faces: Faces, remainders: Remainders, at: Position }
+
+// The sets are tight. Their two parts are kept apart, since most rules read only one.
+pub type Domains {
+  pub readonly faces: [Faces; capacity] = [byte_set.anything.faces; capacity],
+  pub readonly remainders: [Remainders; capacity] = [byte_set.anything.remainders; capacity],
+  pub readonly trail: List<Change> = [],
+}
 
 // A point to undo to, which is how many changes had been made by then.
 pub type Mark = Size
@@ -16,67 +26,98 @@ pub type Mark = Size
 // No file can meet the rules, given the choices that have been made.
 pub data Contradiction {}
 
-pub fn Domains.new(size: Size) -> Domains {
-  Domains { sets: List.filled(size, byte_set.anything), trail: [] }
+pub fn Domains.new() -> Domains { Domains {} }
+
+pub fn Domains.set(self, at: Int) -> ByteSet {
+  require 0 <= at < capacity
+
+  ByteSet { faces: @faces[at], remainders: @remainders[at] }
+}
+
+pub fn Domains.digits(self, at: Int) -> Digits {
+  require 0 <= at < capacity
+
+  byte_set.digits_of(@faces[at])
 }
 
 pub fn Domains.mark(self) -> Mark {
   // A new mark stands for the sets as they are now.
-  claim every byte in 0..@sets.size { @set_as_of(result, byte) == @sets[byte] }
+  claim every byte in 0..capacity { @set_as_of(result, byte) == @set(byte) }
 
   @trail.size
 }
 
-// Returns the byte that was narrowed right after the mark was made.
-pub fn Domains.narrowed_after(self, mark: Mark) -> Size { @trail[mark].at }
+// This and the next rule out the byte's values that aren't allowed. They fail, and change nothing,
+// if that's all of them.
+pub inline fn Domains.keep_faces(edit self, at: Int, allowed: Faces) fails Contradiction {
+  require 0 <= at < capacity
 
-// Rules out the byte's values that aren't allowed. It fails, and changes nothing, if that's all of
-// them.
-pub fn Domains.narrow(edit self, at: Size, allowed: ByteSet) fails Contradiction {
-  claim fails == (old @sets)[at].intersection(allowed).is_empty()
+  claim fails == ((old self).faces[at] & allowed == 0)
   claim if fails { identical(self, old self) }
-  claim @sets.size == (old @sets).size
-  claim if succeeds { @sets[at] == (old @sets)[at].intersection(allowed) }
+  claim @follows(old self)
 
-  // The trail grows by one change at most, and every earlier mark still stands for the same sets.
-  claim old @mark() <= @mark() <= old @mark() + 1
-  claim every mark in 0..=old @mark() {
-    every byte in 0..@sets.size { @set_as_of(mark, byte) == (old self).set_as_of(mark, byte) }
-  }
+  faces = @faces[at] & allowed
+  if faces == 0 { fail Contradiction {} }
+  if faces != @faces[at] { @replace(at, @set(at).with_faces(allowed)) }
+}
 
-  before = @sets[at]
-  after = before.intersection(allowed)
-  if after.is_empty() { fail Contradiction {} }
-  if after == before { return }
-  @trail.push(Change { at, before })
-  @sets[at] = after
+pub inline fn Domains.keep_remainders(edit self, at: Int, allowed: u16) fails Contradiction {
+  require 0 <= at < capacity
+
+  claim fails == ((old self).remainders[at] & allowed == 0)
+  claim if fails { identical(self, old self) }
+  claim @follows(old self)
+
+  remainders = @remainders[at] & allowed
+  if remainders == 0 { fail Contradiction {} }
+  if remainders != @remainders[at] { @replace(at, @set(at).with_remainders(allowed)) }
+}
+
+inline fn Domains.replace(edit self, at: Int, set: ByteSet) {
+  require 0 <= at < capacity
+
+  claim @set(at) == set and @follows(old self)
+
+  @trail.push(Change { faces: @faces[at], remainders: @remainders[at], at: u16(at) })
+  @faces[at] = set.faces
+  @remainders[at] = set.remainders
 }
 
 pub fn Domains.undo(edit self, mark: Mark) {
   require mark <= @trail.size
 
   // Each byte gets back the set that it had at the mark, and earlier marks are as good as before.
-  claim @mark() == mark and @sets.size == (old @sets).size
-  claim every byte in 0..@sets.size { @sets[byte] == (old self).set_as_of(mark, byte) }
+  claim @mark() == mark
+  claim every byte in 0..capacity { @set(byte) == (old self).set_as_of(mark, byte) }
   claim every earlier in 0..=mark {
-    every byte in 0..@sets.size {
+    every byte in 0..capacity {
       @set_as_of(earlier, byte) == (old self).set_as_of(earlier, byte)
     }
   }
 
   while @trail.size > mark {
     change = @trail.pop() else never
-    @sets[change.at] = change.before
+    @faces[change.at] = change.faces
+    @remainders[change.at] = change.remainders
   }
+}
+
+// The trail has grown by one change at most, and every earlier mark still stands for the same sets.
+spec fn Domains.follows(self, before: Domains) -> Bool {
+  before.trail.size <= @trail.size <= before.trail.size + 1
+    and every mark in 0..=before.trail.size {
+      every byte in 0..capacity { @set_as_of(mark, byte) == before.set_as_of(mark, byte) }
+    }
 }
 
 // The set that a mark stands for, for one byte.
 pub spec fn Domains.set_as_of(self, mark: Int, byte: Int) -> ByteSet {
-  rewound(@sets.get(byte) else byte_set.nothing, byte, @trail, mark)
+  rewound(if 0 <= byte < capacity { @set(byte) } else { byte_set.anything }, byte, @trail, mark)
 }
 
 spec fn rewound(set: ByteSet, byte: Int, trail: [Change], mark: Int) -> ByteSet {
   last = trail.last() else return set
   if trail.size <= mark { return set }
-  rewound(if last.at == byte { last.before } else { set }, byte, trail[..trail.size - 1], mark)
+  before = ByteSet { faces: last.faces, remainders: last.remainders }
+  rewound(if last.at == byte { before } else { set }, byte, trail[..trail.size - 1], mark)
 }

@@ -1,20 +1,19 @@
-import ./byte_set
 import ./domains { Domains }
 import /src/jingle
-import ./pinning { allows, partly_pinned, pinned, succeeds_at }
+import ./pinning { allows, has_just, partly_pinned, pin, pinned, succeeds_at }
 import /src/samples { fanfare }
 
 test "a choice spreads to the bytes that are linked to it" {
   rules = network(fanfare().size)
-  var domains = Domains.new(fanfare().size)
+  var domains = Domains.new()
   rules.narrow_all(edit domains)
   bass = voices(1, 0).bass.at
-  expect domains.sets[bass] == byte_set.matching(value => value % 9 is 1 | 3)  // It's ii or IV.
+  expect has_just(domains, bass, value => value % 9 is 1 | 3)  // It's ii or IV.
 
   mark = domains.mark()
-  domains.narrow(bass, byte_set.only(3))
+  pin(edit domains, bass, 3)
   rules.narrow_since(edit domains, mark)
-  expect domains.sets[chord(1).at] == byte_set.matching(value => value % 5 == Int(Chord.four))
+  expect has_just(domains, chord(1).at, value => value % 5 == Int(Chord.four))
 }
 
 test "a jingle that fits the bytes so far is never ruled out" (seed: u64) {

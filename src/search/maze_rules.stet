@@ -49,15 +49,15 @@ fn MazeRules.wall_off_loops(self, edit domains: Domains) {
   var rooms = Rooms {}
   for cell, exits in @exits {
     for exit in exits {
-      if exit.to < cell or domains.sets[exit.at].overlaps(walls) { continue }
+      if exit.to < cell or domains.faces[exit.at] & walls != 0 { continue }
       if not rooms.merge(u8(cell), exit.to) { fail Contradiction {} }
     }
   }
 
   for cell, exits in @exits {
     for exit in exits {
-      if exit.to < cell or not domains.sets[exit.at].overlaps(walls) { continue }
-      if rooms.leader(u8(cell)) == rooms.leader(exit.to) { domains.narrow(exit.at, walls) }
+      if exit.to < cell or domains.faces[exit.at] & walls == 0 { continue }
+      if rooms.leader(u8(cell)) == rooms.leader(exit.to) { domains.keep_faces(exit.at, walls) }
     }
   }
 }
@@ -79,14 +79,14 @@ fn MazeRules.open_bridges(
   tour.order[cell] = tour.visited
   var earliest = tour.visited
   for exit in @exits[cell] {
-    if exit.to == from or not domains.sets[exit.at].overlaps(doors) { continue }
+    if exit.to == from or domains.faces[exit.at] & doors == 0 { continue }
     if tour.order[exit.to] != 0 {
       earliest = min(earliest, tour.order[exit.to])
       continue
     }
 
     beyond = @open_bridges(edit domains, edit tour, exit.to, from: cell)
-    if beyond > tour.order[cell] { domains.narrow(exit.at, doors) }
+    if beyond > tour.order[cell] { domains.keep_faces(exit.at, doors) }
     earliest = min(earliest, beyond)
   }
 

@@ -8,14 +8,16 @@ test "a boundary that would close a loop becomes a wall" {
   at = comb_shape.right_of(0, 1)
   around = [comb_shape.right_of(0, 0), comb_shape.below(0, 0), comb_shape.below(1, 0)]
   var domains = pinned_where(samples.comb(), other => around.has(other))
+  mark = domains.mark()
   MazeRules.new(comb_shape).narrow(edit domains)
-  expect domains.sets[at] == walls and domains.mark() == 4
+  expect domains.faces[at] == walls and domains.mark() == mark + 1
 }
 
 test "the last way into a cell becomes a door" {
   var domains = pinned_where(samples.comb(), at => at == comb_shape.below(7, 5))
+  mark = domains.mark()
   MazeRules.new(comb_shape).narrow(edit domains)
-  expect domains.sets[comb_shape.right_of(6, 6)] == doors and domains.mark() == 2
+  expect domains.faces[comb_shape.right_of(6, 6)] == doors and domains.mark() == mark + 1
 }
 
 test "a maze that fits the bytes so far is never ruled out" (seed: u64) {

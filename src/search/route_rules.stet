@@ -47,7 +47,7 @@ pub fn RouteRules.narrow(edit self, edit domains: Domains) {
   for i in 1..@places.size {
     from = @settled_cell(domains, i - 1) else continue
     to = @settled_cell(domains, i) else continue
-    domains.narrow(@shape.between(from, to), doors)
+    domains.keep_faces(@shape.between(from, to), doors)
   }
 }
 
@@ -69,21 +69,21 @@ fn RouteRules.read_places(edit self, domains: Domains) {
   if taken.size() < settled_count { fail Contradiction {} }
   for i in 0..@places.size {
     at = column_byte(@shape, i)
-    @places[i] = Board.crossing(domains.sets[at].digits(), domains.sets[at - 1].digits())
+    @places[i] = Board.crossing(domains.digits(at), domains.digits(at - 1))
     if @settled_cell(domains, i) is none { @places[i].remove_all(taken) }
   }
 }
 
 fn RouteRules.write_place(self, edit domains: Domains, waypoint: Size, columns: u16, rows: u16) {
   at = column_byte(@shape, waypoint)
-  domains.narrow(at, byte_set.with_digits(columns))
-  domains.narrow(at - 1, byte_set.with_digits(rows))
+  domains.keep_faces(at, byte_set.faces_with(columns))
+  domains.keep_faces(at - 1, byte_set.faces_with(rows))
 }
 
 fn RouteRules.settled_cell(self, domains: Domains, waypoint: Size) -> Cell? {
   at = column_byte(@shape, waypoint)
-  columns = domains.sets[at].digits()
-  rows = domains.sets[at - 1].digits()
+  columns = domains.digits(at)
+  rows = domains.digits(at - 1)
   if columns.count_ones() != 1 or rows.count_ones() != 1 { return none }
   Cell { column: columns.trailing_zeros(), row: rows.trailing_zeros() }
 }
@@ -92,11 +92,11 @@ fn find_passages(shape: Shape, domains: Domains) -> Passages {
   var passages = Passages {}
   for row in 0..shape.height {
     for column in 0..shape.width {
-      if column + 1 < shape.width and domains.sets[shape.right_of(column, row)].overlaps(doors) {
+      if column + 1 < shape.width and domains.faces[shape.right_of(column, row)] & doors != 0 {
         passages.right.add(Cell { column, row })
       }
 
-      if row + 1 < shape.height and domains.sets[shape.below(column, row)].overlaps(doors) {
+      if row + 1 < shape.height and domains.faces[shape.below(column, row)] & doors != 0 {
         passages.down.add(Cell { column, row })
       }
     }

@@ -14,36 +14,32 @@ fn accepts(file: [u8], steps: Size) -> Bool {
 }
 
 test "a waypoint is kept within reach of both ends" {
-  var domains = Domains.new(99)
+  var domains = Domains.new()
   narrow_for(13, edit domains)
-  expect domains.sets[column_byte(comb_shape, 2)].digits() == 0b0000_0111
-  expect domains.sets[column_byte(comb_shape, 12)].digits() == 0b1100_0000
-  expect domains.sets[column_byte(comb_shape, 12) - 1].digits() == 0b0110_0000
+  expect domains.digits(column_byte(comb_shape, 2)) == 0b0000_0111
+  expect domains.digits(column_byte(comb_shape, 12)) == 0b1100_0000
+  expect domains.digits(column_byte(comb_shape, 12) - 1) == 0b0110_0000
 }
 
 test "a route that's too short, or has the wrong parity, is a contradiction" {
-  var domains = Domains.new(99)
+  var domains = Domains.new()
   expect narrow_for(each(11, 12, 14), edit domains) fails Contradiction {}
 }
 
 test "a wall steers the route, and the route opens a door" {
-  var domains = Domains.new(99)
-  domains.narrow(comb_shape.right_of(0, 0), doors.complement())
+  var domains = Domains.new()
+  domains.keep_faces(comb_shape.right_of(0, 0), ~doors)
   narrow_for(13, edit domains)
-  expect domains.sets[column_byte(comb_shape, 1)].digits() == 0b1
-  expect domains.sets[comb_shape.below(0, 0)] == doors
+  expect domains.digits(column_byte(comb_shape, 1)) == 0b1
+  expect domains.faces[comb_shape.below(0, 0)] == doors
 }
 
 test "a route that has more steps left than cells to take them in is a contradiction" {
   // Walls leave one corridor, of 14 cells, down the left side and along the bottom.
-  var domains = Domains.new(99)
-  for row in 0..6 {
-    domains.narrow(comb_shape.right_of(0, row), doors.complement())
-  }
+  var domains = Domains.new()
+  for row in 0..6 { domains.keep_faces(comb_shape.right_of(0, row), ~doors) }
 
-  for column in 1..8 {
-    domains.narrow(comb_shape.below(column, 5), doors.complement())
-  }
+  for column in 1..8 { domains.keep_faces(comb_shape.below(column, 5), ~doors) }
 
   expect narrow_for(15, edit domains) fails Contradiction {}
 }

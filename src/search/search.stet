@@ -1,7 +1,7 @@
 // The search: it makes a choice, narrows every byte under all three sets of rules, and backtracks
 // on a contradiction.
 import random { Rng }
-import ./byte_set { ByteSet }
+import ./byte_set { Faces }
 import ./domains { Contradiction, Domains, Mark }
 import ./jingle_rules
 import ./maze_rules { MazeRules }
@@ -23,8 +23,18 @@ pub data OutOfBudget { effort: Effort }
 type Aspect = digit | parity | door | remainder
 data Question { at: Size, aspect: Aspect }
 
+// The values that a byte is narrowed to.
+type Answer = faces(Faces) | remainders(u16)
+
+fn Answer.opposite(self) -> Answer {
+  match self {
+    :faces(faces) => :faces(~faces)
+    :remainders(remainders) => :remainders(~remainders)
+  }
+}
+
 // If a choice leads nowhere, its byte has to have one of the values that weren't chosen.
-data Choice { mark: Mark, question: Size, chosen: ByteSet }
+data Choice { mark: Mark, question: Size, chosen: Answer }
 
 type Search {
   shape: Shape,
@@ -51,7 +61,7 @@ pub fn find(shape: Shape, seed: u64, budget: Size) -> Found fails OutOfBudget {
 fn Search.new(shape: Shape, seed: u64, budget: Size) -> Search {
   Search {
     shape,
-    domains: Domains.new(shape.file_size()),
+    domains: Domains.new(),
     maze: MazeRules.new(shape),
     route: RouteRules.new(shape, 0),
     jingle: jingle_rules.network(shape.file_size()),
@@ -91,7 +101,7 @@ fn Search.answer(edit self, questions: [Question]) -> Bool {
       choice = choices.pop() else return false
       @domains.undo(choice.mark)
       next = choice.question
-      allowed = choice.chosen.complement()
+      allowed = choice.chosen.opposite()
     }
   }
 
@@ -134,21 +144,25 @@ fn Search.remaining_questions(edit self) -> List<Question> {
 
 // Returns the values that give one answer to the question, or none if it has only one answer left.
 // An answer is as likely as the share of the byte's values that it keeps.
-fn Search.propose(edit self, question: Question) -> ByteSet? {
+fn Search.propose(edit self, question: Question) -> Answer? {
   value = @any_value(question.at)
-  alike = match question.aspect {
-    :digit => byte_set.with_digits(byte_set.only(value).digits())
-    :parity => if doors.has(value) { doors } else { walls }
-    :door => if @domains.sets[question.at].overlaps(doors) { doors } else { walls }
-    :remainder => @jingle.alike(question.at, value)
+  set = @domains.set(question.at)
+  faces = match question.aspect {
+    :digit => byte_set.faces_with(u16(1) << (value % 16))
+    :parity => if value.count_ones() % 2 == 0 { doors } else { walls }
+    :door => if set.faces & doors != 0 { doors } else { walls }
+    :remainder => {
+      alike = @jingle.alike(question.at, value)
+      return if set.remainders & ~alike != 0 { :remainders(alike) } else { none }
+    }
   }
 
-  if @domains.sets[question.at].overlaps(alike.complement()) { alike } else { none }
+  if set.faces & ~faces != 0 { :faces(faces) } else { none }
 }
 
 fn Search.any_value(edit self, at: Size) -> u8 {
-  set = @domains.sets[at]
-  set.nth(@rng.below(set.size())) else panic("a byte always has a value left")
+  values = @domains.set(at).values()
+  values.nth(@rng.below(values.size()))
 }
 
 fn Search.start(edit self) {
@@ -158,10 +172,14 @@ fn Search.start(edit self) {
 }
 
 // Narrows a byte, and then all that follows from that. Returns false on a contradiction.
-fn Search.assume(edit self, at: Size, allowed: ByteSet) -> Bool {
+fn Search.assume(edit self, at: Size, allowed: Answer) -> Bool {
   mark = @domains.mark()
   {
-    @domains.narrow(at, allowed)
+    match allowed {
+      :faces(faces) => @domains.keep_faces(at, faces)
+      :remainders(remainders) => @domains.keep_remainders(at, remainders)
+    }
+
     @settle(mark)
   } catch Contradiction(_) {
     return false

@@ -84,7 +84,7 @@ test "the rules and the readers agree on which changes to a byte spoil a file" {
     // The parity is kept, since a moved wall would hide what the route and the jingle say.
     var file = copy good
     file[at] ^= u8(rng.below(256))
-    if doors.has(file[at]) != doors.has(good[at]) { file[at] ^= 0x80 }
+    if (file[at] ^ good[at]).count_ones() % 2 == 1 { file[at] ^= 0x80 }
 
     search.domains = pinned(file)
     expect succeeds_at(() => search.start()) == succeeds_at(() => { _ = polyglot.check(file) })

@@ -2,14 +2,14 @@
 //
 // The search has its own account of each format, here and in the three modules of rules. It calls
 // nothing of the readers', so a slip on one side is caught by the other.
-import ./byte_set { ByteSet }
+import ./byte_set { Faces }
 import ./domains { Domains }
 import /src/grid { Cell, Side }
 
 pub const header_size = 2
 
-pub const doors: ByteSet = byte_set.matching(value => value.count_ones() % 2 == 0)
-pub const walls: ByteSet = doors.complement()
+pub const doors: Faces = byte_set.even_faces
+pub const walls: Faces = ~doors
 
 pub data Shape { width: Side, height: Side }
 
@@ -46,6 +46,6 @@ pub fn Shape.neighbors(self, cell: Cell) -> List<Cell> {
 
 // The maze and the route both find the bottom right cell in the header.
 pub fn Shape.narrow_header(self, edit domains: Domains) {
-  domains.narrow(0, byte_set.with_digits(u16(1) << (@width - 1)))
-  domains.narrow(1, byte_set.with_digits(u16(1) << (@height - 1)))
+  domains.keep_faces(0, byte_set.faces_with(u16(1) << (@width - 1)))
+  domains.keep_faces(1, byte_set.faces_with(u16(1) << (@height - 1)))
 }

@@ -16,7 +16,7 @@ pub fn plan(shape: Shape, route: [Cell], domains: Domains, edit rng: Rng) -> Lis
   rng.shuffle(edit pending)
   while pending.last() is some(tip) {
     ways_on = shape.neighbors(tip).filter(next => {
-      not is_dug[next.row][next.column] and domains.sets[shape.between(tip, next)].overlaps(doors)
+      not is_dug[next.row][next.column] and domains.faces[shape.between(tip, next)] & doors != 0
     })
 
     if rng.choice(ways_on) is some(next) {

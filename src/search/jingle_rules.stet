@@ -1,9 +1,15 @@
 // The jingle's rules, as a network over the bytes. Each add_ function is a rule in FORMATS.md.
-import ./remainders { Network, Slot }
+import ./domains { Domains, Mark }
+import ./remainders { Draft, Networks, Slot }
 
 const first_bar = 2
 const bar_size = 33
 const ending_size = 3
+
+// These are the bars that fit in the smallest maze's file, and in the largest.
+const min_bars = 2
+const max_bars = 14
+const network_count = max_bars - min_bars + 1
 
 // What a voice's remainder means, apart from the degrees between.
 const low_tonic = 0
@@ -25,9 +31,29 @@ table Chord | root: Int | leads_to: Str {
 // The bytes of a beat, an off-beat or the final chord, which has no drum.
 data Voices { lead: Slot, harmony: Slot, bass: Slot, drum: Slot }
 
-pub fn network(file_size: Size) -> Network {
-  var rules = Network.new(file_size)
-  bar_count = (file_size - first_bar - ending_size) / bar_size
+const networks: Networks<network_count> = remainders.pack<network_count>((number, edit rules) => {
+  add_rules(edit rules, min_bars + number)
+})
+
+type NetworkNumber = Int where 0 <= it < network_count
+
+pub type JingleRules { network: NetworkNumber }
+
+pub fn JingleRules.new(file_size: Size) -> JingleRules {
+  JingleRules { network: (file_size - first_bar - ending_size) / bar_size - min_bars }
+}
+
+pub fn JingleRules.alike(self, at: Size, value: u8) -> u16 { networks.alike(@network, at, value) }
+
+pub fn JingleRules.narrow_all(self, edit domains: Domains) {
+  networks.narrow_all(@network, edit domains)
+}
+
+pub fn JingleRules.narrow_since(self, edit domains: Domains, mark: Mark) {
+  networks.narrow_since(@network, edit domains, mark)
+}
+
+fn add_rules(edit rules: Draft, bar_count: Size) {
   ending = voices_at(first_bar + bar_count * bar_size)
   add_chords(edit rules, bar_count)
   add_victory(edit rules, ending)
@@ -53,8 +79,6 @@ pub fn network(file_size: Size) -> Network {
       add_drums(edit rules, beat, off_beat, count)
     }
   }
-
-  rules
 }
 
 fn chord(bar: Size) -> Slot { Slot { at: first_bar + bar * bar_size, modulus: 5 } }
@@ -70,7 +94,7 @@ fn voices_at(at: Size) -> Voices {
   }
 }
 
-fn add_chords(edit rules: Network, bar_count: Size) {
+fn add_chords(edit rules: Draft, bar_count: Size) {
   rules.restrict(chord(0), c => Chord.all[c] == :one)
   rules.restrict(chord(bar_count - 1), c => Chord.all[c] == :five)
   for bar in 1..bar_count {
@@ -82,7 +106,7 @@ fn add_chords(edit rules: Network, bar_count: Size) {
   }
 }
 
-fn add_beat(edit rules: Network, chord_slot: Slot, beat: Voices, is_downbeat: Bool) {
+fn add_beat(edit rules: Draft, chord_slot: Slot, beat: Voices, is_downbeat: Bool) {
   for voice in [beat.lead, beat.harmony] {
     rules.link(
       chord_slot,
@@ -104,28 +128,28 @@ fn is_tone(chord_number: Int, interval: Int, note: Int) -> Bool {
   note != hold and note % 7 == (Chord.all[chord_number].root + interval) % 7
 }
 
-fn add_movement(edit rules: Network, beat: Voices, next: Voices) {
+fn add_movement(edit rules: Draft, beat: Voices, next: Voices) {
   rules.link(beat.lead, next.lead, (a, b) => 1 <= (a - b).abs() <= 4)
   rules.link(beat.harmony, next.harmony, (a, b) => (a - b).abs() <= 3)
 }
 
-fn add_off_beat(edit rules: Network, beat: Voices, off_beat: Voices, next: Voices) {
+fn add_off_beat(edit rules: Draft, beat: Voices, off_beat: Voices, next: Voices) {
   rules.link(off_beat.harmony, beat.harmony, (off, on) => off == hold or off == on)
   rules.link(off_beat.bass, beat.bass, (off, on) => off == hold or off == on)
   rules.link(off_beat.lead, beat.lead, (off, on) => off == hold or (off - on).abs() <= 2)
   rules.link(off_beat.lead, next.lead, (off, on) => off == hold or (off - on).abs() <= 1)
 }
 
-fn add_rhythm(edit rules: Network, earlier: Voices, off_beat: Voices) {
+fn add_rhythm(edit rules: Draft, earlier: Voices, off_beat: Voices) {
   rules.link(earlier.lead, off_beat.lead, (a, b) => (a == hold) == (b == hold))
 }
 
-fn add_drums(edit rules: Network, beat: Voices, off_beat: Voices, count: Int) {
+fn add_drums(edit rules: Draft, beat: Voices, off_beat: Voices, count: Int) {
   rules.restrict(beat.drum, drum => drum == [kick, snare, kick, snare][count])
   rules.restrict(off_beat.drum, drum => drum != snare)
 }
 
-fn add_victory(edit rules: Network, ending: Voices) {
+fn add_victory(edit rules: Draft, ending: Voices) {
   rules.restrict(ending.lead, note => note == high_tonic)
   rules.restrict(ending.harmony, note => note is 2 | 4)
   rules.restrict(ending.bass, note => note == low_tonic)

@@ -4,7 +4,7 @@ import ./pinning { allows, has_just, partly_pinned, pin, pinned, succeeds_at }
 import /src/samples { fanfare }
 
 test "a choice spreads to the bytes that are linked to it" {
-  rules = network(fanfare().size)
+  rules = JingleRules.new(fanfare().size)
   var domains = Domains.new()
   rules.narrow_all(edit domains)
   bass = voices(1, 0).bass.at
@@ -18,12 +18,12 @@ test "a choice spreads to the bytes that are linked to it" {
 
 test "a jingle that fits the bytes so far is never ruled out" (seed: u64) {
   var domains = partly_pinned(fanfare(), seed)
-  network(fanfare().size).narrow_all(edit domains)
+  JingleRules.new(fanfare().size).narrow_all(edit domains)
   expect allows(domains, fanfare())
 }
 
 test "with every byte chosen, the rules agree with the reader" {
-  rules = network(fanfare().size)
+  rules = JingleRules.new(fanfare().size)
   var file = fanfare()
   at = each(0..104)
   for value in 0..9 {

@@ -3,9 +3,8 @@
 import random { Rng }
 import ./byte_set { Faces }
 import ./domains { Contradiction, Domains, Mark }
-import ./jingle_rules
+import ./jingle_rules { JingleRules }
 import ./maze_rules { MazeRules }
-import ./remainders { Network }
 import ./route_rules { RouteRules }
 import ./shape { Shape, doors, walls }
 import ./trails
@@ -41,7 +40,7 @@ type Search {
   domains: Domains,
   maze: MazeRules,
   route: RouteRules,
-  jingle: Network,
+  jingle: JingleRules,
   rng: Rng,
   budget: Size,
   effort: Effort = Effort {},
@@ -64,7 +63,7 @@ fn Search.new(shape: Shape, seed: u64, budget: Size) -> Search {
     domains: Domains.new(),
     maze: MazeRules.new(shape),
     route: RouteRules.new(shape, 0),
-    jingle: jingle_rules.network(shape.file_size()),
+    jingle: JingleRules.new(shape.file_size()),
     rng: random.new(seed),
     budget,
   }

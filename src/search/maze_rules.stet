@@ -1,123 +1,132 @@
 // Narrows the bytes to those that can still make a maze with one way between any two cells.
 //
-// It keeps nothing between calls, so there's nothing to undo but the bytes' own sets.
-import ./domains { Contradiction, Domains }
-import /src/grid
-import ./shape { Shape, doors, walls }
+// Doors join cells into rooms, and walls join corners into fences. A door within a room would close
+// a loop, and a wall within a fence would cut some cells off. So when two rooms or two fences
+// become one, every other boundary between them has to be of the opposite kind. That adds no work
+// of its own, since such a boundary can't be part of any loop of its kind.
+import ./byte_set { Faces }
+import ./domains { Domains, Mark }
+import ./shape { Shape, doors, header_size, walls }
 
-const max_cells = grid.max_side * grid.max_side
+// A node is a cell or a corner. A cell's number is that of the byte on its right, plus first_cell,
+// and the corner at its bottom right has the same, plus first_corner. So all four neighbors of a
+// node have numbers, even at the edge. The corners' spare numbers stand for the outer wall.
+const first_cell = 32
+const first_corner = 576
+const outer_wall = first_corner - 30
+const node_count = first_corner + 512
 
-// Cells are numbered in reading order.
-type CellNumber = u8
+type Node = u16 where it < node_count
 
-// A boundary, as seen from one of its two cells.
-data Exit { at: u16, to: CellNumber }
+// The byte that was narrowed at the mark made the leader `kept` take over the group of `absorbed`.
+data Merge { mark: u16, kept: Node, absorbed: Node }
 
-pub type MazeRules { exits: List<List<Exit>> }
+// How doors or walls join nodes. The four steps lead from a node to its neighbors, and to the bytes
+// between. The ends lead from a byte to its nodes, if it's beside a cell and if it's below one.
+data Joint { opposite: Faces, to_nodes: [i16; 4], to_bytes: [i16; 4], ends: [[i16; 2]; 2] }
+
+// A group is a room or a fence. Each of its nodes names its leader, and `next` links them in a
+// ring.
+pub type MazeRules {
+  shape: Shape,
+  joints: [Joint; 2],
+  leaders: [Node; node_count] = [0; node_count],
+  next: [Node; node_count] = [0; node_count],
+  sizes: [u16; node_count] = [1; node_count],
+  merges: List<Merge> = [],
+}
 
 pub fn MazeRules.new(shape: Shape) -> MazeRules {
-  var exits = List.filled(shape.cell_count(), List<Exit>())
-  for cell in 0..shape.cell_count() {
-    (column, row) = (cell % shape.width, cell / shape.width)
-    if column + 1 < shape.width {
-      join(edit exits, cell, cell + 1, shape.right_of(column, row))
-    }
-
-    if row + 1 < shape.height {
-      join(edit exits, cell, cell + shape.width, shape.below(column, row))
-    }
+  var rules = MazeRules { shape, joints: joints(i16(shape.width)) }
+  rules.merges.reserve(shape.file_size())
+  for node in 0..node_count { rules.next[node] = u16(node) }
+  for node in 0..node_count { rules.leaders[node] = u16(min(node, outer_wall)) }
+  rules.sizes[outer_wall] = node_count  // As the largest group, it's never walked.
+  for row in 0..shape.height - 1 {
+    start = first_corner + shape.right_of(0, row)
+    for node in start..start + shape.width - 1 { rules.leaders[node] = u16(node) }
   }
 
-  MazeRules { exits }
+  rules
 }
 
-fn join(edit exits: [List<Exit>], first: Size, second: Size, at: Size) {
-  exits[first].push(Exit { at: u16(at), to: u8(second) })
-  exits[second].push(Exit { at: u16(at), to: u8(first) })
-}
-
-pub fn MazeRules.narrow(self, edit domains: Domains) {
-  @wall_off_loops(edit domains)
-
-  var tour = Tour {}
-  _ = @open_bridges(edit domains, edit tour, 0, from: 0)
-  if tour.visited < @exits.size { fail Contradiction {} }
-}
-
-// A boundary has to be a wall if doors already join its two cells.
-fn MazeRules.wall_off_loops(self, edit domains: Domains) {
-  var rooms = Rooms {}
-  for cell, exits in @exits {
-    for exit in exits {
-      if exit.to < cell or domains.faces[exit.at] & walls != 0 { continue }
-      if not rooms.merge(u8(cell), exit.to) { fail Contradiction {} }
-    }
+fn joints(width: i16) -> [Joint; 2] {
+  row = 2 * width - 1
+  to_nodes = [1, -1, row, -row]
+  door = Joint {
+    opposite: walls,
+    to_nodes,
+    to_bytes: [-first_cell, -1 - first_cell, width - 1 - first_cell, -width - first_cell],
+    ends: [[first_cell, first_cell + 1], [first_cell + 1 - width, first_cell + width]],
   }
 
-  for cell, exits in @exits {
-    for exit in exits {
-      if exit.to < cell or domains.faces[exit.at] & walls == 0 { continue }
-      if rooms.leader(u8(cell)) == rooms.leader(exit.to) { domains.keep_faces(exit.at, walls) }
-    }
+  wall = Joint {
+    opposite: doors,
+    to_nodes,
+    to_bytes: [width - first_corner, width - 1 - first_corner, row - first_corner, -first_corner],
+    ends: [[first_corner - row, first_corner], [first_corner - width, first_corner + 1 - width]],
+  }
+
+  [door, wall]
+}
+
+// Follows up each door and wall that has been settled since the mark.
+pub fn MazeRules.narrow_since(edit self, edit domains: Domains, mark: Mark) {
+  for since in mark..domains.mark() {
+    change = domains.trail[since]
+    is_new = is_unsettled(change.faces) != is_unsettled(domains.faces[change.at])
+    if is_new and change.at >= header_size { @join(edit domains, change.at, since) }
   }
 }
 
-// A depth-first tour numbers the cells from 1 as it reaches them. The others have 0.
-type Tour { order: [u16; max_cells] = [0; max_cells], visited: u16 = 0 }
+inline fn is_unsettled(faces: Faces) -> Bool { (faces & doors != 0) & (faces & walls != 0) }
 
-// A boundary has to be a door if it's the only way left to some cells. This is Tarjan's search for
-// bridges: it tours what may be reached through the cell, and returns the earliest number that any
-// of that leads back to, other than by the way that it came.
-fn MazeRules.open_bridges(
-  self,
-  edit domains: Domains,
-  edit tour: Tour,
-  cell: CellNumber,
-  from: CellNumber,
-) -> u16 {
-  tour.visited += 1
-  tour.order[cell] = tour.visited
-  var earliest = tour.visited
-  for exit in @exits[cell] {
-    if exit.to == from or domains.faces[exit.at] & doors == 0 { continue }
-    if tour.order[exit.to] != 0 {
-      earliest = min(earliest, tour.order[exit.to])
-      continue
+inline fn MazeRules.join(edit self, edit domains: Domains, at: Int, mark: Mark) {
+  joint = @joints[Int(domains.faces[at] & doors == 0)]
+  ends = joint.ends[Int(@shape.is_below_a_cell(at))]
+  (first, second) = (@leaders[at + ends[0]], @leaders[at + ends[1]])
+  if first == second { return }  // The byte is on the trail twice.
+
+  absorbed = if @sizes[first] < @sizes[second] { first } else { second }
+  kept = first ^ second ^ absorbed
+  var node = absorbed
+  loop {
+    var between: u8 = 0
+    for way in 0..4 {
+      is_between = @leaders[Int(node) + joint.to_nodes[way]] == kept
+      between |= u8(Int(is_between & (Int(node) + joint.to_bytes[way] != at))) << way
     }
 
-    beyond = @open_bridges(edit domains, edit tour, exit.to, from: cell)
-    if beyond > tour.order[cell] { domains.keep_faces(exit.at, doors) }
-    earliest = min(earliest, beyond)
+    while between != 0 {
+      domains.keep_faces(Int(node) + joint.to_bytes[between.trailing_zeros()], joint.opposite)
+      between &= between - 1
+    }
+
+    node = @next[node]
+    if node == absorbed { break }
   }
 
-  earliest
+  @set_leader(absorbed, kept)
+  @next.swap(kept, absorbed)  // This makes one ring of two, or two of one.
+  @sizes[kept] += @sizes[absorbed]
+  @merges.push(Merge { mark: u16(mark), kept, absorbed })
 }
 
-// The groups of cells that doors join, as a union-find. A cell that's its own parent leads a group.
-type Rooms { parents: [CellNumber; max_cells] = separate_cells }
-
-const separate_cells: [CellNumber; max_cells] = number_cells()
-
-fn number_cells() -> [CellNumber; max_cells] {
-  var cells = [u8(0); max_cells]
-  for cell in 0..max_cells { cells[cell] = u8(cell) }
-  cells
-}
-
-fn Rooms.leader(edit self, cell: CellNumber) -> CellNumber {
-  var current = cell
-  while @parents[current] != current {
-    @parents[current] = @parents[@parents[current]]
-    current = @parents[current]
+// Splits the groups that were joined for changes since the mark.
+pub fn MazeRules.undo(edit self, mark: Mark) {
+  while @merges.last() is some(merge) and merge.mark >= mark {
+    @sizes[merge.kept] -= @sizes[merge.absorbed]
+    @next.swap(merge.kept, merge.absorbed)
+    @set_leader(merge.absorbed, merge.absorbed)
+    @merges.pop()
   }
-
-  current
 }
 
-// Returns false if the cells were in one group already.
-fn Rooms.merge(edit self, first: CellNumber, second: CellNumber) -> Bool {
-  kept = @leader(first)
-  absorbed = @leader(second)
-  @parents[absorbed] = kept
-  kept != absorbed
+inline fn MazeRules.set_leader(edit self, ring: Node, leader: Node) {
+  var node = ring
+  loop {
+    @leaders[node] = leader
+    node = @next[node]
+    if node == ring { return }
+  }
 }

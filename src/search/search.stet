@@ -49,7 +49,7 @@ type Search {
 // The budget is the most choices that it may make. The same arguments always give the same answer.
 pub fn find(shape: Shape, seed: u64, budget: Size) -> Found fails OutOfBudget {
   var search = Search.new(shape, seed, budget)
-  while not search.attempt() { search.domains.undo(0) }
+  while not search.attempt() { search.undo(0) }
 
   // The values that are left for a byte differ only in what no rule cares about, such as the tempo.
   var file = List<u8>()
@@ -98,13 +98,18 @@ fn Search.answer(edit self, questions: [Question]) -> Bool {
       @effort.contradictions += 1
       if @effort.contradictions == last_contradiction { return false }
       choice = choices.pop() else return false
-      @domains.undo(choice.mark)
+      @undo(choice.mark)
       next = choice.question
       allowed = choice.chosen.opposite()
     }
   }
 
   true
+}
+
+fn Search.undo(edit self, mark: Mark) {
+  @domains.undo(mark)
+  @maze.undo(mark)
 }
 
 fn Search.spend_choice(edit self) {
@@ -167,7 +172,7 @@ fn Search.any_value(edit self, at: Size) -> u8 {
 fn Search.start(edit self) {
   @shape.narrow_header(edit @domains)
   @jingle.narrow_all(edit @domains)
-  @settle(@domains.mark())
+  @settle(0)
 }
 
 // Narrows a byte, and then all that follows from that. Returns false on a contradiction.
@@ -189,12 +194,13 @@ fn Search.assume(edit self, at: Size, allowed: Answer) -> Bool {
 
 // Takes the three sets of rules in turn, until none has anything to add to the others' work.
 fn Search.settle(edit self, since: Mark) {
-  var mark = since
+  var jingle_mark = since, maze_mark = since
   loop {
-    @jingle.narrow_since(edit @domains, mark)
-    mark = @domains.mark()
+    @jingle.narrow_since(edit @domains, jingle_mark)
+    jingle_mark = @domains.mark()
     @route.narrow(edit @domains)
-    @maze.narrow(edit @domains)
-    if @domains.mark() == mark { return }
+    @maze.narrow_since(edit @domains, maze_mark)
+    maze_mark = @domains.mark()
+    if maze_mark == jingle_mark { return }
   }
 }

@@ -86,6 +86,7 @@ test "the rules and the readers agree on which changes to a byte spoil a file" {
     file[at] ^= u8(rng.below(256))
     if (file[at] ^ good[at]).count_ones() % 2 == 1 { file[at] ^= 0x80 }
 
+    search.undo(0)
     search.domains = pinned(file)
     expect succeeds_at(() => search.start()) == succeeds_at(() => { _ = polyglot.check(file) })
   }

@@ -25,6 +25,10 @@ pub fn Shape.right_of(self, column: Size, row: Size) -> Size {
 // Returns the byte for the boundary between a cell and the one below it.
 pub fn Shape.below(self, column: Size, row: Size) -> Size { @right_of(column, row) + @width - 1 }
 
+pub fn Shape.is_below_a_cell(self, at: Int) -> Bool {
+  u32(at - header_size) % u32(2 * @width - 1) >= @width - 1
+}
+
 pub fn Shape.between(self, from: Cell, to: Cell) -> Size {
   require from.touches(to)
 

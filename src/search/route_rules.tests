@@ -4,7 +4,8 @@ import /src/samples { comb, comb_solution, with_route }
 const comb_shape = Shape { width: 8, height: 7 }
 
 fn narrow_for(steps: Size, edit domains: Domains) {
-  var rules = RouteRules.new(comb_shape, steps)
+  var rules = RouteRules.new(comb_shape)
+  rules.start(edit domains, steps)
   rules.narrow(edit domains)
 }
 

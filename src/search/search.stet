@@ -5,7 +5,7 @@ import ./byte_set { Faces }
 import ./domains { Contradiction, Domains, Mark }
 import ./jingle_rules { JingleRules }
 import ./maze_rules { MazeRules }
-import ./route_rules { RouteRules }
+import ./route_rules { RouteRules, Steps }
 import ./shape { Shape, doors, walls }
 import ./trails
 
@@ -62,7 +62,7 @@ fn Search.new(shape: Shape, seed: u64, budget: Size) -> Search {
     shape,
     domains: Domains.new(),
     maze: MazeRules.new(shape),
-    route: RouteRules.new(shape, 0),
+    route: RouteRules.new(shape),
     jingle: JingleRules.new(shape.file_size()),
     rng: random.new(seed),
     budget,
@@ -74,8 +74,7 @@ fn Search.attempt(edit self) -> Bool {
   @spend_choice()  // The route's length is the first choice.
   @effort.attempts += 1
   steps = @choose_route_length()
-  @route = RouteRules.new(@shape, steps)
-  @start() catch _ { return false }
+  @start(steps) catch _ { return false }
 
   // The route goes first, since it's the hardest to fit in among the others' choices.
   @answer(route_questions(@shape, steps)) and @answer(@remaining_questions())
@@ -110,6 +109,7 @@ fn Search.answer(edit self, questions: [Question]) -> Bool {
 fn Search.undo(edit self, mark: Mark) {
   @domains.undo(mark)
   @maze.undo(mark)
+  @route.undo(mark)
 }
 
 fn Search.spend_choice(edit self) {
@@ -137,7 +137,7 @@ fn route_questions(shape: Shape, steps: Size) -> List<Question> {
 
 // The end of the file has the least room, as the route is written there, so it's settled first.
 fn Search.remaining_questions(edit self) -> List<Question> {
-  wishes = trails.plan(@shape, @route.cells(@domains), @domains, edit @rng)
+  wishes = trails.plan(@shape, @route.cells(), @domains, edit @rng)
   var questions = wishes.map(at => Question { at, aspect: :door })
   for at in reverse shape.header_size..@shape.file_size() {
     questions.extend([Question { at, aspect: :remainder }, Question { at, aspect: :parity }])
@@ -169,9 +169,10 @@ fn Search.any_value(edit self, at: Size) -> u8 {
   values.nth(@rng.below(values.size()))
 }
 
-fn Search.start(edit self) {
+fn Search.start(edit self, steps: Steps) {
   @shape.narrow_header(edit @domains)
   @jingle.narrow_all(edit @domains)
+  @route.start(edit @domains, steps)
   @settle(0)
 }
 
@@ -194,13 +195,16 @@ fn Search.assume(edit self, at: Size, allowed: Answer) -> Bool {
 
 // Takes the three sets of rules in turn, until none has anything to add to the others' work.
 fn Search.settle(edit self, since: Mark) {
+  @route.walk(edit @domains)
   var jingle_mark = since, maze_mark = since
   loop {
     @jingle.narrow_since(edit @domains, jingle_mark)
     jingle_mark = @domains.mark()
-    @route.narrow(edit @domains)
     @maze.narrow_since(edit @domains, maze_mark)
     maze_mark = @domains.mark()
-    if maze_mark == jingle_mark { return }
+
+    // The route's rules cost the most, so they wait until the others have nothing to add.
+    if maze_mark == jingle_mark and not @route.is_settled() { @route.narrow(edit @domains) }
+    if @domains.mark() == jingle_mark { return }
   }
 }

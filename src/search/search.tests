@@ -60,25 +60,24 @@ test "a seed still gives the file that it always has" {
   expect effort[..2] == [69, 0]
 }
 
-// Returns a search for files of the same size and route length as a good one.
+// Returns a search for files of the same size as a good one.
 fn search_like(file: [u8]) -> Search {
   drawn = maze.read(file)
-  var search = Search.new(Shape { width: drawn.width, height: drawn.height }, 0, 0)
-  search.route = RouteRules.new(search.shape, route.read(file).steps())
-  search
+  Search.new(Shape { width: drawn.width, height: drawn.height }, 0, 0)
 }
 
 test "the three sets of rules together never rule out a good file" (side: Side, seed: u64) {
   file = find(Shape { width: side, height: side }, seed, 100_000).file
   var search = search_like(file)
   search.domains = partly_pinned(file, seed)
-  search.start()
+  search.start(route.read(file).steps())
   expect allows(search.domains, file)
 }
 
 test "the rules and the readers agree on which changes to a byte spoil a file" {
   seed = u64(each(0..4))
   good = find(dozen, seed, 100_000).file
+  steps = route.read(good).steps()
   var search = search_like(good), rng = random.new(seed)
   for at in 2..good.size {
     // The parity is kept, since a moved wall would hide what the route and the jingle say.
@@ -88,7 +87,7 @@ test "the rules and the readers agree on which changes to a byte spoil a file" {
 
     search.undo(0)
     search.domains = pinned(file)
-    expect succeeds_at(() => search.start()) == succeeds_at(() => { _ = polyglot.check(file) })
+    expect succeeds_at(() => search.start(steps)) == succeeds_at(() => { _ = polyglot.check(file) })
   }
 }
 

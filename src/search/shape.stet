@@ -39,6 +39,21 @@ pub fn Shape.between(self, from: Cell, to: Cell) -> Size {
   }
 }
 
+pub fn Shape.contains(self, column: Int, row: Int) -> Bool {
+  0 <= column < @width and 0 <= row < @height
+}
+
+// Returns the column and row on each side of a cell, and the byte between if that's in the maze.
+pub inline fn Shape.ways_from(self, cell: Cell) -> [(Int, Int, Int); 4] {
+  (column, row, right) = (cell.column, cell.row, @right_of(cell.column, cell.row))
+  [
+    (column - 1, row, right - 1),
+    (column, row - 1, right - @width),
+    (column + 1, row, right),
+    (column, row + 1, right + @width - 1),
+  ]
+}
+
 pub fn Shape.neighbors(self, cell: Cell) -> List<Cell> {
   var cells = List<Cell>()
   if cell.column > 0 { cells.push(Cell { ..cell, column: cell.column - 1 }) }

@@ -42,18 +42,25 @@ Make is cli.Cli
 
 data GaveUp { seed: u64, budget: Size }
 
+// This is room for all that `make` prints of the largest file.
+const report_bytes = 10_000
+
 // Returns what to print.
 fn run(command: Command) -> Text {
+  var out = ""
+  out.reserve(report_bytes)
   match command {
-    :make(file, options) => make(file.path(), options)
-    :show(file) => describe(polyglot.check(io.read(file.path())))
-    :maze(file) => drawing.draw_maze(maze.read(io.read(file.path())))
-    :route(file) => drawing.draw_route(route.read(io.read(file.path())))
-    :jingle(file) => score.write(jingle.read(io.read(file.path())))
+    :make(file, options) => make(file.path(), options, edit out)
+    :show(file) => describe(polyglot.check(io.read(file.path())), edit out)
+    :maze(file) => drawing.draw_maze(maze.read(io.read(file.path())), edit out)
+    :route(file) => drawing.draw_route(route.read(io.read(file.path())), edit out)
+    :jingle(file) => score.write(jingle.read(io.read(file.path())), edit out)
   }
+
+  out
 }
 
-fn make(path: Path, options: Make) -> Text {
+fn make(path: Path, options: Make, edit out: Text) {
   seed = options.seed else u64(Random.below(1_000_000_000))
   shape = Shape { width: options.width, height: options.height }
   found = search.find(shape, seed, options.budget) catch _ {
@@ -66,20 +73,18 @@ fn make(path: Path, options: Make) -> Text {
 
   choices = found.effort.choices.with_noun("choice", "choices")
   contradictions = found.effort.contradictions.with_noun("contradiction", "contradictions")
-  "{describe(checked)}Seed {seed} took {choices}, and met {contradictions}.\n"
+  describe(checked, edit out)
+  out.add("Seed {seed} took {choices}, and met {contradictions}.\n")
 }
 
-fn describe(found: Polyglot) -> Text {
-  size = "{found.maze.width} by {found.maze.height}"
-  shared = "{found.bytes_shared_by(2)} matter to more than one reader"
-  """
-    A maze of {size}, and its route of {found.route.steps()} steps
-
-    {drawing.draw_solution(found.maze, found.route)}
-    {score.write(found.jingle)}
-    Of {found.reader_counts.size} bytes, {shared}, and {found.bytes_shared_by(3)} to all three.
-
-    """
+fn describe(found: Polyglot, edit out: Text) {
+  out.add("A maze of {found.maze.width} by {found.maze.height}, ")
+  out.add("and its route of {found.route.steps()} steps\n\n")
+  drawing.draw_solution(found.maze, found.route, edit out)
+  out.push('\n')
+  score.write(found.jingle, edit out)
+  out.add("\nOf {found.reader_counts.size} bytes, {found.bytes_shared_by(2)} matter to more than ")
+  out.add("one reader, and {found.bytes_shared_by(3)} to all three.\n")
 }
 
 fn report(exit_code: u8, message: Str) -> u8 {

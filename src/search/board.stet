@@ -1,9 +1,37 @@
 // A set of cells as a bitboard, so that a step is taken from all of them at once.
 import masks
-import /src/grid { Cell, max_side }
+import /src/grid { Coordinate, max_side }
 
 // A set of columns or of rows, with a bit for each.
 pub type Lines = u16
+
+// A cell in one byte, which is its row times 16, plus its column.
+pub data Spot { number: u8 }
+
+pub fn Spot.at(column: Coordinate, row: Coordinate) -> Spot {
+  Spot { number: u8(16 * row + column) }
+}
+
+pub fn Spot.column(self) -> Coordinate { Int(@number % 16) }
+
+pub fn Spot.row(self) -> Coordinate { Int(@number / 16) }
+
+// The ways out of a cell are left, up, right and down, in that order.
+pub type Way = Int where 0 <= it < 4
+
+// A set of ways, with a bit for each.
+pub type Ways = u8 where it < 16
+
+pub fn Spot.step(self, way: Way) -> Spot {
+  Spot { number: u8(Int(@number) + [-1, -16, 1, 16][way]) }
+}
+
+// Returns the way that has this many before it in the set.
+pub fn nth_way(ways: Ways, rank: Int) -> Way {
+  var left: u8 = ways
+  for skipped in 0..3 { left &= left -% u8(Int(skipped < rank)) }
+  left.trailing_zeros()
+}
 
 // Each row has the set of its columns.
 pub data Board { rows: [Lines; max_side] = [0; max_side] }
@@ -21,11 +49,13 @@ pub inline fn Board.crossing(columns: Lines, rows: Lines) -> Board {
   board
 }
 
-pub inline fn Board.add(edit self, cell: Cell) { @rows[cell.row] |= u16(1) << cell.column }
+pub inline fn Board.add(edit self, spot: Spot) { @rows[spot.row()] |= u16(1) << spot.column() }
 
-pub inline fn Board.remove(edit self, cell: Cell) { @rows[cell.row] &= ~(u16(1) << cell.column) }
+pub inline fn Board.remove(edit self, spot: Spot) {
+  @rows[spot.row()] &= ~(u16(1) << spot.column())
+}
 
-pub inline fn Board.has(self, cell: Cell) -> Bool { (@rows[cell.row] >> cell.column) & 1 == 1 }
+pub inline fn Board.has(self, spot: Spot) -> Bool { (@rows[spot.row()] >> spot.column()) & 1 == 1 }
 
 pub inline fn Board.size(self) -> Int { @rows.sum(columns => columns.count_ones()) }
 
@@ -70,4 +100,23 @@ pub inline fn Board.neighbors(self, passages: Passages) -> Board {
   }
 
   next
+}
+
+// Returns the ways that lead from a cell, through the passages, to a cell that isn't avoided.
+pub inline fn Passages.ways_from(self, spot: Spot, avoiding: Board) -> Ways {
+  // Rows wrap around here, which is harmless, as no passage leads down from the last.
+  row = spot.row()
+  (above, below) = ((row + max_side - 1) % max_side, (row + 1) % max_side)
+  columns = [
+    (@right.rows[row] & ~avoiding.rows[row]) <<% 1,
+    @down.rows[above] & ~avoiding.rows[above],
+    @right.rows[row] & ~(avoiding.rows[row] >> 1),
+    @down.rows[row] & ~avoiding.rows[below],
+  ]
+
+  var lanes: u64 = 0
+  for way in 0..4 { lanes |= u64(columns[way]) << (16 * way) }
+
+  // The product gathers the low bit of each lane into its top four bits.
+  u8((((lanes >> spot.column()) & 0x0001_0001_0001_0001) *% 0x1000_2000_4000_8000) >> 60)
 }

@@ -21,3 +21,20 @@ test "a crossing has the columns and rows that made it" (columns: Lines, rows: L
   expect board.used_columns() == if rows == 0 { 0 } else { columns }
   expect board.used_rows() == if columns == 0 { 0 } else { rows }
 }
+
+test "the ways from a cell are those that a step takes" (
+  spot: Spot,
+  open: Passages,
+  avoiding: Board,
+) {
+  var passages = copy open, start = Board {}, stepped = Board {}
+  passages.down.rows[15] = 0
+  for edit columns in passages.right.rows { columns &= 0x7fff }
+  start.add(spot)
+  var expected = start.neighbors(passages)
+  expected.remove_all(avoiding)
+
+  ways = passages.ways_from(spot, avoiding)
+  for rank in 0..ways.count_ones() { stepped.add(spot.step(nth_way(ways, rank))) }
+  expect stepped == expected
+}

@@ -26,7 +26,23 @@ pub type Mark = Size
 // No file can meet the rules, given the choices that have been made.
 pub data Contradiction {}
 
-pub fn Domains.new() -> Domains { Domains {} }
+// A search seldom holds more changes than this. Room that it doesn't use costs no memory.
+const usual_changes = 6000
+
+pub fn Domains.new() -> Domains {
+  var domains = Domains {}
+  domains.trail.reserve(usual_changes)
+  domains
+}
+
+// This and the next empty the trail, so that the sets as they leave them are those of mark 0.
+pub fn Domains.commit(edit self) { @trail.clear() }
+
+pub fn Domains.restart_from(edit self, other: Domains) {
+  @faces = other.faces
+  @remainders = other.remainders
+  @trail.clear()
+}
 
 pub fn Domains.set(self, at: Int) -> ByteSet {
   require 0 <= at < capacity

@@ -45,6 +45,10 @@ pub fn JingleRules.new(file_size: Size) -> JingleRules {
 
 pub fn JingleRules.alike(self, at: Size, value: u8) -> u16 { networks.alike(@network, at, value) }
 
+pub fn JingleRules.is_unsettled(self, at: Size, remainders: u16) -> Bool {
+  networks.is_unsettled(@network, at, remainders)
+}
+
 pub fn JingleRules.narrow_all(self, edit domains: Domains) {
   networks.narrow_all(@network, edit domains)
 }

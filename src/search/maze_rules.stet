@@ -6,7 +6,7 @@
 // of its own, since such a boundary can't be part of any loop of its kind.
 import ./byte_set { Faces }
 import ./domains { Domains, Mark }
-import ./shape { Shape, doors, header_size, walls }
+import ./shape { Shape, doors, header_size, is_unsettled, walls }
 
 // A node is a cell or a corner. A cell's number is that of the byte on its right, plus first_cell,
 // and the corner at its bottom right has the same, plus first_corner. So all four neighbors of a
@@ -39,16 +39,25 @@ pub type MazeRules {
 pub fn MazeRules.new(shape: Shape) -> MazeRules {
   var rules = MazeRules { shape, joints: joints(i16(shape.width)) }
   rules.merges.reserve(shape.file_size())
-  for node in 0..node_count { rules.next[node] = u16(node) }
-  for node in 0..node_count { rules.leaders[node] = u16(min(node, outer_wall)) }
-  rules.sizes[outer_wall] = node_count  // As the largest group, it's never walked.
-  for row in 0..shape.height - 1 {
-    start = first_corner + shape.right_of(0, row)
-    for node in start..start + shape.width - 1 { rules.leaders[node] = u16(node) }
-  }
-
+  rules.restart()
   rules
 }
+
+// Forgets every door and wall.
+pub fn MazeRules.restart(edit self) {
+  @merges.clear()
+  @sizes.fill(1)
+  @sizes[outer_wall] = node_count  // As the largest group, it's never walked.
+  for node in 0..node_count { @next[node] = u16(node) }
+  for node in 0..node_count { @leaders[node] = min(@next[node], outer_wall) }
+  for row in 0..@shape.height - 1 {
+    start = first_corner + @shape.right_of(0, row)
+    for node in start..start + @shape.width - 1 { @leaders[node] = u16(node) }
+  }
+}
+
+// Keeps the groups as they are for good, when the trail is emptied.
+pub fn MazeRules.commit(edit self) { @merges.clear() }
 
 fn joints(width: i16) -> [Joint; 2] {
   row = 2 * width - 1
@@ -78,8 +87,6 @@ pub fn MazeRules.narrow_since(edit self, edit domains: Domains, mark: Mark) {
     if is_new and change.at >= header_size { @join(edit domains, change.at, since) }
   }
 }
-
-inline fn is_unsettled(faces: Faces) -> Bool { (faces & doors != 0) & (faces & walls != 0) }
 
 inline fn MazeRules.join(edit self, edit domains: Domains, at: Int, mark: Mark) {
   joint = @joints[Int(domains.faces[at] & doors == 0)]

@@ -142,6 +142,17 @@ pub inline fn Networks.alike(self, network: Int, at: Int, value: u8) -> u16 {
   }
 }
 
+// Whether the remainders differ in what they mean to a network's rules.
+pub inline fn Networks.is_unsettled(self, network: Int, at: Int, remainders: u16) -> Bool {
+  meanings = match @nodes[@layouts[network].nodes[at]].modulus {
+    1 => 0
+    3 => (remainders | (remainders >> 3) | (remainders >> 6)) & 0b111
+    else => remainders
+  }
+
+  meanings.count_ones() > 1
+}
+
 // Applies every rule, until none has more to take. After that, `narrow_since` is enough.
 pub fn Networks.narrow_all(self, network: Int, edit domains: Domains) {
   for at, number in @layouts[network].nodes { domains.keep_remainders(at, @nodes[number].allowed) }

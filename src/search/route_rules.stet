@@ -3,8 +3,7 @@
 //
 // This is where two formats pull on each other from afar: a waypoint that's written at one end of
 // the file opens a door that may be written at the other.
-import masks
-import ./board { Board, Passages }
+import ./board { Board, Passages, Spot }
 import ./byte_set { Digits }
 import ./domains { Contradiction, Domains, Mark, capacity }
 import /src/grid { Cell, max_side }
@@ -16,7 +15,7 @@ const max_steps = max_side * max_side / 2
 pub type Steps = Int where 1 <= it <= max_steps
 
 // A waypoint's cell, and how many changes had been made when it was settled.
-data Footprint { mark: u16, column: u8, row: u8 }
+data Footprint { mark: u16, spot: Spot }
 
 // The route is settled from the entrance on. The path has that part, and taken has its cells.
 pub type RouteRules {
@@ -55,15 +54,25 @@ pub fn RouteRules.start(edit self, edit domains: Domains, steps: Steps) {
 pub fn RouteRules.undo(edit self, mark: Mark) {
   @is_swept = false
   while @path.last() is some(last) and last.mark > mark {
-    @taken.remove(last.cell())
+    @taken.remove(last.spot)
     @path.pop()
   }
 }
 
-// Returns the cells of the settled part.
-pub fn RouteRules.cells(self) -> List<Cell> { @path.map(footprint => footprint.cell()) }
+// Keeps the path as it is for good, when the trail is emptied.
+pub fn RouteRules.commit(edit self) {
+  for edit footprint in @path { footprint.mark = 0 }
+}
 
-fn Footprint.cell(self) -> Cell { Cell { column: @column, row: @row } }
+// Returns the cells of the settled part, with room for all the others.
+pub fn RouteRules.cells(self) -> List<Spot> {
+  var spots = List<Spot>()
+  spots.reserve(@shape.cell_count())
+  for footprint in @path { spots.push(footprint.spot) }
+  spots
+}
+
+fn Footprint.cell(self) -> Cell { Cell { column: @spot.column(), row: @spot.row() } }
 
 pub fn RouteRules.is_settled(self) -> Bool { @path.size > @steps }
 
@@ -91,8 +100,8 @@ pub fn RouteRules.walk(edit self, edit domains: Domains) {
 
 fn RouteRules.add_to_path(edit self, edit domains: Domains, column: Int, row: Int) {
   @write_cell(edit domains, @path.size, column, row)
-  @path.push(Footprint { mark: u16(domains.mark()), column: u8(column), row: u8(row) })
-  @taken.add(Cell { column, row })
+  @path.push(Footprint { mark: u16(domains.mark()), spot: Spot.at(column, row) })
+  @taken.add(Spot.at(column, row))
   @is_swept = false
 }
 
@@ -116,16 +125,7 @@ pub simd fn RouteRules.narrow(edit self, edit domains: Domains) {
 
 // Brings the passages and the digits up to date, and returns whether they were out of date.
 inline fn RouteRules.read_bytes(edit self, domains: Domains) -> Bool {
-  var passages = Passages {}
-  all_columns = (u32(1) << @shape.width) - 1
-  for row in 0..@shape.height {
-    faces = domains.faces[@shape.right_of(0, row)..][..32]
-    open = masks.bitmask_x32(k => faces[k] & doors != 0)
-    passages.right.rows[row] = u16(open & (all_columns >> 1))
-    passages.down.rows[row] = u16((open >> (@shape.width - 1)) & all_columns)
-  }
-
-  passages.down.rows[@shape.height - 1] = 0
+  passages = @shape.passages(domains)
   var differences: Digits = Digits(Int(passages != @passages))
   @passages = passages
   for at in column_byte(@shape, @steps) - 1..=column_byte(@shape, @path.size) by 16 {
@@ -151,8 +151,8 @@ inline fn RouteRules.read_places(edit self, edit domains: Domains) {
       continue
     }
 
-    if closed.has(cell) { fail Contradiction {} }
-    closed.add(cell)
+    if closed.has(Spot.at(cell.column, cell.row)) { fail Contradiction {} }
+    closed.add(Spot.at(cell.column, cell.row))
     if previous is some(from) {
       if not (from.touches(cell)
           and @shape.contains(max(from.column, cell.column), max(from.row, cell.row))) {
@@ -165,7 +165,7 @@ inline fn RouteRules.read_places(edit self, edit domains: Domains) {
     previous = cell
   }
 
-  tip = @path[@path.size - 1]
+  tip = @path[@path.size - 1].cell()
   @places[@path.size - 1] = Board.crossing(u16(1) << tip.column, u16(1) << tip.row)
   for i in @path.size..=@steps {
     at = column_byte(@shape, i)

@@ -1,8 +1,8 @@
 // The search: it makes a choice, narrows every byte under all three sets of rules, and backtracks
 // on a contradiction.
 import random { Rng }
-import ./byte_set { Faces }
-import ./domains { Contradiction, Domains, Mark }
+import ./byte_set
+import ./domains { Contradiction, Domains, Mark, Position }
 import ./jingle_rules { JingleRules }
 import ./maze_rules { MazeRules }
 import ./route_rules { RouteRules, Steps }
@@ -22,18 +22,12 @@ pub data OutOfBudget { effort: Effort }
 type Aspect = digit | parity | door | remainder
 data Question { at: Size, aspect: Aspect }
 
-// The values that a byte is narrowed to.
-type Answer = faces(Faces) | remainders(u16)
+// A choice keeps some of a byte's faces, or some of its remainders if the question is about those.
+// If it leads nowhere, the byte has to have one of the others.
+data Choice { mark: u16, question: u16, kept: u32 }
 
-fn Answer.opposite(self) -> Answer {
-  match self {
-    :faces(faces) => :faces(~faces)
-    :remainders(remainders) => :remainders(~remainders)
-  }
-}
-
-// If a choice leads nowhere, its byte has to have one of the values that weren't chosen.
-data Choice { mark: Mark, question: Size, chosen: Answer }
+// The route goes first, since it's the hardest to fit in among the others' choices.
+type Stage = route | rest
 
 type Search {
   shape: Shape,
@@ -44,16 +38,32 @@ type Search {
   rng: Rng,
   budget: Size,
   effort: Effort = Effort {},
+  choices: List<Choice> = [],
+
+  // The doors of the false trails.
+  wishes: List<Position> = [],
 }
 
 // The budget is the most choices that it may make. The same arguments always give the same answer.
 pub fn find(shape: Shape, seed: u64, budget: Size) -> Found fails OutOfBudget {
   var search = Search.new(shape, seed, budget)
-  while not search.attempt() { search.undo(0) }
+  search.open() catch _ {
+    panic("the header and the jingle's rules leave room for each other")
+  }
+
+  search.commit()
+  opening = copy search.domains
+  while not search.attempt() {
+    search.domains.restart_from(opening)
+    search.maze.restart()
+  }
 
   // The values that are left for a byte differ only in what no rule cares about, such as the tempo.
-  var file = List<u8>()
-  for at in 0..shape.file_size() { file.push(search.any_value(at)) }
+  file = List.filled_by(shape.file_size(), at => {
+    values = search.domains.set(at).values()
+    values.nth(search.rng.below(values.size()))
+  })
+
   Found { file, effort: search.effort }
 }
 
@@ -69,41 +79,70 @@ fn Search.new(shape: Shape, seed: u64, budget: Size) -> Search {
   }
 }
 
+// Narrows the bytes as every attempt would.
+fn Search.open(edit self) {
+  @choices.reserve(2 * @shape.file_size())
+  @wishes.reserve(@shape.cell_count())
+  @shape.narrow_header(edit @domains)
+  @jingle.narrow_all(edit @domains)
+}
+
 // Returns whether it answered every question.
 fn Search.attempt(edit self) -> Bool {
   @spend_choice()  // The route's length is the first choice.
   @effort.attempts += 1
   steps = @choose_route_length()
   @start(steps) catch _ { return false }
+  if not @answer(:route, 2 * (steps + 1)) { return false }
 
-  // The route goes first, since it's the hardest to fit in among the others' choices.
-  @answer(route_questions(@shape, steps)) and @answer(@remaining_questions())
+  trails.plan(@shape, @route.cells(), @domains, edit @rng, edit @wishes)
+  @answer(:rest, @wishes.size + 2 * (@shape.file_size() - shape.header_size))
 }
 
-// Makes a choice for each question in turn, and backtracks as far as the first of them.
-fn Search.answer(edit self, questions: [Question]) -> Bool {
-  var choices = List<Choice>(), next: Size = 0
+// The route is asked about from its entrance on, and then the doors of the false trails. The end of
+// the file has the least room, as the route is written there, so the rest is settled from there.
+inline fn Search.question(self, stage: Stage, number: Int) -> Question {
+  last = @shape.file_size() - 1
+  if stage == :route { return Question { at: last - number, aspect: :digit } }
+  if @wishes.get(number) is some(at) { return Question { at, aspect: :door } }
+  later = number - @wishes.size
+  Question { at: last - later / 2, aspect: if later % 2 == 0 { :remainder } else { :parity } }
+}
+
+// Makes a choice for each of a stage's questions in turn, and backtracks as far as the first.
+simd fn Search.answer(edit self, stage: Stage, question_count: Size) -> Bool {
+  @commit()
+  var next: Size = 0
   last_contradiction = @effort.contradictions + patience
-  while next < questions.size {
-    chosen = @propose(questions[next]) else {
+  while next < question_count {
+    var question = @question(stage, next)
+    var kept = @propose(question) else {
       next += 1
       continue
     }
 
     @spend_choice()
-    choices.push(Choice { mark: @domains.mark(), question: next, chosen })
-    var allowed = chosen
-    while not @assume(questions[next].at, allowed) {
+    @choices.push(Choice { mark: u16(@domains.mark()), question: u16(next), kept })
+    while not @assume(question, kept) {
       @effort.contradictions += 1
       if @effort.contradictions == last_contradiction { return false }
-      choice = choices.pop() else return false
+      choice = @choices.pop() else return false
       @undo(choice.mark)
       next = choice.question
-      allowed = choice.chosen.opposite()
+      question = @question(stage, next)
+      kept = ~choice.kept
     }
   }
 
   true
+}
+
+// Gives up the means to undo what has been done so far, so that the trail stays short.
+fn Search.commit(edit self) {
+  @choices.clear()
+  @domains.commit()
+  @maze.commit()
+  @route.commit()
 }
 
 fn Search.undo(edit self, mark: Mark) {
@@ -125,64 +164,44 @@ fn Search.choose_route_length(edit self) -> Size {
   shortest + (wanted - shortest).round_down(2)
 }
 
-fn route_questions(shape: Shape, steps: Size) -> List<Question> {
-  var questions = List<Question>()
-  for waypoint in 0..=steps {
-    at = route_rules.column_byte(shape, waypoint)
-    questions.extend([Question { at, aspect: :digit }, Question { at: at - 1, aspect: :digit }])
-  }
-
-  questions
-}
-
-// The end of the file has the least room, as the route is written there, so it's settled first.
-fn Search.remaining_questions(edit self) -> List<Question> {
-  wishes = trails.plan(@shape, @route.cells(), @domains, edit @rng)
-  var questions = wishes.map(at => Question { at, aspect: :door })
-  for at in reverse shape.header_size..@shape.file_size() {
-    questions.extend([Question { at, aspect: :remainder }, Question { at, aspect: :parity }])
-  }
-
-  questions
-}
-
-// Returns the values that give one answer to the question, or none if it has only one answer left.
-// An answer is as likely as the share of the byte's values that it keeps.
-fn Search.propose(edit self, question: Question) -> Answer? {
-  value = @any_value(question.at)
+// Returns what one answer to the question keeps, or none if it has only one answer left. An answer
+// is as likely as the share of the byte's values that it keeps.
+inline fn Search.propose(edit self, question: Question) -> u32? {
   set = @domains.set(question.at)
-  faces = match question.aspect {
-    :digit => byte_set.faces_with(u16(1) << (value % 16))
-    :parity => if value.count_ones() % 2 == 0 { doors } else { walls }
-    :door => if set.faces & doors != 0 { doors } else { walls }
+  values = set.values()
+
+  // A number is drawn even if it isn't needed. Without that, each seed would give another file.
+  rank = @rng.below(values.size())
+  match question.aspect {
+    :digit => {
+      if byte_set.digits_of(set.faces).is_power_of_two() { return none }
+      byte_set.faces_with(u16(1) << (values.nth(rank) % 16))
+    }
+    :door => if shape.is_unsettled(set.faces) { doors } else { none }
+    :parity => {
+      if not shape.is_unsettled(set.faces) { return none }
+      if values.nth(rank).count_ones() % 2 == 0 { doors } else { walls }
+    }
     :remainder => {
-      alike = @jingle.alike(question.at, value)
-      return if set.remainders & ~alike != 0 { :remainders(alike) } else { none }
+      if not @jingle.is_unsettled(question.at, set.remainders) { return none }
+      u32(@jingle.alike(question.at, values.nth(rank)))
     }
   }
-
-  if set.faces & ~faces != 0 { :faces(faces) } else { none }
-}
-
-fn Search.any_value(edit self, at: Size) -> u8 {
-  values = @domains.set(at).values()
-  values.nth(@rng.below(values.size()))
 }
 
 fn Search.start(edit self, steps: Steps) {
-  @shape.narrow_header(edit @domains)
-  @jingle.narrow_all(edit @domains)
   @route.start(edit @domains, steps)
   @settle(0)
 }
 
 // Narrows a byte, and then all that follows from that. Returns false on a contradiction.
-fn Search.assume(edit self, at: Size, allowed: Answer) -> Bool {
+inline fn Search.assume(edit self, question: Question, kept: u32) -> Bool {
   mark = @domains.mark()
   {
-    match allowed {
-      :faces(faces) => @domains.keep_faces(at, faces)
-      :remainders(remainders) => @domains.keep_remainders(at, remainders)
+    if question.aspect == :remainder {
+      @domains.keep_remainders(question.at, u16.wrap(kept))
+    } else {
+      @domains.keep_faces(question.at, kept)
     }
 
     @settle(mark)
@@ -195,7 +214,7 @@ fn Search.assume(edit self, at: Size, allowed: Answer) -> Bool {
 
 // Takes the three sets of rules in turn, until none has anything to add to the others' work.
 fn Search.settle(edit self, since: Mark) {
-  @route.walk(edit @domains)
+  if not @route.is_settled() { @route.walk(edit @domains) }
   var jingle_mark = since, maze_mark = since
   loop {
     @jingle.narrow_since(edit @domains, jingle_mark)

@@ -70,6 +70,7 @@ test "the three sets of rules together never rule out a good file" (side: Side, 
   file = find(Shape { width: side, height: side }, seed, 100_000).file
   var search = search_like(file)
   search.domains = partly_pinned(file, seed)
+  search.open()
   search.start(route.read(file).steps())
   expect allows(search.domains, file)
 }
@@ -85,9 +86,12 @@ test "the rules and the readers agree on which changes to a byte spoil a file" {
     file[at] ^= u8(rng.below(256))
     if (file[at] ^ good[at]).count_ones() % 2 == 1 { file[at] ^= 0x80 }
 
-    search.undo(0)
+    search.maze.restart()
     search.domains = pinned(file)
-    expect succeeds_at(() => search.start(steps)) == succeeds_at(() => { _ = polyglot.check(file) })
+    expect succeeds_at(() => {
+      search.open()
+      search.start(steps)
+    }) == succeeds_at(() => { _ = polyglot.check(file) })
   }
 }
 
@@ -120,12 +124,13 @@ test "it makes as many choices as its budget allows, and no more" (seed: u64) {
 
 // Doors that are chosen one by one leave over a quarter of the cells as dead ends.
 test "false trails are long, so there are few dead ends" {
+  plain_dozen = plain_shape.Shape { width: 12, height: 12 }
   var dead_ends = 0
   for seed in 0..10 {
     drawn = maze.read(find(dozen, u64(seed), 100_000).file)
     for number in 0..144 {
       cell = grid.Cell { column: number % 12, row: number / 12 }
-      dead_ends += Int(dozen.neighbors(cell).count(next => drawn.has_door(cell, next)) == 1)
+      dead_ends += Int(plain_dozen.neighbors(cell).count(next => drawn.has_door(cell, next)) == 1)
     }
   }
 

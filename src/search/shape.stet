@@ -2,6 +2,8 @@
 //
 // The search has its own account of each format, here and in the three modules of rules. It calls
 // nothing of the readers', so a slip on one side is caught by the other.
+import masks
+import ./board { Passages, Spot, Way }
 import ./byte_set { Faces }
 import ./domains { Domains }
 import /src/grid { Cell, Side }
@@ -10,6 +12,9 @@ pub const header_size = 2
 
 pub const doors: Faces = byte_set.even_faces
 pub const walls: Faces = ~doors
+
+// Whether a byte with these faces may still be either a door or a wall.
+pub inline fn is_unsettled(faces: Faces) -> Bool { (faces & doors != 0) & (faces & walls != 0) }
 
 pub data Shape { width: Side, height: Side }
 
@@ -54,13 +59,24 @@ pub inline fn Shape.ways_from(self, cell: Cell) -> [(Int, Int, Int); 4] {
   ]
 }
 
-pub fn Shape.neighbors(self, cell: Cell) -> List<Cell> {
-  var cells = List<Cell>()
-  if cell.column > 0 { cells.push(Cell { ..cell, column: cell.column - 1 }) }
-  if cell.row > 0 { cells.push(Cell { ..cell, row: cell.row - 1 }) }
-  if cell.column + 1 < @width { cells.push(Cell { ..cell, column: cell.column + 1 }) }
-  if cell.row + 1 < @height { cells.push(Cell { ..cell, row: cell.row + 1 }) }
-  cells
+// Returns the byte for the boundary that a way out of a cell crosses.
+pub fn Shape.byte_beside(self, spot: Spot, way: Way) -> Int {
+  @right_of(spot.column(), spot.row()) + [-1, -@width, 0, @width - 1][way]
+}
+
+// Returns the boundaries that may still be doors.
+pub inline fn Shape.passages(self, domains: Domains) -> Passages {
+  var passages = Passages {}
+  all_columns = (u32(1) << @width) - 1
+  for row in 0..@height {
+    faces = domains.faces[@right_of(0, row)..][..32]
+    open = masks.bitmask_x32(k => faces[k] & doors != 0)
+    passages.right.rows[row] = u16(open & (all_columns >> 1))
+    passages.down.rows[row] = u16((open >> (@width - 1)) & all_columns)
+  }
+
+  passages.down.rows[@height - 1] = 0
+  passages
 }
 
 // The maze and the route both find the bottom right cell in the header.

@@ -3,30 +3,34 @@
 // Doors that are chosen one by one make stubs a cell or two deep, which fool nobody. So this digs
 // each trail as far as it will go before it starts another.
 import random { Rng }
-import ./domains { Domains }
-import /src/grid { Cell, max_side }
-import ./shape { Shape, doors }
+import ./board { Board, Spot }
+import ./domains { Domains, Position }
+import ./shape { Shape }
 
-// Returns the bytes of the doors to open, in the order to try them.
-pub fn plan(shape: Shape, route: [Cell], domains: Domains, edit rng: Rng) -> List<Size> {
-  var is_dug = [[false; max_side]; max_side]
-  for cell in route { is_dug[cell.row][cell.column] = true }
+// Sets the wishes to the bytes of the doors to open, in the order to try them.
+pub fn plan(
+  shape: Shape,
+  take route: List<Spot>,
+  domains: Domains,
+  edit rng: Rng,
+  edit wishes: List<Position>,
+) {
+  passages = shape.passages(domains)
+  var dug = Board {}, pending = route
+  for spot in pending { dug.add(spot) }
 
-  var wishes = List<Size>(), pending = copy route
+  wishes.clear()
   rng.shuffle(edit pending)
   while pending.last() is some(tip) {
-    ways_on = shape.neighbors(tip).filter(next => {
-      not is_dug[next.row][next.column] and domains.faces[shape.between(tip, next)] & doors != 0
-    })
-
-    if rng.choice(ways_on) is some(next) {
-      wishes.push(shape.between(tip, next))
-      is_dug[next.row][next.column] = true
-      pending.push(next)
-    } else {
-      _ = pending.pop()
+    ways = passages.ways_from(tip, avoiding: dug)
+    if ways == 0 {
+      pending.pop()
+      continue
     }
-  }
 
-  wishes
+    way = board.nth_way(ways, rng.below(ways.count_ones()))
+    wishes.push(u16(shape.byte_beside(tip, way)))
+    dug.add(tip.step(way))
+    pending.push(tip.step(way))
+  }
 }

@@ -49,6 +49,16 @@ pub inline fn Board.crossing(columns: Lines, rows: Lines) -> Board {
   board
 }
 
+pub inline fn Board.only(spot: Spot) -> Board {
+  Board.crossing(u16(1) << spot.column(), u16(1) << spot.row())
+}
+
+pub inline fn Board.complement(self) -> Board {
+  var others = Board {}
+  for row in 0..max_side { others.rows[row] = ~@rows[row] }
+  others
+}
+
 pub inline fn Board.add(edit self, spot: Spot) { @rows[spot.row()] |= u16(1) << spot.column() }
 
 pub inline fn Board.remove(edit self, spot: Spot) {
@@ -71,13 +81,42 @@ pub inline fn Board.remove_all(edit self, other: Board) {
   for row in 0..max_side { @rows[row] &= ~other.rows[row] }
 }
 
-pub inline fn Board.used_columns(self) -> Lines {
-  var used: Lines = 0
-  for columns in @rows { used |= columns }
-  used
+// Returns the rows, and then the columns, that each of eight boards has cells in. The columns are
+// found by folding the boards in half four times, and each fold puts two vectors into one.
+pub inline fn used_lines(boards: [Board]) -> [Lines; 16] {
+  require boards.size == 8
+
+  var halves = [[Lines(0); 16]; 4], quarters = [[Lines(0); 16]; 2], eighths = [Lines(0); 16]
+  for i in 0..4 { halves[i] = fold<8>(boards[i].rows, boards[i + 4].rows) }
+  for i in 0..2 { quarters[i] = fold<4>(halves[i], halves[i + 2]) }
+  eighths = fold<2>(quarters[0], quarters[1])
+
+  var rows = [Lines(0); 16], lines = [Lines(0); 16]
+  for i in 0..8 {
+    rows[2 * i] = masks.bitmask_x16(row => boards[i].rows[row] != 0)
+  }
+
+  for k in 0..16 {
+    lines[k] = if k % 2 == 0 { rows[k] } else { eighths[k] | eighths[k ^ 1] }
+  }
+
+  lines
 }
 
-pub inline fn Board.used_rows(self) -> Lines { masks.bitmask_x16(row => @rows[row] != 0) }
+// Joins each pair of runs of n lanes into one, and takes those from the two vectors in turn.
+inline fn fold<n>(first: [Lines; 16], second: [Lines; 16]) -> [Lines; 16] {
+  var low = [Lines(0); 16], high = [Lines(0); 16]
+  for k in 0..16 {
+    low[k] = if k & n == 0 { first[k] } else { second[k ^ n] }
+  }
+
+  for k in 0..16 {
+    high[k] = if k & n == 0 { first[k ^ n] } else { second[k] }
+  }
+
+  for k in 0..16 { low[k] |= high[k] }
+  low
+}
 
 // Returns the cells that are one step from any of these, through the passages.
 pub inline fn Board.neighbors(self, passages: Passages) -> Board {

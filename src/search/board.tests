@@ -18,8 +18,21 @@ test "a step from every cell at once is a step from each" (board: Board, passage
 test "a crossing has the columns and rows that made it" (columns: Lines, rows: Lines) {
   board = Board.crossing(columns, rows)
   expect board.size() == columns.count_ones() * rows.count_ones()
-  expect board.used_columns() == if rows == 0 { 0 } else { columns }
-  expect board.used_rows() == if columns == 0 { 0 } else { rows }
+  lines = used_lines([board; 8])
+  expect lines[1] == if rows == 0 { 0 } else { columns }
+  expect lines[0] == if columns == 0 { 0 } else { rows }
+}
+
+test "each board of a block has its own rows and columns" (boards: [Board; 8]) {
+  for i, board in boards {
+    var rows: Lines = 0, columns: Lines = 0
+    for row, cells in board.rows {
+      rows |= u16(Int(cells != 0)) << row
+      columns |= cells
+    }
+
+    expect used_lines(boards)[2 * i..2 * i + 2] == [rows, columns]
+  }
 }
 
 test "the ways from a cell are those that a step takes" (

@@ -3,10 +3,11 @@
 //
 // This is where two formats pull on each other from afar: a waypoint that's written at one end of
 // the file opens a door that may be written at the other.
+import masks
 import ./board { Board, Passages, Spot }
 import ./byte_set { Digits }
-import ./domains { Contradiction, Domains, Mark, capacity }
-import /src/grid { Cell, max_side }
+import ./domains { Contradiction, Domains, Mark }
+import /src/grid { max_side }
 import ./shape { Shape, doors }
 
 // A route visits half of the cells at most.
@@ -17,6 +18,16 @@ pub type Steps = Int where 1 <= it <= max_steps
 // A waypoint's cell, and how many changes had been made when it was settled.
 data Footprint { mark: u16, spot: Spot }
 
+// A waypoint that's settled, though it's past the end of the path.
+data Landmark { number: u8, spot: Spot }
+
+// The waypoints past the path are numbered from the exit, which is the order of their bytes. They
+// are read and written in blocks.
+const block_size = 8
+const block_count = max_steps / block_size + 1
+
+type Block = Int where 0 <= it < block_count
+
 // The route is settled from the entrance on. The path has that part, and taken has its cells.
 pub type RouteRules {
   shape: Shape,
@@ -24,22 +35,28 @@ pub type RouteRules {
   path: List<Footprint> = [],
   taken: Board = Board {},
 
-  // If is_swept, a sweep has nothing to add while the bytes give these passages and digits.
-  is_swept: Bool = false,
+  // What the bytes allowed when they were last read: at least every passage that's still open, and
+  // each waypoint's rows and then its columns.
   passages: Passages = Passages {},
-  digits: [Digits; capacity] = [0; capacity],
+  digits: [Digits; 2 * block_size * block_count] = [0; 2 * block_size * block_count],
 
-  // The cells where each waypoint may be. It's scratch space for a sweep.
-  places: [Board; max_steps + 1] = [Board {}; max_steps + 1],
+  // If another sweep of those would add nothing, this is the mark at which the last one ended.
+  swept_at: Mark? = none,
+
+  // These are scratch space for a sweep. The places are the cells where each waypoint may be.
+  landmarks: List<Landmark> = [],
+  places: [Board; block_size * block_count] = [Board {}; block_size * block_count],
 }
 
 pub fn RouteRules.new(shape: Shape) -> RouteRules {
   var rules = RouteRules { shape }
   rules.path.reserve(max_steps + 1)
+  rules.landmarks.reserve(max_steps + 1)
   rules
 }
 
-// Returns the byte for a waypoint's column. The one before it is for the row.
+// Returns the byte for a waypoint's column, counting from the entrance. The one before it is for
+// the row.
 pub fn column_byte(shape: Shape, waypoint: Int) -> Int { shape.file_size() - 1 - 2 * waypoint }
 
 // Begins a route of this many steps, by settling its two ends.
@@ -47,21 +64,26 @@ pub fn RouteRules.start(edit self, edit domains: Domains, steps: Steps) {
   @steps = steps
   @path.clear()
   @taken = Board {}
-  @write_cell(edit domains, steps, @shape.width - 1, @shape.height - 1)
-  @add_to_path(edit domains, 0, 0)
+  @passages = @shape.passages(domains)
+  @write_spot(edit domains, steps, Spot.at(@shape.width - 1, @shape.height - 1))
+  @add_to_path(edit domains, Spot.at(0, 0))
 }
 
-pub fn RouteRules.undo(edit self, mark: Mark) {
-  @is_swept = false
-  while @path.last() is some(last) and last.mark > mark {
+// Call this when the domains have been undone to the mark.
+pub fn RouteRules.undo(edit self, domains: Domains) {
+  while @path.last() is some(last) and last.mark > domains.mark() {
     @taken.remove(last.spot)
     @path.pop()
   }
+
+  @swept_at = none
+  if not @is_settled() { @passages = @shape.passages(domains) }
 }
 
 // Keeps the path as it is for good, when the trail is emptied.
 pub fn RouteRules.commit(edit self) {
   for edit footprint in @path { footprint.mark = 0 }
+  @swept_at = none
 }
 
 // Returns the cells of the settled part, with room for all the others.
@@ -72,150 +94,160 @@ pub fn RouteRules.cells(self) -> List<Spot> {
   spots
 }
 
-fn Footprint.cell(self) -> Cell { Cell { column: @spot.column(), row: @spot.row() } }
-
 pub fn RouteRules.is_settled(self) -> Bool { @path.size > @steps }
 
-// Extends the path for as long as it has only one way to go. It's much quicker than a sweep.
-pub fn RouteRules.walk(edit self, edit domains: Domains) {
-  while not @is_settled() {
-    tip = @path[@path.size - 1].cell()
-    at = column_byte(@shape, @path.size)
-    (columns, rows) = (domains.digits(at), domains.digits(at - 1))
-    var ways = 0, way = (0, 0, 0)
-    for (column, row, door) in @shape.ways_from(tip) {
-      if not @shape.contains(column, row) { continue }
-      is_open = ((columns >> column) & (rows >> row) & ~(@taken.rows[row] >> column) & 1 == 1)
-        & (domains.faces[door] & doors != 0)
-      ways += Int(is_open)
-      way = if is_open { (column, row, door) } else { way }
-    }
+fn RouteRules.tip(self) -> Spot { @path[@path.size - 1].spot }
 
+// Extends the path for as long as it has only one way to go. It's much quicker than a sweep.
+pub simd fn RouteRules.walk(edit self, edit domains: Domains) {
+  while not @is_settled() {
+    at = column_byte(@shape, @path.size)
+    var closed = Board.crossing(domains.digits(at), domains.digits(at - 1)).complement()
+    closed.add_all(@taken)
+    ways = @passages.ways_from(@tip(), avoiding: closed)
     if ways == 0 { fail Contradiction {} }
-    if ways > 1 { return }
-    domains.keep_faces(way.2, doors)
-    @add_to_path(edit domains, way.0, way.1)
+    if not ways.is_power_of_two() { return }
+    domains.keep_faces(@shape.byte_beside(@tip(), ways.trailing_zeros()), doors)
+    @add_to_path(edit domains, @tip().step(ways.trailing_zeros()))
   }
 }
 
-fn RouteRules.add_to_path(edit self, edit domains: Domains, column: Int, row: Int) {
-  @write_cell(edit domains, @path.size, column, row)
-  @path.push(Footprint { mark: u16(domains.mark()), spot: Spot.at(column, row) })
-  @taken.add(Spot.at(column, row))
-  @is_swept = false
+inline fn RouteRules.add_to_path(edit self, edit domains: Domains, spot: Spot) {
+  @write_spot(edit domains, @path.size, spot)
+  @path.push(Footprint { mark: u16(domains.mark()), spot })
+  @taken.add(spot)
+  @swept_at = none
 }
 
-fn RouteRules.write_cell(self, edit domains: Domains, waypoint: Int, column: Int, row: Int) {
+inline fn RouteRules.write_spot(self, edit domains: Domains, waypoint: Int, spot: Spot) {
   at = column_byte(@shape, waypoint)
-  domains.keep_faces(at, byte_set.faces_with(u16(1) << column))
-  domains.keep_faces(at - 1, byte_set.faces_with(u16(1) << row))
+  domains.keep_faces(at, byte_set.faces_with(u16(1) << spot.column()))
+  domains.keep_faces(at - 1, byte_set.faces_with(u16(1) << spot.row()))
 }
 
 // Narrows all the waypoints that are past the path. Call it until it changes nothing.
 pub simd fn RouteRules.narrow(edit self, edit domains: Domains) {
+  if @is_settled() or @swept_at == domains.mark() { return }
+  has_news = @read_bytes(domains)
+  if @swept_at is not none and not has_news { return }
+
+  mark = domains.mark()
   @walk(edit domains)
   if @is_settled() { return }
-  has_news = @read_bytes(domains)
-  if @is_swept and not has_news { return }
+  count = Steps(@steps + 1 - @path.size)
+  @find_places(edit domains, count)
+  is_current = domains.mark() == mark
 
-  @read_places(edit domains)
-  @sweep()
-  @write_places(edit domains)
+  @sweep(count)
+  is_final = @write_places(edit domains, count)
+  @swept_at = if is_current and is_final { domains.mark() } else { none }
 }
+
+inline fn RouteRules.first_byte(self) -> Int { column_byte(@shape, @steps) - 1 }
 
 // Brings the passages and the digits up to date, and returns whether they were out of date.
 inline fn RouteRules.read_bytes(edit self, domains: Domains) -> Bool {
   passages = @shape.passages(domains)
-  var differences: Digits = Digits(Int(passages != @passages))
+  var differences: [Digits; 16] = [0; 16]
+  first_byte = @first_byte()
+  for block in 0..=(@steps - @path.size) / block_size {
+    faces = domains.faces[first_byte + 16 * block..][..16]
+    var digits: [Digits; 16] = [0; 16]
+    for k in 0..16 { digits[k] = byte_set.digits_of(faces[k]) }
+    for k in 0..16 { differences[k] |= digits[k] ^ @digits[16 * block + k] }
+    for k in 0..16 { @digits[16 * block + k] = digits[k] }
+  }
+
+  has_news = passages != @passages or masks.bitmask_x16(k => differences[k] != 0) != 0
   @passages = passages
-  for at in column_byte(@shape, @steps) - 1..=column_byte(@shape, @path.size) by 16 {
-    faces = domains.faces[at..at + 16]
-    edit digits = @digits[at..at + 16]
-    for k in 0..16 {
-      now = byte_set.digits_of(faces[k])
-      differences |= digits[k] ^ now
-      digits[k] = now
-    }
-  }
-
-  differences != 0
+  has_news
 }
 
-// A cell that one waypoint has settled on is closed to all the others, and two in a row need a
-// door.
-inline fn RouteRules.read_places(edit self, edit domains: Domains) {
-  var closed = copy @taken, previous: Cell? = none
-  for i in @path.size..=@steps {
-    cell = @settled_cell(i) else {
-      previous = none
-      continue
-    }
-
-    if closed.has(Spot.at(cell.column, cell.row)) { fail Contradiction {} }
-    closed.add(Spot.at(cell.column, cell.row))
-    if previous is some(from) {
-      if not (from.touches(cell)
-          and @shape.contains(max(from.column, cell.column), max(from.row, cell.row))) {
-        fail Contradiction {}
-      }
-
-      domains.keep_faces(@shape.between(from, cell), doors)
-    }
-
-    previous = cell
-  }
-
-  tip = @path[@path.size - 1].cell()
-  @places[@path.size - 1] = Board.crossing(u16(1) << tip.column, u16(1) << tip.row)
-  for i in @path.size..=@steps {
-    at = column_byte(@shape, i)
-    var place = Board.crossing(@digits[at], @digits[at - 1])
-    if @settled_cell(i) is none { place.remove_all(closed) }
-    @places[i] = place
-  }
+// Returns a bit for each of a block's bytes that's in one of the first waypoints.
+inline fn bytes_among(count: Steps, block: Block) -> u16 {
+  u16((u32(1) << (2 * (count - block_size * block)).clamp(0, 16)) - 1)
 }
 
-inline fn RouteRules.settled_cell(self, waypoint: Int) -> Cell? {
-  at = column_byte(@shape, waypoint)
-  (columns, rows) = (@digits[at], @digits[at - 1])
-  if (columns & (columns -% 1)) | (rows & (rows -% 1)) != 0 { return none }
-  Cell { column: columns.trailing_zeros(), row: rows.trailing_zeros() }
+// A cell that one waypoint has settled on is closed to all the others.
+inline fn RouteRules.find_places(edit self, edit domains: Domains, count: Steps) {
+  @landmarks.clear()
+  for block in 0..=(count - 1) / block_size {
+    digits = @digits[16 * block..][..16]
+    single = masks.bitmask_x16(k => digits[k] & (digits[k] -% 1) == 0) & bytes_among(count, block)
+    var settled = single & (single >> 1) & 0x5555
+    while settled != 0 {
+      k = settled.trailing_zeros()
+      spot = Spot.at(digits[k + 1].trailing_zeros(), digits[k].trailing_zeros())
+      @landmarks.push(Landmark { number: u8(block_size * block + k / 2), spot })
+      settled &= settled - 1
+    }
+  }
+
+  var closed = copy @taken
+  for landmark in @landmarks {
+    if closed.has(landmark.spot) { fail Contradiction {} }
+    closed.add(landmark.spot)
+  }
+
+  for number in 0..count {
+    var place = Board.crossing(@digits[2 * number + 1], @digits[2 * number])
+    place.remove_all(closed)
+    @places[number] = place
+  }
+
+  @landmarks.push(Landmark { number: u8(count), spot: @tip() })
+  for i, landmark in @landmarks {
+    @places[landmark.number] = Board.only(landmark.spot)
+
+    // Two in a row need a door between them.
+    if @landmarks.get(i + 1) is some(next) and next.number == landmark.number + 1 {
+      others = Board.only(next.spot).complement()
+      ways = @passages.ways_from(landmark.spot, avoiding: others)
+      if ways == 0 { fail Contradiction {} }
+      domains.keep_faces(@shape.byte_beside(landmark.spot, ways.trailing_zeros()), doors)
+    }
+  }
 }
 
 // A waypoint has to be a step from the one before it, and a step from the one after. The two
 // directions are swept in one loop, so that neither waits for its own last step.
-inline fn RouteRules.sweep(edit self) {
-  (first, passages) = (@path.size - 1, @passages)
-  edit places = @places[first..@steps + 1]
-  var ahead = places[0], behind = places[places.size - 1]
-  for i in 1..places.size {
-    ahead = ahead.neighbors(passages)
-    ahead.intersect(places[i])
-    places[i] = ahead
+inline fn RouteRules.sweep(edit self, count: Steps) {
+  passages = copy @passages
+  var from_exit = @places[0], from_tip = @places[count]
+  for i in 1..=count {
+    from_exit = from_exit.neighbors(passages)
+    from_exit.intersect(@places[i])
+    @places[i] = from_exit
 
-    behind = behind.neighbors(passages)
-    behind.intersect(places[places.size - 1 - i])
-    places[places.size - 1 - i] = behind
+    from_tip = from_tip.neighbors(passages)
+    from_tip.intersect(@places[count - i])
+    @places[count - i] = from_tip
   }
 }
 
-inline fn RouteRules.write_places(edit self, edit domains: Domains) {
+// Returns false if what it wrote may have closed a passage or settled a waypoint.
+inline fn RouteRules.write_places(edit self, edit domains: Domains, count: Steps) -> Bool {
   // A sweep lets a route pace to and fro, so see that it has a cell for each waypoint.
   var within_reach = Board {}
-  for place in @places[@path.size..@steps + 1] { within_reach.add_all(place) }
-  if within_reach.size() <= @steps - @path.size { fail Contradiction {} }
+  for place in @places[..count] { within_reach.add_all(place) }
+  if within_reach.size() < count { fail Contradiction {} }
 
-  @is_swept = true
-  for i in @path.size..=@steps {
-    at = column_byte(@shape, i)
-    @write_digits(edit domains, at, @places[i].used_columns())
-    @write_digits(edit domains, at - 1, @places[i].used_rows())
+  first_byte = @first_byte()
+  var is_final = true
+  for block in 0..=(count - 1) / block_size {
+    used = board.used_lines(@places[block_size * block..][..block_size])
+    var changed =
+      masks.bitmask_x16(k => used[k] != @digits[16 * block + k]) & bytes_among(count, block)
+    while changed != 0 {
+      k = changed.trailing_zeros()
+      at = first_byte + 16 * block + k
+      had_door = domains.faces[at] & doors != 0
+      domains.keep_faces(at, byte_set.faces_with(used[k]))
+      @digits[16 * block + k] = used[k]
+      is_final &= (had_door == (domains.faces[at] & doors != 0)) & (used[k] & (used[k] -% 1) != 0)
+      changed &= changed - 1
+    }
   }
-}
 
-inline fn RouteRules.write_digits(edit self, edit domains: Domains, at: Int, digits: Digits) {
-  if digits == @digits[at] { return }
-  domains.keep_faces(at, byte_set.faces_with(digits))
-  @digits[at] = digits
-  if digits.is_power_of_two() { @is_swept = false }  // This may have settled a waypoint.
+  is_final
 }

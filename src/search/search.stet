@@ -148,7 +148,7 @@ fn Search.commit(edit self) {
 fn Search.undo(edit self, mark: Mark) {
   @domains.undo(mark)
   @maze.undo(mark)
-  @route.undo(mark)
+  @route.undo(@domains)
 }
 
 fn Search.spend_choice(edit self) {

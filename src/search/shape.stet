@@ -6,7 +6,7 @@ import masks
 import ./board { Passages, Spot, Way }
 import ./byte_set { Faces }
 import ./domains { Domains }
-import /src/grid { Cell, Side }
+import /src/grid { Side }
 
 pub const header_size = 2
 
@@ -32,31 +32,6 @@ pub fn Shape.below(self, column: Size, row: Size) -> Size { @right_of(column, ro
 
 pub fn Shape.is_below_a_cell(self, at: Int) -> Bool {
   u32(at - header_size) % u32(2 * @width - 1) >= @width - 1
-}
-
-pub fn Shape.between(self, from: Cell, to: Cell) -> Size {
-  require from.touches(to)
-
-  if from.row == to.row {
-    @right_of(min(from.column, to.column), from.row)
-  } else {
-    @below(from.column, min(from.row, to.row))
-  }
-}
-
-pub fn Shape.contains(self, column: Int, row: Int) -> Bool {
-  0 <= column < @width and 0 <= row < @height
-}
-
-// Returns the column and row on each side of a cell, and the byte between if that's in the maze.
-pub inline fn Shape.ways_from(self, cell: Cell) -> [(Int, Int, Int); 4] {
-  (column, row, right) = (cell.column, cell.row, @right_of(cell.column, cell.row))
-  [
-    (column - 1, row, right - 1),
-    (column, row - 1, right - @width),
-    (column + 1, row, right),
-    (column, row + 1, right + @width - 1),
-  ]
 }
 
 // Returns the byte for the boundary that a way out of a cell crosses.

@@ -81,9 +81,11 @@ pub inline fn Board.remove_all(edit self, other: Board) {
   for row in 0..max_side { @rows[row] &= ~other.rows[row] }
 }
 
-// Returns the rows, and then the columns, that each of eight boards has cells in. The columns are
-// found by folding the boards in half four times, and each fold puts two vectors into one.
-pub inline fn used_lines(boards: [Board]) -> [Lines; 16] {
+pub inline fn Board.used_rows(self) -> Lines { masks.bitmask_x16(row => @rows[row] != 0) }
+
+// Returns the columns that each of eight boards has cells in, twice over. It folds the boards in
+// half four times, and each of the first three folds puts two vectors into one.
+pub inline fn used_columns(boards: [Board]) -> [Lines; 16] {
   require boards.size == 8
 
   var halves = [[Lines(0); 16]; 4], quarters = [[Lines(0); 16]; 2], eighths = [Lines(0); 16]
@@ -91,16 +93,9 @@ pub inline fn used_lines(boards: [Board]) -> [Lines; 16] {
   for i in 0..2 { quarters[i] = fold<4>(halves[i], halves[i + 2]) }
   eighths = fold<2>(quarters[0], quarters[1])
 
-  var rows = [Lines(0); 16], lines = [Lines(0); 16]
-  for i in 0..8 {
-    rows[2 * i] = masks.bitmask_x16(row => boards[i].rows[row] != 0)
-  }
-
-  for k in 0..16 {
-    lines[k] = if k % 2 == 0 { rows[k] } else { eighths[k] | eighths[k ^ 1] }
-  }
-
-  lines
+  var columns = [Lines(0); 16]
+  for k in 0..16 { columns[k] = eighths[k] | eighths[k ^ 1] }
+  columns
 }
 
 // Joins each pair of runs of n lanes into one, and takes those from the two vectors in turn.

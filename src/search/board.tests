@@ -18,9 +18,8 @@ test "a step from every cell at once is a step from each" (board: Board, passage
 test "a crossing has the columns and rows that made it" (columns: Lines, rows: Lines) {
   board = Board.crossing(columns, rows)
   expect board.size() == columns.count_ones() * rows.count_ones()
-  lines = used_lines([board; 8])
-  expect lines[1] == if rows == 0 { 0 } else { columns }
-  expect lines[0] == if columns == 0 { 0 } else { rows }
+  expect used_columns([board; 8])[0] == if rows == 0 { 0 } else { columns }
+  expect board.used_rows() == if columns == 0 { 0 } else { rows }
 }
 
 test "each board of a block has its own rows and columns" (boards: [Board; 8]) {
@@ -31,7 +30,8 @@ test "each board of a block has its own rows and columns" (boards: [Board; 8]) {
       columns |= cells
     }
 
-    expect used_lines(boards)[2 * i..2 * i + 2] == [rows, columns]
+    expect board.used_rows() == rows
+    expect used_columns(boards)[2 * i..2 * i + 2] == [columns, columns]
   }
 }
 

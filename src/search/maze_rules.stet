@@ -90,7 +90,7 @@ pub fn MazeRules.narrow_since(edit self, edit domains: Domains, mark: Mark) {
 
 inline fn MazeRules.join(edit self, edit domains: Domains, at: Int, mark: Mark) {
   joint = @joints[Int(domains.faces[at] & doors == 0)]
-  ends = joint.ends[Int(@shape.is_below_a_cell(at))]
+  ends = joint.ends[Int(@shape.cell_before(at).1)]
   (first, second) = (@leaders[at + ends[0]], @leaders[at + ends[1]])
   if first == second { return }  // The byte is on the trail twice.
 

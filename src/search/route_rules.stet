@@ -8,7 +8,7 @@ import ./board { Board, Passages, Spot }
 import ./byte_set { Digits }
 import ./domains { Contradiction, Domains, Mark }
 import /src/grid { max_side }
-import ./shape { Shape, doors }
+import ./shape { Shape, doors, header_size }
 
 // A route visits half of the cells at most.
 const max_steps = max_side * max_side / 2
@@ -25,6 +25,7 @@ data Landmark { number: u8, spot: Spot }
 // are read and written in blocks.
 const block_size = 8
 const block_count = max_steps / block_size + 1
+const max_bytes = 2 * block_size * block_count
 
 type Block = Int where 0 <= it < block_count
 
@@ -35,16 +36,17 @@ pub type RouteRules {
   path: List<Footprint> = [],
   taken: Board = Board {},
 
-  // What the bytes allowed when they were last read: at least every passage that's still open, and
-  // each waypoint's rows and then its columns.
+  // What the bytes allowed as of a mark: the passages, and each waypoint's rows and columns.
+  read_until: Mark = 0,
   passages: Passages = Passages {},
-  digits: [Digits; 2 * block_size * block_count] = [0; 2 * block_size * block_count],
+  digits: [Digits; max_bytes] = [0; max_bytes],
 
-  // If another sweep of those would add nothing, this is the mark at which the last one ended.
-  swept_at: Mark? = none,
+  // Whether another sweep of those would add nothing.
+  is_swept: Bool = false,
 
   // These are scratch space for a sweep. The places are the cells where each waypoint may be.
   landmarks: List<Landmark> = [],
+  used: [Digits; max_bytes] = [0; max_bytes],
   places: [Board; block_size * block_count] = [Board {}; block_size * block_count],
 }
 
@@ -64,9 +66,9 @@ pub fn RouteRules.start(edit self, edit domains: Domains, steps: Steps) {
   @steps = steps
   @path.clear()
   @taken = Board {}
-  @passages = @shape.passages(domains)
   @write_spot(edit domains, steps, Spot.at(@shape.width - 1, @shape.height - 1))
   @add_to_path(edit domains, Spot.at(0, 0))
+  @read_all(domains)
 }
 
 // Call this when the domains have been undone to the mark.
@@ -76,14 +78,13 @@ pub fn RouteRules.undo(edit self, domains: Domains) {
     @path.pop()
   }
 
-  @swept_at = none
-  if not @is_settled() { @passages = @shape.passages(domains) }
+  if not @is_settled() { @read_all(domains) }
 }
 
-// Keeps the path as it is for good, when the trail is emptied.
+// Keeps the path as it is for good, when the trail is emptied after `narrow` has ended.
 pub fn RouteRules.commit(edit self) {
   for edit footprint in @path { footprint.mark = 0 }
-  @swept_at = none
+  @read_until = 0
 }
 
 // Returns the cells of the settled part, with room for all the others.
@@ -116,7 +117,7 @@ inline fn RouteRules.add_to_path(edit self, edit domains: Domains, spot: Spot) {
   @write_spot(edit domains, @path.size, spot)
   @path.push(Footprint { mark: u16(domains.mark()), spot })
   @taken.add(spot)
-  @swept_at = none
+  @is_swept = false
 }
 
 inline fn RouteRules.write_spot(self, edit domains: Domains, waypoint: Int, spot: Spot) {
@@ -127,40 +128,54 @@ inline fn RouteRules.write_spot(self, edit domains: Domains, waypoint: Int, spot
 
 // Narrows all the waypoints that are past the path. Call it until it changes nothing.
 pub simd fn RouteRules.narrow(edit self, edit domains: Domains) {
-  if @is_settled() or @swept_at == domains.mark() { return }
-  has_news = @read_bytes(domains)
-  if @swept_at is not none and not has_news { return }
-
-  mark = domains.mark()
+  if @is_settled() { return }
+  @read_changes(domains)
+  if @is_swept { return }
   @walk(edit domains)
   if @is_settled() { return }
+
   count = Steps(@steps + 1 - @path.size)
   @find_places(edit domains, count)
-  is_current = domains.mark() == mark
-
   @sweep(count)
-  is_final = @write_places(edit domains, count)
-  @swept_at = if is_current and is_final { domains.mark() } else { none }
+  @write_places(edit domains, count)
 }
 
 inline fn RouteRules.first_byte(self) -> Int { column_byte(@shape, @steps) - 1 }
 
-// Brings the passages and the digits up to date, and returns whether they were out of date.
-inline fn RouteRules.read_bytes(edit self, domains: Domains) -> Bool {
-  passages = @shape.passages(domains)
-  var differences: [Digits; 16] = [0; 16]
+simd fn RouteRules.read_all(edit self, domains: Domains) {
+  @passages = @shape.passages(domains)
   first_byte = @first_byte()
   for block in 0..=(@steps - @path.size) / block_size {
     faces = domains.faces[first_byte + 16 * block..][..16]
-    var digits: [Digits; 16] = [0; 16]
-    for k in 0..16 { digits[k] = byte_set.digits_of(faces[k]) }
-    for k in 0..16 { differences[k] |= digits[k] ^ @digits[16 * block + k] }
-    for k in 0..16 { @digits[16 * block + k] = digits[k] }
+    for k in 0..16 { @digits[16 * block + k] = byte_set.digits_of(faces[k]) }
   }
 
-  has_news = passages != @passages or masks.bitmask_x16(k => differences[k] != 0) != 0
-  @passages = passages
-  has_news
+  @read_until = domains.mark()
+  @is_swept = false
+}
+
+inline fn RouteRules.read_changes(edit self, domains: Domains) {
+  first_byte = @first_byte()
+  end = 2 * (@steps + 1 - @path.size)
+  for change in domains.trail[@read_until..] {
+    faces = domains.faces[change.at]
+    if (faces & doors == 0) & (change.faces & doors != 0) { @close_passage(change.at) }
+    k = Int(change.at) - first_byte
+    if 0 <= k < end and @digits[k] != byte_set.digits_of(faces) {
+      @digits[k] = byte_set.digits_of(faces)
+      @is_swept = false
+    }
+  }
+
+  @read_until = domains.mark()
+}
+
+inline fn RouteRules.close_passage(edit self, at: Int) {
+  if at < header_size { return }
+  (spot, is_below) = @shape.cell_before(at)
+  edit open = if is_below { @passages.down } else { @passages.right }
+  open.remove(spot)
+  @is_swept = false
 }
 
 // Returns a bit for each of a block's bytes that's in one of the first waypoints.
@@ -225,29 +240,40 @@ inline fn RouteRules.sweep(edit self, count: Steps) {
   }
 }
 
-// Returns false if what it wrote may have closed a passage or settled a waypoint.
-inline fn RouteRules.write_places(edit self, edit domains: Domains, count: Steps) -> Bool {
+inline fn RouteRules.write_places(edit self, edit domains: Domains, count: Steps) {
   // A sweep lets a route pace to and fro, so see that it has a cell for each waypoint.
   var within_reach = Board {}
-  for place in @places[..count] { within_reach.add_all(place) }
+  for number in 0..count {
+    within_reach.add_all(@places[number])
+    @used[2 * number] = @places[number].used_rows()
+  }
+
   if within_reach.size() < count { fail Contradiction {} }
 
   first_byte = @first_byte()
-  var is_final = true
+  var is_read = @read_until == domains.mark(), may_have_settled = false
   for block in 0..=(count - 1) / block_size {
-    used = board.used_lines(@places[block_size * block..][..block_size])
-    var changed =
-      masks.bitmask_x16(k => used[k] != @digits[16 * block + k]) & bytes_among(count, block)
+    edit used = @used[16 * block..][..16]
+    columns = board.used_columns(@places[block_size * block..][..block_size])
+    for k in 0..16 {
+      used[k] = if k % 2 == 0 { used[k] } else { columns[k] }
+    }
+
+    edit digits = @digits[16 * block..][..16]
+    var changed = masks.bitmask_x16(k => used[k] != digits[k]) & bytes_among(count, block)
+    may_have_settled |= changed & masks.bitmask_x16(k => used[k] & (used[k] -% 1) == 0) != 0
     while changed != 0 {
       k = changed.trailing_zeros()
       at = first_byte + 16 * block + k
       had_door = domains.faces[at] & doors != 0
       domains.keep_faces(at, byte_set.faces_with(used[k]))
-      @digits[16 * block + k] = used[k]
-      is_final &= (had_door == (domains.faces[at] & doors != 0)) & (used[k] & (used[k] -% 1) != 0)
+      is_read &= had_door == (domains.faces[at] & doors != 0)
+      digits[k] = used[k]
       changed &= changed - 1
     }
   }
 
-  is_final
+  // There's no need to read these changes back, unless one of them made a wall.
+  if is_read { @read_until = domains.mark() }
+  @is_swept = not may_have_settled
 }

@@ -30,8 +30,12 @@ pub fn Shape.right_of(self, column: Size, row: Size) -> Size {
 // Returns the byte for the boundary between a cell and the one below it.
 pub fn Shape.below(self, column: Size, row: Size) -> Size { @right_of(column, row) + @width - 1 }
 
-pub fn Shape.is_below_a_cell(self, at: Int) -> Bool {
-  u32(at - header_size) % u32(2 * @width - 1) >= @width - 1
+// Returns the cell that's above a boundary or to its left, and whether the boundary is below it.
+pub inline fn Shape.cell_before(self, at: Int) -> (Spot, Bool) {
+  (offset, row_size) = (u32(at - header_size), u32(2 * @width - 1))
+  (row, place) = (Int(offset / row_size), Int(offset % row_size))
+  is_below = place >= @width - 1
+  (Spot.at(place - (@width - 1) * Int(is_below), row), is_below)
 }
 
 // Returns the byte for the boundary that a way out of a cell crosses.

@@ -23,8 +23,9 @@ pub type Domains {
 // A point to undo to, which is how many changes had been made by then.
 pub type Mark = Size
 
-// No file can meet the rules, given the choices that have been made.
-pub data Contradiction {}
+// No file can meet the rules, given the choices that have been made. It may name the byte that has
+// no value left.
+pub data Contradiction { emptied: Position? = none }
 
 // A search seldom holds more changes than this. Room that it doesn't use costs no memory.
 const usual_changes = 6000
@@ -73,7 +74,7 @@ pub inline fn Domains.keep_faces(edit self, at: Int, allowed: Faces) fails Contr
   claim @follows(old self)
 
   faces = @faces[at] & allowed
-  if faces == 0 { fail Contradiction {} }
+  if faces == 0 { fail Contradiction { emptied: u16(at) } }
   if faces != @faces[at] { @replace(at, @set(at).with_faces(allowed)) }
 }
 
@@ -85,7 +86,7 @@ pub inline fn Domains.keep_remainders(edit self, at: Int, allowed: u16) fails Co
   claim @follows(old self)
 
   remainders = @remainders[at] & allowed
-  if remainders == 0 { fail Contradiction {} }
+  if remainders == 0 { fail Contradiction { emptied: u16(at) } }
   if remainders != @remainders[at] { @replace(at, @set(at).with_remainders(allowed)) }
 }
 

@@ -12,14 +12,14 @@ test "undo restores what a full copy would" (steps: List<Step>) {
           domains.keep_faces(at, allowed)
           model[at] = model[at].with_faces(allowed)
         } else {
-          expect domains.keep_faces(at, allowed) fails Contradiction {}
+          expect domains.keep_faces(at, allowed) fails Contradiction { emptied: some(_) }
         }
       }
       :remainders(at, allowed) => if model[at].with_remainders(allowed).values().size() > 0 {
         domains.keep_remainders(at, allowed)
         model[at] = model[at].with_remainders(allowed)
       } else {
-        expect domains.keep_remainders(at, allowed) fails Contradiction {}
+        expect domains.keep_remainders(at, allowed) fails Contradiction { emptied: some(_) }
       }
       :choose => copies.push((domains.mark(), model))
       :undo => if copies.pop() is some((mark, sets)) {

@@ -49,6 +49,8 @@ pub fn JingleRules.is_unsettled(self, at: Size, remainders: u16) -> Bool {
   networks.is_unsettled(@network, at, remainders)
 }
 
+pub fn JingleRules.link_count(self, at: Size) -> Int { networks.link_count(@network, at) }
+
 pub fn JingleRules.narrow_all(self, edit domains: Domains) {
   networks.narrow_all(@network, edit domains)
 }

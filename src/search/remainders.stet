@@ -153,6 +153,10 @@ pub inline fn Networks.is_unsettled(self, network: Int, at: Int, remainders: u16
   meanings.count_ones() > 1
 }
 
+pub inline fn Networks.link_count(self, network: Int, at: Int) -> Int {
+  @nodes[@layouts[network].nodes[at]].link_count
+}
+
 // Applies every rule, until none has more to take. After that, `narrow_since` is enough.
 pub fn Networks.narrow_all(self, network: Int, edit domains: Domains) {
   for at, number in @layouts[network].nodes { domains.keep_remainders(at, @nodes[number].allowed) }

@@ -251,7 +251,7 @@ inline fn RouteRules.write_places(edit self, edit domains: Domains, count: Steps
   if within_reach.size() < count { fail Contradiction {} }
 
   first_byte = @first_byte()
-  var is_read = @read_until == domains.mark(), may_have_settled = false
+  var is_read = @read_until == domains.mark(), has_settled = false
   for block in 0..=(count - 1) / block_size {
     edit used = @used[16 * block..][..16]
     columns = board.used_columns(@places[block_size * block..][..block_size])
@@ -261,7 +261,8 @@ inline fn RouteRules.write_places(edit self, edit domains: Domains, count: Steps
 
     edit digits = @digits[16 * block..][..16]
     var changed = masks.bitmask_x16(k => used[k] != digits[k]) & bytes_among(count, block)
-    may_have_settled |= changed & masks.bitmask_x16(k => used[k] & (used[k] -% 1) == 0) != 0
+    single = masks.bitmask_x16(k => used[k] & (used[k] -% 1) == 0)
+    has_settled |= single & (single >> 1) & (changed | (changed >> 1)) & 0x5555 != 0
     while changed != 0 {
       k = changed.trailing_zeros()
       at = first_byte + 16 * block + k
@@ -275,5 +276,5 @@ inline fn RouteRules.write_places(edit self, edit domains: Domains, count: Steps
 
   // There's no need to read these changes back, unless one of them made a wall.
   if is_read { @read_until = domains.mark() }
-  @is_swept = not may_have_settled
+  @is_swept = not has_settled
 }

@@ -24,7 +24,7 @@ test "a waypoint is kept within reach of both ends" {
 
 test "a route that's too short, or has the wrong parity, is a contradiction" {
   var domains = Domains.new()
-  expect narrow_for(each(11, 12, 14), edit domains) fails Contradiction {}
+  expect narrow_for(each(11, 12, 14), edit domains) fails Contradiction { .. }
 }
 
 test "a wall steers the route, and the route opens a door" {
@@ -42,7 +42,7 @@ test "a route that has more steps left than cells to take them in is a contradic
 
   for column in 1..8 { domains.keep_faces(comb_shape.below(column, 5), ~doors) }
 
-  expect narrow_for(15, edit domains) fails Contradiction {}
+  expect narrow_for(15, edit domains) fails Contradiction { .. }
 }
 
 test "a route that fits the bytes so far is never ruled out" (seed: u64) {

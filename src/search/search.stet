@@ -2,6 +2,7 @@
 // on a contradiction.
 import random { Rng }
 import ./byte_set
+import ./dead_ends { DeadEnds }
 import ./domains { Contradiction, Domains, Mark, Position }
 import ./jingle_rules { JingleRules }
 import ./maze_rules { MazeRules }
@@ -39,6 +40,7 @@ type Search {
   budget: Size,
   effort: Effort = Effort {},
   choices: List<Choice> = [],
+  dead_ends: DeadEnds = DeadEnds.new(),
 
   // The doors of the false trails.
   wishes: List<Position> = [],
@@ -140,6 +142,7 @@ simd fn Search.answer(edit self, stage: Stage, question_count: Size) -> Bool {
 // Gives up the means to undo what has been done so far, so that the trail stays short.
 fn Search.commit(edit self) {
   @choices.clear()
+  @dead_ends.clear()
   @domains.commit()
   @maze.commit()
   @route.commit()
@@ -191,7 +194,8 @@ inline fn Search.propose(edit self, question: Question) -> u32? {
 
 fn Search.start(edit self, steps: Steps) {
   @route.start(edit @domains, steps)
-  @settle(0)
+  @route.walk(edit @domains)
+  @settle(0, 0)
 }
 
 // Narrows a byte, and then all that follows from that. Returns false on a contradiction.
@@ -204,7 +208,13 @@ inline fn Search.assume(edit self, question: Question, kept: u32) -> Bool {
       @domains.keep_faces(question.at, kept)
     }
 
-    @settle(mark)
+    if question.aspect == :digit {
+      @route.walk(edit @domains)
+      @settle(mark, mark)
+    } else {
+      @follow_jingle(question.at, mark)
+      @settle(@domains.mark(), mark)
+    }
   } catch Contradiction(_) {
     return false
   }
@@ -212,10 +222,23 @@ inline fn Search.assume(edit self, question: Question, kept: u32) -> Bool {
   true
 }
 
-// Takes the three sets of rules in turn, until none has anything to add to the others' work.
-fn Search.settle(edit self, since: Mark) {
-  if not @route.is_settled() { @route.walk(edit @domains) }
-  var jingle_mark = since, maze_mark = since
+// Follows up the one change since the mark under the jingle's rules, unless it's known to fail.
+inline fn Search.follow_jingle(edit self, at: Size, mark: Mark) {
+  if @dead_ends.foresee(@domains, at) { fail Contradiction {} }
+  since = @domains.mark()
+  @jingle.narrow_since(edit @domains, mark) catch e {
+    if e.emptied is some(emptied) {
+      @dead_ends.learn(edit @domains, @jingle, u16(at), since, emptied)
+    }
+
+    fail e
+  }
+}
+
+// Takes the three sets of rules in turn, until none has anything to add to the others' work. The
+// marks say how far the jingle's and the maze's have followed the trail.
+fn Search.settle(edit self, jingle_since: Mark, maze_since: Mark) {
+  var jingle_mark = jingle_since, maze_mark = maze_since
   loop {
     @jingle.narrow_since(edit @domains, jingle_mark)
     jingle_mark = @domains.mark()

@@ -1,0 +1,56 @@
+import random
+import ./domains { Contradiction }
+
+// Narrows a new file by the last dead end's premises, and by nothing else.
+fn meet_last_premises(dead_ends: DeadEnds, jingle: JingleRules) {
+  last = dead_ends.known[dead_ends.known.size - 1]
+  var domains = Domains.new()
+  for premise in dead_ends.premises[last.start..last.end] {
+    domains.keep_remainders(premise.at, premise.remainders)
+  }
+
+  jingle.narrow_all(edit domains)
+}
+
+// Expects all that's foreseen to be a contradiction, and returns how many were.
+fn count_foreseen(seed: u64) -> Int {
+  var rng = random.new(seed), dead_ends = DeadEnds.new(), domains = Domains.new()
+  jingle = JingleRules.new(170)
+  jingle.narrow_all(edit domains)
+
+  // Narrowings are tried and undone, and only a few are kept, so that the same ones come up again.
+  var foreseen = 0
+  for _ in 0..6000 {
+    (at, mark) = (rng.between(35, 100), domains.mark())
+    domains.keep_remainders(at, u16.wrap(rng.next())) catch _ { continue }
+    is_foreseen = dead_ends.foresee(domains, at)
+    foreseen += Int(is_foreseen)
+
+    since = domains.mark()
+    jingle.narrow_since(edit domains, mark) catch e {
+      if not is_foreseen and e.emptied is some(emptied) {
+        dead_ends.learn(edit domains, jingle, u16(at), since, emptied)
+        expect dead_ends.foresee(domains, at)
+        expect meet_last_premises(dead_ends, jingle) fails Contradiction { .. }
+      }
+
+      domains.undo(mark)
+      continue
+    }
+
+    expect not is_foreseen
+    if not rng.chance(0.05) { domains.undo(mark) }
+    if rng.chance(0.005) {
+      domains.undo(0)
+      jingle.narrow_all(edit domains)
+    }
+  }
+
+  foreseen
+}
+
+test "what it foresees is always a contradiction" (seed: u64) { _ = count_foreseen(seed) }
+
+test "it does foresee those that come up again" {
+  expect List.filled_by(40, seed => count_foreseen(u64(seed))).sum() > 100
+}

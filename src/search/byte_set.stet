@@ -44,6 +44,10 @@ pub fn ByteSet.has(self, value: u8) -> Bool {
 
 // Returns a tight set's values that have one of the faces, as a tight set.
 pub inline fn ByteSet.with_faces(self, allowed: Faces) -> ByteSet {
+  claim every value: u8 {
+    result.has(value) == (@has(value) and face_of(value) & allowed != 0)
+  }
+
   faces = @faces & allowed
   possible = remainders_by_faces[0][faces & 0xff]
     | remainders_by_faces[1][(faces >> 8) & 0xff]
@@ -54,6 +58,10 @@ pub inline fn ByteSet.with_faces(self, allowed: Faces) -> ByteSet {
 
 // Returns a tight set's values that have one of the remainders, as a tight set.
 pub inline fn ByteSet.with_remainders(self, allowed: u16) -> ByteSet {
+  claim every value: u8 {
+    result.has(value) == (@has(value) and remainders_of(value) & @remainders & allowed != 0)
+  }
+
   remainders = @remainders & allowed
   possible = faces_by_remainders[0][remainders & 0x7f] | faces_by_remainders[1][remainders >> 7]
   ByteSet { faces: @faces & possible, remainders }

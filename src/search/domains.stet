@@ -71,6 +71,8 @@ pub inline fn Domains.keep_faces(edit self, at: Int, allowed: Faces) fails Contr
 
   claim fails == ((old self).faces[at] & allowed == 0)
   claim if fails { identical(self, old self) }
+  claim if succeeds and @mark() > old @mark() { @set(at) == (old self).set(at).with_faces(allowed) }
+  claim if succeeds { @faces[at] == (old self).faces[at] & allowed }
   claim @follows(old self)
 
   faces = @faces[at] & allowed
@@ -83,6 +85,11 @@ pub inline fn Domains.keep_remainders(edit self, at: Int, allowed: u16) fails Co
 
   claim fails == ((old self).remainders[at] & allowed == 0)
   claim if fails { identical(self, old self) }
+  claim if succeeds and @mark() > old @mark() {
+    @set(at) == (old self).set(at).with_remainders(allowed)
+  }
+
+  claim if succeeds { @remainders[at] == (old self).remainders[at] & allowed }
   claim @follows(old self)
 
   remainders = @remainders[at] & allowed

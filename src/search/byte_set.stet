@@ -26,6 +26,10 @@ pub const anything = ByteSet {}
 // The faces of the values that have an even number of 1 bits.
 pub const even_faces: Faces = 0x6996_9669
 
+claim every value: u8 {
+  (face_of(value) & even_faces != 0) == (value.count_ones() % 2 == 0)
+}
+
 fn face_of(value: u8) -> Faces {
   u32(1) << (Int(value % 16) + 16 * ((value / 16).count_ones() % 2))
 }
@@ -34,7 +38,13 @@ pub fn remainders_of(value: u8) -> Remainders {
   (u16(1) << (value % 9)) | (u16(512) << (value % 5))
 }
 
-pub fn faces_with(digits: Digits) -> Faces { u32(digits) * 0x1_0001 }
+pub fn faces_with(digits: Digits) -> Faces {
+  claim every value: u8 {
+    (face_of(value) & result != 0) == ((digits >> (value % 16)) & 1 == 1)
+  }
+
+  u32(digits) * 0x1_0001
+}
 
 pub fn digits_of(faces: Faces) -> Digits { u16.wrap(faces | (faces >> 16)) }
 

@@ -20,3 +20,4 @@
 - A choice, which the budget counts, is a guess at what one byte means to one format, or at the
   route's length. Trying the other values after a contradiction costs nothing more.
 - `make` writes its file whole or not at all, and before it prints anything.
+- Tuning doesn't change what a seed gives: its file, or its counts of choices and contradictions.

@@ -9,8 +9,8 @@ import ./jingle_rules { JingleRules }
 // A byte has no remainders but these.
 data Premise { at: Position, remainders: Remainders }
 
-// No jingle meets all of a dead end's premises. The first is about the byte whose narrowing led to
-// it, and `end` is where they stop in the list.
+// No jingle meets all of a dead end's premises, which run from start to end in their list. It's
+// filed under the byte whose narrowing led to it.
 data DeadEnd { at: Position, start: u16, end: u16 }
 
 pub type DeadEnds { known: List<DeadEnd> = [], premises: List<Premise> = [] }

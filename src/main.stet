@@ -61,6 +61,11 @@ fn run(command: Command) -> Text {
 }
 
 fn make(path: Path, options: Make, edit out: Text) {
+  // It searches once, on the budget that it was given, and says so just when that ran out.
+  claim search.find.calls.size <= 1
+  claim before search.find(_, _, budget) { budget == options.budget }
+  claim (fails GaveUp) == (search.find failed _)
+
   seed = options.seed else u64(Random.below(1_000_000_000))
   shape = Shape { width: options.width, height: options.height }
   found = search.find(shape, seed, options.budget) catch _ {

@@ -48,6 +48,18 @@ type Search {
 
 // The budget is the most choices that it may make. The same arguments always give the same answer.
 pub fn find(shape: Shape, seed: u64, budget: Size) -> Found fails OutOfBudget {
+  // It keeps to its budget, and gives up only once that's spent.
+  claim if succeeds { result.effort.choices <= budget }
+  claim if fails spent { spent.effort.choices == budget }
+
+  // The count is honest: it has one for each route's length, and one for each guess at a byte.
+  claim if succeeds { result.effort.choices == guesses_made() }
+  claim if fails spent { spent.effort.choices == guesses_made() }
+
+  // Backtracking is free, but it can't run away: each contradiction uses up a choice.
+  claim if succeeds { result.effort.contradictions <= budget }
+  claim if fails spent { spent.effort.contradictions <= budget }
+
   var search = Search.new(shape, seed, budget)
   search.open() catch _ {
     panic("the header and the jingle's rules leave room for each other")
@@ -56,6 +68,9 @@ pub fn find(shape: Shape, seed: u64, budget: Size) -> Found fails OutOfBudget {
   search.commit()
   opening = copy search.domains
   while not search.attempt() {
+    invariant search.budget == budget and search.effort.choices == guesses_made()
+    invariant search.effort.contradictions <= search.effort.choices <= budget
+
     search.domains.restart_from(opening)
     search.maze.restart()
   }
@@ -67,6 +82,10 @@ pub fn find(shape: Shape, seed: u64, budget: Size) -> Found fails OutOfBudget {
   })
 
   Found { file, effort: search.effort }
+}
+
+spec fn guesses_made() -> Int {
+  Search.choose_route_length.calls.size + Search.choose.calls.size
 }
 
 fn Search.new(shape: Shape, seed: u64, budget: Size) -> Search {
@@ -90,7 +109,14 @@ fn Search.open(edit self) {
 }
 
 // Returns whether it answered every question.
-fn Search.attempt(edit self) -> Bool {
+fn Search.attempt(edit self) -> Bool fails OutOfBudget {
+  proved require @effort.contradictions <= @effort.choices <= @budget
+  claim @budget == old @budget and @effort.contradictions <= @effort.choices <= @budget
+  claim if succeeds { @effort.choices == old @effort.choices + guesses_made() }
+  claim if fails spent {
+    spent.effort == @effort and @budget == @effort.choices == old @effort.choices + guesses_made()
+  }
+
   @spend_choice()  // The route's length is the first choice.
   @effort.attempts += 1
   steps = @choose_route_length()
@@ -112,11 +138,26 @@ inline fn Search.question(self, stage: Stage, number: Int) -> Question {
 }
 
 // Makes a choice for each of a stage's questions in turn, and backtracks as far as the first.
-simd fn Search.answer(edit self, stage: Stage, question_count: Size) -> Bool {
+simd fn Search.answer(edit self, stage: Stage, question_count: Size) -> Bool fails OutOfBudget {
+  proved require @effort.contradictions < @effort.choices <= @budget
+  claim @budget == old @budget and @effort.contradictions <= @effort.choices <= @budget
+  claim if succeeds and result { @effort.contradictions < @effort.choices }
+  claim if succeeds {
+    @effort.choices == old @effort.choices + Search.choose.calls.size
+  }
+
+  claim if fails spent {
+    spent.effort == @effort
+      and @budget == @effort.choices == old @effort.choices + Search.choose.calls.size
+  }
+
   @commit()
   var next: Size = 0
   last_contradiction = @effort.contradictions + patience
   while next < question_count {
+    invariant @effort.contradictions + @choices.size < @effort.choices <= @budget
+    invariant @effort.choices == old @effort.choices + Search.choose.calls.size
+
     var question = @question(stage, next)
     var kept = @propose(question) else {
       next += 1
@@ -124,8 +165,11 @@ simd fn Search.answer(edit self, stage: Stage, question_count: Size) -> Bool {
     }
 
     @spend_choice()
-    @choices.push(Choice { mark: u16(@domains.mark()), question: u16(next), kept })
+    @choose(next, kept)
     while not @assume(question, kept) {
+      invariant @effort.contradictions + @choices.size < @effort.choices <= @budget
+      invariant @effort.choices == old @effort.choices + Search.choose.calls.size
+
       @effort.contradictions += 1
       if @effort.contradictions == last_contradiction { return false }
       choice = @choices.pop() else return false
@@ -137,6 +181,11 @@ simd fn Search.answer(edit self, stage: Stage, question_count: Size) -> Bool {
   }
 
   true
+}
+
+// Notes a guess, so that it can be undone.
+inline fn Search.choose(edit self, question: Size, kept: u32) {
+  @choices.push(Choice { mark: u16(@domains.mark()), question: u16(question), kept })
 }
 
 // Gives up the means to undo what has been done so far, so that the trail stays short.

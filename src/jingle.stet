@@ -1,6 +1,10 @@
 // The jingle reader. FORMATS.md describes the format.
 must not panic
 
+part proofs/jingle
+
+import ./formats/jingle as format
+
 const header_size = 2
 const beat_size = 8
 const bar_size = 1 + 4 * beat_size
@@ -53,7 +57,17 @@ Flaw is Shown {
 }
 
 pub fn read(file: [u8]) -> Jingle fails Flaw {
+  // It accepts just the files that follow the music's rules, and gives the notes that they spell.
+  claim succeeds == format.is_jingle(file)
+  claim if succeeds { result.is_spelled_by(file) }
+
   jingle = decode(file)
+  prove every bar in 0..jingle.bars.size {
+    (jingle.broken_rule(bar) is none) == format.is_good_bar(file, bar)
+  } by {
+    judges_bar(jingle, file, bar)
+  }
+
   if jingle.ending is not Notes { lead: 7, harmony: 2 | 4, bass: 0 } { fail :no_victory }
   for bar in 0..jingle.bars.size {
     if jingle.broken_rule(bar) is some(rule) { fail :breaks(rule, bar) }
@@ -62,18 +76,54 @@ pub fn read(file: [u8]) -> Jingle fails Flaw {
   jingle
 }
 
+pub spec fn Jingle.is_spelled_by(self, file: [u8]) -> Bool {
+  @key == [MajorKey.c, :d, :e_flat, :f, :g, :a, :b_flat][format.byte(file, 0) % 7]
+    and @tempo == 120 + format.byte(file, 1) / 4
+    and @bars.size == format.bar_count(file)
+    and @ending.is_at(file, format.ending_start(file))
+    and every i, bar in @bars { bar.is_at(file, format.bar_start(i)) }
+}
+
+// These three say that the file spells a part of the jingle, from this byte on.
+spec fn Bar.is_at(self, file: [u8], at: Int) -> Bool {
+  @chord == [Chord.one, :two, :four, :five, :six][format.byte(file, at) % 5]
+    and every count in 0..4 { @beats[count].is_at(file, at + 1 + 8 * count) }
+}
+
+spec fn Beat.is_at(self, file: [u8], at: Int) -> Bool {
+  drums = [Drum.kick, :snare, :hi_hat]
+  @notes.is_at(file, at)
+    and @drum == drums[format.drum(file, at + 3)]
+    and (@off_beat.lead else 8) == format.note(file, at + 4)
+    and (@off_beat.harmony else 8) == format.note(file, at + 5)
+    and (@off_beat.bass else 8) == format.note(file, at + 6)
+    and @off_beat.drum == drums[format.drum(file, at + 7)]
+}
+
+spec fn Notes.is_at(self, file: [u8], at: Int) -> Bool {
+  @lead == format.note(file, at)
+    and @harmony == format.note(file, at + 1)
+    and @bass == format.note(file, at + 2)
+}
+
 // Whether the byte is in the header, a bar or the final chord.
 pub fn Jingle.reads(self, at: Size) -> Bool {
   at < header_size + @bars.size * bar_size + ending_size
 }
 
 fn decode(file: [u8]) -> Jingle fails Flaw {
+  claim if succeeds { result.is_spelled_by(file) and result.bars.size >= 2 }
+  claim if format.is_jingle(file) { succeeds }
+
   bar_count = (file.size - header_size - ending_size) / bar_size
   if bar_count < min_bars { fail :too_short }
 
   var bars = List<Bar>()
   for bar in 0..bar_count {
+    invariant bars.size == bar and every i, done in bars { done.is_at(file, format.bar_start(i)) }
+
     start = header_size + bar * bar_size
+    proof decodes_bar(file, bar)
     bars.push(decode_bar(file[start..start + bar_size]) else fail :breaks(:beats, bar))
   }
 

@@ -1,0 +1,54 @@
+// The lemmas that tie the jingle reader to its format.
+part of jingle
+
+proof fn decodes_beat(file: [u8], at: Size, bytes: [u8]) {
+  require 8 <= bytes.size <= 33, every i in 0..8 { bytes[i] == format.byte(file, at + i) }
+  claim if decode_beat(bytes) is some(beat) {
+    beat.is_at(file, at)
+  } else {
+    format.note(file, at) == 8 or format.note(file, at + 1) == 8 or format.note(file, at + 2) == 8
+  }
+}
+
+proof fn decodes_bar(file: [u8], bar: Size) {
+  require file.size <= 1 << 48, bar < format.bar_count(file)
+
+  spec start = format.bar_start(bar)
+  spec bytes = file[start..start + bar_size]
+  claim if decode_bar(bytes) is some(decoded) {
+    decoded.is_at(file, start)
+  } else {
+    not format.is_good_bar(file, bar)
+  }
+
+  decodes_beat(file, start + 1, bytes[1..])
+  decodes_beat(file, start + 9, bytes[9..])
+  decodes_beat(file, start + 17, bytes[17..])
+  decodes_beat(file, start + 25, bytes[25..])
+  prove if format.is_good_bar(file, bar) {
+    format.is_good_beat(file, bar, 0)
+      and format.is_good_beat(file, bar, 1)
+      and format.is_good_beat(file, bar, 2)
+      and format.is_good_beat(file, bar, 3)
+  }
+}
+
+proof fn judges_chord(notes: Notes, chord: Chord, file: [u8], at: Int, count: Int) {
+  require notes.is_at(file, at), count >= 0
+  claim fits_chord(notes, chord, count == 0) == format.is_in_chord(file, at, Int(chord), count) by {
+    cases chord
+  }
+}
+
+proof fn judges_bar(jingle: Jingle, file: [u8], at: Size) {
+  require jingle.is_spelled_by(file), at < jingle.bars.size
+  claim (jingle.broken_rule(at) is none) == format.is_good_bar(file, at)
+
+  spec bar = jingle.bars[at]
+  prove every count in 0..4 {
+    fits_chord(bar.beats[count].notes, bar.chord, count == 0)
+      == format.is_in_chord(file, format.beat_start(at, count), format.chord(file, at), count)
+  } by {
+    judges_chord(bar.beats[count].notes, bar.chord, file, format.beat_start(at, count), count)
+  }
+}

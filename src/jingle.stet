@@ -3,6 +3,7 @@ must not panic
 
 part proofs/jingle
 
+import ./formats/damage
 import ./formats/jingle as format
 
 const header_size = 2
@@ -60,6 +61,7 @@ pub fn read(file: [u8]) -> Jingle fails Flaw {
   // It accepts just the files that follow the music's rules, and gives the notes that they spell.
   claim succeeds == format.is_jingle(file)
   claim if succeeds { result.is_spelled_by(file) }
+  claim terminates
 
   jingle = decode(file)
   prove every bar in 0..jingle.bars.size {
@@ -109,6 +111,32 @@ spec fn Notes.is_at(self, file: [u8], at: Int) -> Bool {
 // Whether the byte is in the header, a bar or the final chord.
 pub fn Jingle.reads(self, at: Size) -> Bool {
   at < header_size + @bars.size * bar_size + ending_size
+}
+
+// Whether flipping one of the byte's bits makes the reader refuse the file, or read something else.
+pub spec fn Jingle.depends_on(self, file: [u8], at: Int) -> Bool {
+  require 0 <= at < file.size <= 1 << 48
+
+  any bit in 0..8 {
+    not (read(damage.flipped(file, at, bit)) returns other and other == self)
+  }
+}
+
+// `reads` names just the bytes that matter.
+pub proof fn reads_what_matters(jingle: Jingle, file: [u8], at: Size) {
+  require at < file.size <= 1 << 48, format.is_jingle(file), jingle.is_spelled_by(file)
+  claim jingle.reads(at) == jingle.depends_on(file, at)
+
+  if jingle.reads(at) {
+    damage.changes_every_reading(file[at])
+    notices_change(jingle, file, damage.flipped(file, at, damage.telling_bit), at)
+  } else {
+    prove every bit in 0..8 {
+      read(damage.flipped(file, at, bit)) returns other and other == jingle
+    } by {
+      ignores_the_rest(jingle, file, damage.flipped(file, at, bit))
+    }
+  }
 }
 
 fn decode(file: [u8]) -> Jingle fails Flaw {

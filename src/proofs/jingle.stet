@@ -52,3 +52,57 @@ proof fn judges_bar(jingle: Jingle, file: [u8], at: Size) {
     judges_chord(bar.beats[count].notes, bar.chord, file, format.beat_start(at, count), count)
   }
 }
+
+proof fn notices_change(jingle: Jingle, file: [u8], other: [u8], at: Size) {
+  require jingle.is_spelled_by(file), at < format.ending_start(file) + 3, other.size == file.size
+  require (format.byte(other, at) - format.byte(file, at)).abs() == 4
+  claim not jingle.is_spelled_by(other)
+
+  if 2 <= at < format.ending_start(file) {
+    spec bar = (at - 2) / 33
+    spec start = format.bar_start(bar)
+    prove jingle.bars[bar].is_at(file, start)
+    if at > start {
+      spec count = (at - start - 1) / 8
+      beat_notices_change(jingle.bars[bar].beats[count], file, other, start + 1 + 8 * count, at)
+    }
+
+    prove not jingle.bars[bar].is_at(other, start)
+  }
+}
+
+proof fn beat_notices_change(beat: Beat, file: [u8], other: [u8], start: Int, at: Int) {
+  require beat.is_at(file, start), start <= at < start + 8
+  require (format.byte(other, at) - format.byte(file, at)).abs() == 4
+  claim not beat.is_at(other, start) by { cases at - start }
+}
+
+proof fn ignores_the_rest(jingle: Jingle, file: [u8], other: [u8]) {
+  require format.is_jingle(file), jingle.is_spelled_by(file), other.size == file.size <= 1 << 48
+  require every at in 0..format.ending_start(file) + 3 {
+    format.byte(other, at) == format.byte(file, at)
+  }
+
+  claim read(other) returns again and again == jingle
+
+  prove every i, bar in jingle.bars { bar.is_at(other, format.bar_start(i)) }
+  prove jingle.is_spelled_by(other)
+  prove every bar in 0..jingle.bars.size { format.is_good_bar(other, bar) } by {
+    judges_bar(jingle, file, bar)
+    judges_bar(jingle, other, bar)
+  }
+
+  prove format.is_jingle(other)
+
+  spec again = read(other)
+  prove every i, bar in jingle.bars { again.bars[i] == bar } by {
+    one_bar_is_at(again.bars[i], bar, other, format.bar_start(i))
+  }
+}
+
+proof fn one_bar_is_at(first: Bar, second: Bar, file: [u8], at: Int) {
+  require first.is_at(file, at), second.is_at(file, at)
+  claim first == second
+
+  prove every count in 0..4 { first.beats[count] == second.beats[count] }
+}

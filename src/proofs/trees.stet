@@ -166,7 +166,7 @@ proof fn is_the_only_way(file: [u8], flood: [Cell], way: [Cell], from: Cell, to:
   }
 }
 
-pub proof fn gives_one_way(file: [u8], flood: [Cell], from: Cell, to: Cell) {
+proof fn gives_one_way(file: [u8], flood: [Cell], from: Cell, to: Cell) {
   require covers(file, flood), uses_every_door(file, flood)
   require is_inside(file, from), is_inside(file, to)
   claim format.has_one_way(file, from, to)
@@ -190,7 +190,7 @@ pub proof fn gives_one_way(file: [u8], flood: [Cell], from: Cell, to: Cell) {
 }
 
 // A door that isn't a branch is a second way between its two cells.
-pub proof fn gives_two_ways(file: [u8], flood: [Cell], from: Cell, to: Cell) {
+proof fn gives_two_ways(file: [u8], flood: [Cell], from: Cell, to: Cell) {
   require covers(file, flood), has_door(file, from, to), not is_branch(file, flood, from, to)
   claim not format.has_one_way(file, from, to)
 
@@ -199,4 +199,28 @@ pub proof fn gives_two_ways(file: [u8], flood: [Cell], from: Cell, to: Cell) {
   there_is_a_way(file, flood, from, to)
   prove is_way(file, by_branches.list, from, to) and is_way(file, direct.list, from, to)
   prove by_branches.list != direct.list
+}
+
+pub proof fn decides(file: [u8], flood: [Cell]) {
+  require format.has_good_size(file), covers(file, flood)
+  claim format.is_maze(file) == uses_every_door(file, flood)
+
+  if uses_every_door(file, flood) {
+    prove every from: Cell {
+      every to: Cell {
+        if is_inside(file, from) and is_inside(file, to) { format.has_one_way(file, from, to) }
+      }
+    } by {
+      gives_one_way(file, flood, from, to)
+    }
+  } else if format.is_maze(file) {
+    prove every from: Cell {
+      every to: Cell {
+        if has_door(file, from, to) { is_branch(file, flood, from, to) }
+      }
+    } by {
+      prove format.has_one_way(file, from, to)
+      if not is_branch(file, flood, from, to) { gives_two_ways(file, flood, from, to) }
+    }
+  }
 }

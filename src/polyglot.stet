@@ -1,4 +1,6 @@
 // Opens one file in all three readers, and checks what none of them can check alone.
+import ./formats/jingle as jingle_format
+import ./formats/maze as maze_format
 import ./grid { Cell }
 import ./jingle { Jingle }
 import ./maze { Maze }
@@ -28,6 +30,26 @@ pub fn check(file: [u8]) -> Polyglot {
 
   claim if succeeds { solves(result.route.cells, file) }
 
+  // Each byte is counted for just the readers that it matters to, and most matter to more than one.
+  claim if succeeds {
+    result.reader_counts.size == file.size and every at in 0..file.size {
+      result.reader_counts[at] == dependents(result.maze, result.route, result.jingle, file, at)
+    }
+  }
+
+  claim if succeeds {
+    2 * result.reader_counts.count(readers => readers > 1) > file.size
+  }
+
+  // No good file is refused. So today's formats never leave too little shared.
+  claim if maze_format.is_maze(file) and jingle_format.is_jingle(file) {
+    if route.read(file) returns found {
+      if solves(found.cells, file) { succeeds }
+    }
+  }
+
+  claim never fails Flaw.too_little_shared
+
   the_maze = maze.read(file)
   the_route = route.read(file)
   the_jingle = jingle.read(file)
@@ -44,10 +66,26 @@ pub fn check(file: [u8]) -> Polyglot {
     1 + u8(Int(the_route.reads(at, file.size))) + u8(Int(the_jingle.reads(at)))
   })
 
-  // With today's formats this can't fail. It keeps a change to one of them from breaking the rule.
-  polyglot = Polyglot { maze: the_maze, route: the_route, jingle: the_jingle, reader_counts }
-  if 2 * polyglot.bytes_shared_by(2) <= file.size { fail Flaw.too_little_shared }
-  polyglot
+  prove every at in 0..file.size {
+    reader_counts[at] == dependents(the_maze, the_route, the_jingle, file, at)
+  } by {
+    maze.every_byte_matters(the_maze, file, at)
+    route.reads_what_matters(the_route, file, at)
+    jingle.reads_what_matters(the_jingle, file, at)
+  }
+
+  // The jingle leaves at most 32 bytes unread, and the smallest maze has 86.
+  proof starts_shared(reader_counts, file.size - 32)
+  check_sharing(reader_counts)
+  Polyglot { maze: the_maze, route: the_route, jingle: the_jingle, reader_counts }
+}
+
+// With today's formats this can't fail. It keeps a change to one of them from breaking the rule.
+fn check_sharing(reader_counts: [u8]) {
+  claim succeeds == (2 * reader_counts.count(readers => readers > 1) > reader_counts.size)
+
+  shared = reader_counts.count(readers => readers > 1)
+  if 2 * shared <= reader_counts.size { fail Flaw.too_little_shared }
 }
 
 // Returns how many bytes matter to at least this many readers.
@@ -55,33 +93,31 @@ pub fn Polyglot.bytes_shared_by(self, readers: Int) -> Int {
   @reader_counts.count(count => count >= readers)
 }
 
-// Whether the cells lead from entrance to exit of the maze in the file, without crossing a wall.
-// This and can_step are written from FORMATS.md, on the raw bytes, and use nothing of the readers'.
-spec fn solves(cells: [Cell], file: [u8]) -> Bool {
-  file.size >= 2
-    and cells.first() is some(start)
-    and start.column == 0
-    and start.row == 0
-    and cells.last() is some(end)
-    and end.column == file[0] % 16
-    and end.row == file[1] % 16
-    and every i in 1..cells.size {
-      can_step(cells[i - 1], cells[i], file) or can_step(cells[i], cells[i - 1], file)
-    }
+// How many of the readers would notice a flipped bit in the byte.
+spec fn dependents(
+  the_maze: Maze,
+  the_route: Route,
+  the_jingle: Jingle,
+  file: [u8],
+  at: Int,
+) -> Int {
+  require 0 <= at < file.size <= 1 << 48
+
+  Int(the_maze.depends_on(file, at))
+    + Int(the_route.depends_on(file, at))
+    + Int(the_jingle.depends_on(file, at))
 }
 
-// Whether there's a door from a cell to the one on its right, or to the one below it.
-spec fn can_step(from: Cell, to: Cell, file: [u8]) -> Bool {
-  if file.size < 2 or to.column > file[0] % 16 or to.row > file[1] % 16 { return false }
-  width = Int(file[0] % 16) + 1
-  on_right = 2 + from.row * (2 * width - 1) + from.column
-  at = if to.row == from.row and to.column == from.column + 1 {
-    on_right
-  } else if to.column == from.column and to.row == from.row + 1 {
-    on_right + width - 1
-  } else {
-    return false
-  }
+proof fn starts_shared(reader_counts: [u8], end: Int) {
+  require 0 <= end <= reader_counts.size, every at in 0..end { reader_counts[at] > 1 }
+  claim reader_counts.count(readers => readers > 1) >= end
 
-  file.get(at) is some(byte) and byte.count_ones() % 2 == 0
+  count_join(reader_counts[..end], reader_counts[end..], readers => readers > 1)
+}
+
+// Whether the cells lead from entrance to exit of the maze in the file, without crossing a wall or
+// coming to a cell twice. It uses nothing of the readers'.
+spec fn solves(cells: [Cell], file: [u8]) -> Bool {
+  exit = Cell { column: maze_format.width(file) - 1, row: maze_format.height(file) - 1 }
+  maze_format.is_way(file, cells, Cell { column: 0, row: 0 }, exit)
 }

@@ -33,6 +33,15 @@ test "a good maze and a good route are refused if the route crosses a wall" {
   expect check(file) fails Flaw.crosses_wall(19)
 }
 
+test "more than half of the bytes have to matter to more than one reader" {
+  expect check_sharing([2, 1, 3]) succeeds
+  expect check_sharing([1, 2, 2, 2]) succeeds
+  expect check_sharing([1, 3, 3, 1]) fails Flaw.too_little_shared  // Just half isn't most.
+  expect check_sharing([3, 1, 1]) fails Flaw.too_little_shared
+  expect check_sharing([]) fails Flaw.too_little_shared
+  expect "{Flaw.too_little_shared}" == "half of the bytes or more matter to only one reader"
+}
+
 test "no single flipped bit goes unnoticed past the header" {
   var file = forged()
   file[each(2..86)] ^= u8(1) << each(0..8)

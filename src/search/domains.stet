@@ -128,10 +128,14 @@ pub fn Domains.undo(edit self, mark: Mark) {
 
 // The trail has grown by one change at most, and every earlier mark still stands for the same sets.
 spec fn Domains.follows(self, before: Domains) -> Bool {
-  before.trail.size <= @trail.size <= before.trail.size + 1
-    and every mark in 0..=before.trail.size {
-      every byte in 0..capacity { @set_as_of(mark, byte) == before.set_as_of(mark, byte) }
-    }
+  @extends(before) and @trail.size <= before.trail.size + 1
+}
+
+// Every mark that could be undone to before still stands for the same sets.
+pub spec fn Domains.extends(self, before: Domains) -> Bool {
+  before.trail.size <= @trail.size and every mark in 0..=before.trail.size {
+    every byte in 0..capacity { @set_as_of(mark, byte) == before.set_as_of(mark, byte) }
+  }
 }
 
 // The set that a mark stands for, for one byte.

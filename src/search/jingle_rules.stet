@@ -56,6 +56,8 @@ pub fn JingleRules.narrow_all(self, edit domains: Domains) {
 }
 
 pub fn JingleRules.narrow_since(self, edit domains: Domains, mark: Mark) {
+  claim domains.extends(old domains)
+
   networks.narrow_since(@network, edit domains, mark)
 }
 

@@ -81,6 +81,8 @@ fn joints(width: i16) -> [Joint; 2] {
 
 // Follows up each door and wall that has been settled since the mark.
 pub fn MazeRules.narrow_since(edit self, edit domains: Domains, mark: Mark) {
+  claim domains.extends(old domains)
+
   for since in mark..domains.mark() {
     change = domains.trail[since]
     is_new = is_unsettled(change.faces) != is_unsettled(domains.faces[change.at])
@@ -89,6 +91,8 @@ pub fn MazeRules.narrow_since(edit self, edit domains: Domains, mark: Mark) {
 }
 
 inline fn MazeRules.join(edit self, edit domains: Domains, at: Int, mark: Mark) {
+  claim domains.extends(old domains)
+
   joint = @joints[Int(domains.faces[at] & doors == 0)]
   ends = joint.ends[Int(@shape.cell_before(at).1)]
   (first, second) = (@leaders[at + ends[0]], @leaders[at + ends[1]])

@@ -167,6 +167,8 @@ pub fn Networks.narrow_all(self, network: Int, edit domains: Domains) {
 
 // Follows up each change since the mark, including those that this makes.
 pub inline fn Networks.narrow_since(self, network: Int, edit domains: Domains, mark: Mark) {
+  claim domains.extends(old domains)
+
   layout = @layouts[network]
   var next = mark
   while next < domains.mark() {

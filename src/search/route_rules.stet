@@ -101,6 +101,8 @@ fn RouteRules.tip(self) -> Spot { @path[@path.size - 1].spot }
 
 // Extends the path for as long as it has only one way to go. It's much quicker than a sweep.
 pub simd fn RouteRules.walk(edit self, edit domains: Domains) {
+  claim domains.extends(old domains)
+
   while not @is_settled() {
     at = column_byte(@shape, @path.size)
     var closed = Board.crossing(domains.digits(at), domains.digits(at - 1)).complement()
@@ -128,6 +130,8 @@ inline fn RouteRules.write_spot(self, edit domains: Domains, waypoint: Int, spot
 
 // Narrows all the waypoints that are past the path. Call it until it changes nothing.
 pub simd fn RouteRules.narrow(edit self, edit domains: Domains) {
+  claim domains.extends(old domains)
+
   if @is_settled() { return }
   @read_changes(domains)
   if @is_swept { return }
@@ -185,6 +189,8 @@ inline fn bytes_among(count: Steps, block: Block) -> u16 {
 
 // A cell that one waypoint has settled on is closed to all the others.
 inline fn RouteRules.find_places(edit self, edit domains: Domains, count: Steps) {
+  claim domains.extends(old domains)
+
   @landmarks.clear()
   for block in 0..=(count - 1) / block_size {
     digits = @digits[16 * block..][..16]
@@ -241,6 +247,8 @@ inline fn RouteRules.sweep(edit self, count: Steps) {
 }
 
 inline fn RouteRules.write_places(edit self, edit domains: Domains, count: Steps) {
+  claim domains.extends(old domains)
+
   // A sweep lets a route pace to and fro, so see that it has a cell for each waypoint.
   var within_reach = Board {}
   for number in 0..count {

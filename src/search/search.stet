@@ -25,7 +25,10 @@ data Question { at: Size, aspect: Aspect }
 
 // A choice keeps some of a byte's faces, or some of its remainders if the question is about those.
 // If it leads nowhere, the byte has to have one of the others.
-data Choice { mark: u16, question: u16, kept: u32 }
+data Choice { mark: u16, question: u16, kept: u32, before: ProofOnly<Snapshot> }
+
+// A full copy of what a choice may change. Only proofs keep one, to compare with what undo gives.
+spec data Snapshot { domains: Domains }
 
 // The route goes first, since it's the hardest to fit in among the others' choices.
 type Stage = route | rest
@@ -67,7 +70,8 @@ pub fn find(shape: Shape, seed: u64, budget: Size) -> Found fails OutOfBudget {
 
   search.commit()
   opening = copy search.domains
-  while not search.attempt() {
+  while not search.attempt(proof_only(opening)) {
+    invariant search.starts_from(opening)
     invariant search.budget == budget and search.effort.choices == guesses_made()
     invariant search.effort.contradictions <= search.effort.choices <= budget
 
@@ -109,7 +113,9 @@ fn Search.open(edit self) {
 }
 
 // Returns whether it answered every question.
-fn Search.attempt(edit self) -> Bool fails OutOfBudget {
+fn Search.attempt(edit self, opening: ProofOnly<Domains>) -> Bool fails OutOfBudget {
+  // Every attempt starts as the first did.
+  proved require @starts_from(opening)
   proved require @effort.contradictions <= @effort.choices <= @budget
   claim @budget == old @budget and @effort.contradictions <= @effort.choices <= @budget
   claim if succeeds { @effort.choices == old @effort.choices + guesses_made() }
@@ -125,6 +131,11 @@ fn Search.attempt(edit self) -> Bool fails OutOfBudget {
 
   trails.plan(@shape, @route.cells(), @domains, edit @rng, edit @wishes)
   @answer(:rest, @wishes.size + 2 * (@shape.file_size() - shape.header_size))
+}
+
+spec fn Search.starts_from(self, opening: Domains) -> Bool {
+  @domains.mark() == 0
+    and every byte in 0..domains.capacity { @domains.set(byte) == opening.set(byte) }
 }
 
 // The route is asked about from its entrance on, and then the doors of the false trails. The end of
@@ -155,6 +166,7 @@ simd fn Search.answer(edit self, stage: Stage, question_count: Size) -> Bool fai
   var next: Size = 0
   last_contradiction = @effort.contradictions + patience
   while next < question_count {
+    invariant @remembers_choices()
     invariant @effort.contradictions + @choices.size < @effort.choices <= @budget
     invariant @effort.choices == old @effort.choices + Search.choose.calls.size
 
@@ -167,13 +179,13 @@ simd fn Search.answer(edit self, stage: Stage, question_count: Size) -> Bool fai
     @spend_choice()
     @choose(next, kept)
     while not @assume(question, kept) {
+      invariant @remembers_choices()
       invariant @effort.contradictions + @choices.size < @effort.choices <= @budget
       invariant @effort.choices == old @effort.choices + Search.choose.calls.size
 
       @effort.contradictions += 1
       if @effort.contradictions == last_contradiction { return false }
-      choice = @choices.pop() else return false
-      @undo(choice.mark)
+      choice = @take_back() else return false
       next = choice.question
       question = @question(stage, next)
       kept = ~choice.kept
@@ -185,7 +197,49 @@ simd fn Search.answer(edit self, stage: Stage, question_count: Size) -> Bool fai
 
 // Notes a guess, so that it can be undone.
 inline fn Search.choose(edit self, question: Size, kept: u32) {
-  @choices.push(Choice { mark: u16(@domains.mark()), question: u16(question), kept })
+  proved require @remembers_choices()
+  claim @remembers_choices()
+
+  spec before = Snapshot { domains: @domains }
+  mark = u16(@domains.mark())
+  @choices.push(Choice { mark, question: u16(question), kept, before: proof_only(before) })
+}
+
+// Undoes the latest choice, and all that came of it.
+inline fn Search.take_back(edit self) -> Choice? {
+  proved require @remembers_choices()
+  claim @remembers_choices() and @effort == old @effort and @budget == old @budget
+  claim if result is some(choice) {
+    old @choices == @choices + [choice]
+  } else {
+    old @choices.size == 0
+  }
+
+  // The search is exactly as it was when that choice was made.
+  claim if result is some(choice) { @looks_like(choice.before) }
+
+  choice = try @choices.pop()
+  @undo(choice.mark)
+  choice
+}
+
+spec fn Search.looks_like(self, snapshot: Snapshot) -> Bool {
+  every byte in 0..domains.capacity { @domains.set(byte) == snapshot.domains.set(byte) }
+}
+
+// Each choice's mark still stands for the search as it was then.
+spec fn Search.remembers_choices(self) -> Bool {
+  opaque
+
+  (every choice in @choices { @can_return_to(choice) }) and every j in 0..@choices.size {
+    every i in 0..j { @choices[i].mark <= @choices[j].mark }
+  }
+}
+
+spec fn Search.can_return_to(self, choice: Choice) -> Bool {
+  choice.mark <= @domains.mark() and every byte in 0..domains.capacity {
+    @domains.set_as_of(choice.mark, byte) == choice.before.domains.set(byte)
+  }
 }
 
 // Gives up the means to undo what has been done so far, so that the trail stays short.
@@ -249,6 +303,10 @@ fn Search.start(edit self, steps: Steps) {
 
 // Narrows a byte, and then all that follows from that. Returns false on a contradiction.
 inline fn Search.assume(edit self, question: Question, kept: u32) -> Bool {
+  proved require @remembers_choices()
+  claim @remembers_choices() and @choices == old @choices
+  claim @effort == old @effort and @budget == old @budget
+
   mark = @domains.mark()
   {
     if question.aspect == :remainder {
@@ -273,6 +331,8 @@ inline fn Search.assume(edit self, question: Question, kept: u32) -> Bool {
 
 // Follows up the one change since the mark under the jingle's rules, unless it's known to fail.
 inline fn Search.follow_jingle(edit self, at: Size, mark: Mark) {
+  claim @domains.extends(old @domains)
+
   if @dead_ends.foresee(@domains, at) { fail Contradiction {} }
   since = @domains.mark()
   @jingle.narrow_since(edit @domains, mark) catch e {
@@ -287,6 +347,8 @@ inline fn Search.follow_jingle(edit self, at: Size, mark: Mark) {
 // Takes the three sets of rules in turn, until none has anything to add to the others' work. The
 // marks say how far the jingle's and the maze's have followed the trail.
 fn Search.settle(edit self, jingle_since: Mark, maze_since: Mark) {
+  claim @domains.extends(old @domains)
+
   var jingle_mark = jingle_since, maze_mark = maze_since
   loop {
     @jingle.narrow_since(edit @domains, jingle_mark)

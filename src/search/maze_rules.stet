@@ -4,6 +4,8 @@
 // a loop, and a wall within a fence would cut some cells off. So when two rooms or two fences
 // become one, every other boundary between them has to be of the opposite kind. That adds no work
 // of its own, since such a boundary can't be part of any loop of its kind.
+part proofs/maze_rules
+
 import ./byte_set { Faces }
 import ./domains { Domains, Mark }
 import ./shape { Shape, doors, header_size, is_unsettled, walls }
@@ -27,37 +29,92 @@ data Joint { opposite: Faces, to_nodes: [i16; 4], to_bytes: [i16; 4], ends: [[i1
 
 // A group is a room or a fence. Each of its nodes names its leader, and `next` links them in a
 // ring.
+pub type Groups { leaders: [Node; node_count], next: [Node; node_count], sizes: [u16; node_count] }
+
+Groups is Equal
+
 pub type MazeRules {
-  shape: Shape,
+  pub readonly shape: Shape,
   joints: [Joint; 2],
-  leaders: [Node; node_count] = [0; node_count],
-  next: [Node; node_count] = [0; node_count],
-  sizes: [u16; node_count] = [1; node_count],
+  pub readonly groups: Groups,
   merges: List<Merge> = [],
+
+  // The groups as they really were before each merge, and as they are now.
+  history: ProofOnly<List<Snapshot>>,
 }
+  claim is_history(@history, @merges) and @history[@merges.size].groups == @groups
 
 pub fn MazeRules.new(shape: Shape) -> MazeRules {
-  var rules = MazeRules { shape, joints: joints(i16(shape.width)) }
+  claim result.shape == shape and result.is_fresh()
+
+  groups = Groups.apart(shape)
+  spec first = first_snapshot(groups)
+  proof starts_well(groups)
+  var rules = MazeRules {
+    shape,
+    joints: joints(i16(shape.width)),
+    groups,
+    history: proof_only([first]),
+  }
+
   rules.merges.reserve(shape.file_size())
-  rules.restart()
   rules
 }
 
 // Forgets every door and wall.
 pub fn MazeRules.restart(edit self) {
+  claim @shape == old @shape and @is_fresh()
+
   @merges.clear()
-  @sizes.fill(1)
-  @sizes[outer_wall] = node_count  // As the largest group, it's never walked.
-  for node in 0..node_count { @next[node] = u16(node) }
-  for node in 0..node_count { @leaders[node] = min(@next[node], outer_wall) }
-  for row in 0..@shape.height - 1 {
-    start = first_corner + @shape.right_of(0, row)
-    for node in start..start + @shape.width - 1 { @leaders[node] = u16(node) }
+  @groups = Groups.apart(@shape)
+  @history = proof_only([first_snapshot(@groups)])
+  proof starts_well(@groups)
+}
+
+// Returns the groups of a maze that has only its outer wall.
+fn Groups.apart(shape: Shape) -> Groups {
+  claim result.are_apart()
+
+  var groups = Groups { leaders: [0; node_count], next: [0; node_count], sizes: [1; node_count] }
+  groups.sizes[outer_wall] = node_count  // As the largest group, it's never walked.
+  for node in 0..node_count { groups.next[node] = u16(node) }
+  for node in 0..node_count { groups.leaders[node] = min(groups.next[node], outer_wall) }
+  for row in 0..shape.height - 1 {
+    start = first_corner + shape.right_of(0, row)
+    for node in start..start + shape.width - 1 { groups.leaders[node] = u16(node) }
   }
+
+  groups
 }
 
 // Keeps the groups as they are for good, when the trail is emptied.
-pub fn MazeRules.commit(edit self) { @merges.clear() }
+pub fn MazeRules.commit(edit self) {
+  claim @shape == old @shape and @groups == old @groups and @is_at(0)
+
+  @history = proof_only([@history[@merges.size]])
+  @merges.clear()
+}
+
+// Nothing is left of any earlier attempt.
+pub spec fn MazeRules.is_fresh(self) -> Bool { @groups == Groups.apart(@shape) and @is_at(0) }
+
+// No group has been joined for a change since the mark.
+pub spec fn MazeRules.is_at(self, mark: Int) -> Bool {
+  every merge in @merges { merge.mark < mark }
+}
+
+// The groups that a mark stands for.
+pub spec fn MazeRules.groups_as_of(self, mark: Int) -> Groups {
+  claim if @is_at(mark) { result == @groups }
+
+  @history[count_before(@merges, mark)].groups
+}
+
+// Each mark up to this one still stands for the same groups.
+pub spec fn MazeRules.keeps_marks(self, before: MazeRules, last: Int) -> Bool {
+  @shape == before.shape
+    and every mark in 0..=last { @groups_as_of(mark) == before.groups_as_of(mark) }
+}
 
 fn joints(width: i16) -> [Joint; 2] {
   row = 2 * width - 1
@@ -81,9 +138,14 @@ fn joints(width: i16) -> [Joint; 2] {
 
 // Follows up each door and wall that has been settled since the mark.
 pub fn MazeRules.narrow_since(edit self, edit domains: Domains, mark: Mark) {
+  proved require @is_at(mark)
+  claim @keeps_marks(old self, mark)
+  claim @is_at(max(mark, (old domains).mark()))
   claim domains.extends(old domains)
 
   for since in mark..domains.mark() {
+    invariant @keeps_marks(old self, mark) and @is_at(since)
+
     change = domains.trail[since]
     is_new = is_unsettled(change.faces) != is_unsettled(domains.faces[change.at])
     if is_new and change.at >= header_size { @join(edit domains, change.at, since) }
@@ -91,20 +153,22 @@ pub fn MazeRules.narrow_since(edit self, edit domains: Domains, mark: Mark) {
 }
 
 inline fn MazeRules.join(edit self, edit domains: Domains, at: Int, mark: Mark) {
+  proved require @is_at(mark)
+  claim @keeps_marks(old self, mark) and @is_at(mark + 1)
   claim domains.extends(old domains)
 
   joint = @joints[Int(domains.faces[at] & doors == 0)]
   ends = joint.ends[Int(@shape.cell_before(at).1)]
-  (first, second) = (@leaders[at + ends[0]], @leaders[at + ends[1]])
+  (first, second) = (@groups.leaders[at + ends[0]], @groups.leaders[at + ends[1]])
   if first == second { return }  // The byte is on the trail twice.
 
-  absorbed = if @sizes[first] < @sizes[second] { first } else { second }
+  absorbed = if @groups.sizes[first] < @groups.sizes[second] { first } else { second }
   kept = first ^ second ^ absorbed
   var node = absorbed
   loop {
     var between: u8 = 0
     for way in 0..4 {
-      is_between = @leaders[Int(node) + joint.to_nodes[way]] == kept
+      is_between = @groups.leaders[Int(node) + joint.to_nodes[way]] == kept
       between |= u8(Int(is_between & (Int(node) + joint.to_bytes[way] != at))) << way
     }
 
@@ -113,29 +177,78 @@ inline fn MazeRules.join(edit self, edit domains: Domains, at: Int, mark: Mark) 
       between &= between - 1
     }
 
-    node = @next[node]
+    node = @groups.next[node]
     if node == absorbed { break }
   }
 
-  @set_leader(absorbed, kept)
-  @next.swap(kept, absorbed)  // This makes one ring of two, or two of one.
-  @sizes[kept] += @sizes[absorbed]
-  @merges.push(Merge { mark: u16(mark), kept, absorbed })
+  spec before = @history[@merges.size]
+  proof is_never_the_outer_wall(before, first, second)
+  @merge(Merge { mark: u16(mark), kept, absorbed })
+}
+
+inline fn MazeRules.merge(edit self, merge: Merge) {
+  proved require @is_at(merge.mark) and @groups.can_merge(merge)
+  claim @keeps_marks(old self, merge.mark) and @is_at(merge.mark + 1)
+
+  spec before = @history[@merges.size]
+  @groups.set_leader(merge.absorbed, merge.kept, proof_only(before))
+  @groups.next.swap(merge.kept, merge.absorbed)  // This makes one ring of two, or two of one.
+  @groups.sizes[merge.kept] += @groups.sizes[merge.absorbed]
+  proof merges_well(before, @groups, merge)
+  @history = proof_only(@history + [merged_snapshot(before, @groups, merge)])
+  @merges.push(merge)
 }
 
 // Splits the groups that were joined for changes since the mark.
 pub fn MazeRules.undo(edit self, mark: Mark) {
+  // The groups are exactly as they were at the mark, and earlier marks are as good as before.
+  claim @groups == (old self).groups_as_of(mark) and @is_at(mark)
+  claim @keeps_marks(old self, mark)
+  claim terminates
+
   while @merges.last() is some(merge) and merge.mark >= mark {
-    @sizes[merge.kept] -= @sizes[merge.absorbed]
-    @next.swap(merge.kept, merge.absorbed)
-    @set_leader(merge.absorbed, merge.absorbed)
-    @merges.pop()
+    invariant @keeps_marks(old self, mark)
+
+    @split_last()
   }
 }
 
-inline fn MazeRules.set_leader(edit self, ring: Node, leader: Node) {
+inline fn MazeRules.split_last(edit self) {
+  proved require @merges.size > 0
+  claim @merges.size == old @merges.size - 1
+  claim @keeps_marks(old self, (old @merges)[@merges.size].mark)
+
+  merge = @merges.pop() else never
+  spec before = @history[@merges.size]
+  prove @groups.is_merge_of(before.groups, merge) and before.groups.can_merge(merge)
+  @groups.sizes[merge.kept] -= @groups.sizes[merge.absorbed]
+  @groups.next.swap(merge.kept, merge.absorbed)
+  prove @groups.next == before.groups.next and @groups.sizes == before.groups.sizes
+  @groups.set_leader(merge.absorbed, merge.absorbed, proof_only(before))
+  prove @groups.leaders == before.groups.leaders
+  @history = proof_only(@history[..@merges.size + 1])
+}
+
+// The ring is that of a leader in the snapshot.
+inline fn Groups.set_leader(edit self, ring: Node, leader: Node, was: ProofOnly<Snapshot>) {
+  proved require was.is_sound() and @next == was.groups.next
+  proved require ring != outer_wall and was.groups.leaders[ring] == ring
+  claim @next == old @next and @sizes == old @sizes
+  claim every n in 0..node_count {
+    @leaders[n] == if was.groups.leaders[n] == ring { leader } else { (old @leaders)[n] }
+  }
+
   var node = ring
   loop {
+    invariant was.groups.leaders[node] == ring
+    invariant every n in 0..node_count {
+      is_done = was.groups.leaders[n] == ring and was.rank(n) < was.rank(node)
+      @leaders[n] == if is_done { leader } else { (old @leaders)[n] }
+    }
+
+    decreases was.groups.sizes[ring] - was.rank(node)
+
+    prove was.is_in_ring(node) and was.is_in_ring(@next[node])
     @leaders[node] = leader
     node = @next[node]
     if node == ring { return }

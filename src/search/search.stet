@@ -5,7 +5,7 @@ import ./byte_set
 import ./dead_ends { DeadEnds }
 import ./domains { Contradiction, Domains, Mark, Position }
 import ./jingle_rules { JingleRules }
-import ./maze_rules { MazeRules }
+import ./maze_rules { Groups, MazeRules }
 import ./route_rules { RouteRules, Steps }
 import ./shape { Shape, doors, walls }
 import ./trails
@@ -28,7 +28,7 @@ data Question { at: Size, aspect: Aspect }
 data Choice { mark: u16, question: u16, kept: u32, before: ProofOnly<Snapshot> }
 
 // A full copy of what a choice may change. Only proofs keep one, to compare with what undo gives.
-spec data Snapshot { domains: Domains }
+spec data Snapshot { domains: Domains, groups: Groups }
 
 // The route goes first, since it's the hardest to fit in among the others' choices.
 type Stage = route | rest
@@ -134,7 +134,8 @@ fn Search.attempt(edit self, opening: ProofOnly<Domains>) -> Bool fails OutOfBud
 }
 
 spec fn Search.starts_from(self, opening: Domains) -> Bool {
-  @domains.mark() == 0
+  @maze.is_fresh()
+    and @domains.mark() == 0
     and every byte in 0..domains.capacity { @domains.set(byte) == opening.set(byte) }
 }
 
@@ -166,7 +167,7 @@ simd fn Search.answer(edit self, stage: Stage, question_count: Size) -> Bool fai
   var next: Size = 0
   last_contradiction = @effort.contradictions + patience
   while next < question_count {
-    invariant @remembers_choices()
+    invariant @remembers_choices() and @is_caught_up()
     invariant @effort.contradictions + @choices.size < @effort.choices <= @budget
     invariant @effort.choices == old @effort.choices + Search.choose.calls.size
 
@@ -179,7 +180,7 @@ simd fn Search.answer(edit self, stage: Stage, question_count: Size) -> Bool fai
     @spend_choice()
     @choose(next, kept)
     while not @assume(question, kept) {
-      invariant @remembers_choices()
+      invariant @remembers_choices() and @is_caught_up()
       invariant @effort.contradictions + @choices.size < @effort.choices <= @budget
       invariant @effort.choices == old @effort.choices + Search.choose.calls.size
 
@@ -197,10 +198,10 @@ simd fn Search.answer(edit self, stage: Stage, question_count: Size) -> Bool fai
 
 // Notes a guess, so that it can be undone.
 inline fn Search.choose(edit self, question: Size, kept: u32) {
-  proved require @remembers_choices()
-  claim @remembers_choices()
+  proved require @remembers_choices() and @is_caught_up()
+  claim @remembers_choices() and @is_caught_up()
 
-  spec before = Snapshot { domains: @domains }
+  spec before = Snapshot { domains: @domains, groups: @maze.groups }
   mark = u16(@domains.mark())
   @choices.push(Choice { mark, question: u16(question), kept, before: proof_only(before) })
 }
@@ -216,7 +217,7 @@ inline fn Search.take_back(edit self) -> Choice? {
   }
 
   // The search is exactly as it was when that choice was made.
-  claim if result is some(choice) { @looks_like(choice.before) }
+  claim if result is some(choice) { @looks_like(choice.before) and @is_caught_up() }
 
   choice = try @choices.pop()
   @undo(choice.mark)
@@ -224,8 +225,12 @@ inline fn Search.take_back(edit self) -> Choice? {
 }
 
 spec fn Search.looks_like(self, snapshot: Snapshot) -> Bool {
-  every byte in 0..domains.capacity { @domains.set(byte) == snapshot.domains.set(byte) }
+  @maze.groups == snapshot.groups
+    and every byte in 0..domains.capacity { @domains.set(byte) == snapshot.domains.set(byte) }
 }
+
+// The rules keep nothing that came of a change which has been undone.
+spec fn Search.is_caught_up(self) -> Bool { @maze.is_at(@domains.mark()) }
 
 // Each choice's mark still stands for the search as it was then.
 spec fn Search.remembers_choices(self) -> Bool {
@@ -237,9 +242,11 @@ spec fn Search.remembers_choices(self) -> Bool {
 }
 
 spec fn Search.can_return_to(self, choice: Choice) -> Bool {
-  choice.mark <= @domains.mark() and every byte in 0..domains.capacity {
-    @domains.set_as_of(choice.mark, byte) == choice.before.domains.set(byte)
-  }
+  choice.mark <= @domains.mark()
+    and @maze.groups_as_of(choice.mark) == choice.before.groups
+    and every byte in 0..domains.capacity {
+      @domains.set_as_of(choice.mark, byte) == choice.before.domains.set(byte)
+    }
 }
 
 // Gives up the means to undo what has been done so far, so that the trail stays short.
@@ -296,6 +303,8 @@ inline fn Search.propose(edit self, question: Question) -> u32? {
 }
 
 fn Search.start(edit self, steps: Steps) {
+  proved require @maze.is_at(0)
+
   @route.start(edit @domains, steps)
   @route.walk(edit @domains)
   @settle(0, 0)
@@ -303,8 +312,9 @@ fn Search.start(edit self, steps: Steps) {
 
 // Narrows a byte, and then all that follows from that. Returns false on a contradiction.
 inline fn Search.assume(edit self, question: Question, kept: u32) -> Bool {
-  proved require @remembers_choices()
+  proved require @remembers_choices() and @is_caught_up()
   claim @remembers_choices() and @choices == old @choices
+  claim if result { @is_caught_up() }
   claim @effort == old @effort and @budget == old @budget
 
   mark = @domains.mark()
@@ -347,10 +357,15 @@ inline fn Search.follow_jingle(edit self, at: Size, mark: Mark) {
 // Takes the three sets of rules in turn, until none has anything to add to the others' work. The
 // marks say how far the jingle's and the maze's have followed the trail.
 fn Search.settle(edit self, jingle_since: Mark, maze_since: Mark) {
-  claim @domains.extends(old @domains)
+  proved require maze_since <= @domains.mark() and @maze.is_at(maze_since)
+  claim @domains.extends(old @domains) and @maze.keeps_marks(old @maze, maze_since)
+  claim @is_caught_up()
 
   var jingle_mark = jingle_since, maze_mark = maze_since
   loop {
+    invariant maze_since <= maze_mark <= @domains.mark() and @maze.is_at(maze_mark)
+    invariant @domains.extends(old @domains) and @maze.keeps_marks(old @maze, maze_since)
+
     @jingle.narrow_since(edit @domains, jingle_mark)
     jingle_mark = @domains.mark()
     @maze.narrow_since(edit @domains, maze_mark)

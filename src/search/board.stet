@@ -39,6 +39,11 @@ pub data Board { rows: [Lines; max_side] = [0; max_side] }
 // The cells that may have a door to their right, and those that may have one below.
 pub data Passages { right: Board = Board {}, down: Board = Board {} }
 
+// No passage leads to the right from the last column.
+pub spec fn Passages.stay_inside(self) -> Bool {
+  every row in 0..max_side { @right.rows[row] < 0x8000 }
+}
+
 // Returns the cells where the columns cross the rows.
 pub inline fn Board.crossing(columns: Lines, rows: Lines) -> Board {
   var board = Board {}
@@ -59,9 +64,15 @@ pub inline fn Board.complement(self) -> Board {
   others
 }
 
-pub inline fn Board.add(edit self, spot: Spot) { @rows[spot.row()] |= u16(1) << spot.column() }
+pub inline fn Board.add(edit self, spot: Spot) {
+  claim every other: Spot { @has(other) == (other == spot or (old self).has(other)) }
+
+  @rows[spot.row()] |= u16(1) << spot.column()
+}
 
 pub inline fn Board.remove(edit self, spot: Spot) {
+  claim every other: Spot { @has(other) == (other != spot and (old self).has(other)) }
+
   @rows[spot.row()] &= ~(u16(1) << spot.column())
 }
 
@@ -74,6 +85,8 @@ pub inline fn Board.intersect(edit self, other: Board) {
 }
 
 pub inline fn Board.add_all(edit self, other: Board) {
+  claim every spot: Spot { @has(spot) == ((old self).has(spot) or other.has(spot)) }
+
   for row in 0..max_side { @rows[row] |= other.rows[row] }
 }
 
@@ -138,6 +151,15 @@ pub inline fn Board.neighbors(self, passages: Passages) -> Board {
 
 // Returns the ways that lead from a cell, through the passages, to a cell that isn't avoided.
 pub inline fn Passages.ways_from(self, spot: Spot, avoiding: Board) -> Ways {
+  claim if @stay_inside() {
+    every way in 0..4 {
+      number = Int(spot.number) + [-1, -16, 1, 16][way]
+      if (result >> way) & 1 == 1 and 0 <= number < 256 {
+        not avoiding.has(Spot { number: u8(number) })
+      }
+    }
+  }
+
   // Rows wrap around here, which is harmless, as no passage leads down from the last.
   row = spot.row()
   (above, below) = ((row + max_side - 1) % max_side, (row + 1) % max_side)
@@ -148,9 +170,16 @@ pub inline fn Passages.ways_from(self, spot: Spot, avoiding: Board) -> Ways {
     @down.rows[row] & ~avoiding.rows[below],
   ]
 
+  ways_with(columns, spot.column())
+}
+
+// Returns the ways whose sets have the column.
+inline fn ways_with(columns: [Lines; 4], column: Coordinate) -> Ways {
+  claim every way in 0..4 { (result >> way) & 1 == u8((columns[way] >> column) & 1) } by bits
+
   var lanes: u64 = 0
   for way in 0..4 { lanes |= u64(columns[way]) << (16 * way) }
 
   // The product gathers the low bit of each lane into its top four bits.
-  u8((((lanes >> spot.column()) & 0x0001_0001_0001_0001) *% 0x1000_2000_4000_8000) >> 60)
+  u8((((lanes >> column) & 0x0001_0001_0001_0001) *% 0x1000_2000_4000_8000) >> 60)
 }

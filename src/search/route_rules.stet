@@ -16,7 +16,7 @@ const max_steps = max_side * max_side / 2
 pub type Steps = Int where 1 <= it <= max_steps
 
 // A waypoint's cell, and how many changes had been made when it was settled.
-data Footprint { mark: u16, spot: Spot }
+pub data Footprint { mark: u16, spot: Spot }
 
 // A waypoint that's settled, though it's past the end of the path.
 data Landmark { number: u8, spot: Spot }
@@ -33,8 +33,8 @@ type Block = Int where 0 <= it < block_count
 pub type RouteRules {
   shape: Shape,
   steps: Steps = 1,
-  path: List<Footprint> = [],
-  taken: Board = Board {},
+  pub readonly path: List<Footprint> = [],
+  pub readonly taken: Board = Board {},
 
   // What the bytes allowed as of a mark: the passages, and each waypoint's rows and columns.
   read_until: Mark = 0,
@@ -49,6 +49,12 @@ pub type RouteRules {
   used: [Digits; max_bytes] = [0; max_bytes],
   places: [Board; block_size * block_count] = [Board {}; block_size * block_count],
 }
+  // The cells that are taken are just those of the path, which has none twice.
+  claim every spot: Spot {
+    @taken.has(spot) == @path.any(footprint => footprint.spot == spot)
+  }
+  claim @path.all_distinct(footprint => footprint.spot)
+  claim @passages.stay_inside()
 
 pub fn RouteRules.new(shape: Shape) -> RouteRules {
   var rules = RouteRules { shape }
@@ -63,6 +69,13 @@ pub fn column_byte(shape: Shape, waypoint: Int) -> Int { shape.file_size() - 1 -
 
 // Begins a route of this many steps, by settling its two ends.
 pub fn RouteRules.start(edit self, edit domains: Domains, steps: Steps) {
+  // Nothing is left of any earlier attempt.
+  claim if succeeds {
+    @steps == steps and @path.size == 1 and @path[0].spot == Spot.at(0, 0)
+  }
+
+  claim if succeeds { @has_read(domains) and @is_at(domains.mark()) }
+
   @steps = steps
   @path.clear()
   @taken = Board {}
@@ -73,7 +86,16 @@ pub fn RouteRules.start(edit self, edit domains: Domains, steps: Steps) {
 
 // Call this when the domains have been undone to the mark.
 pub fn RouteRules.undo(edit self, domains: Domains) {
+  // The path is exactly as it was at the mark, and earlier marks are as good as before.
+  claim @path == (old self).path_as_of(domains.mark()) and @is_at(domains.mark())
+  claim @keeps_marks(old self, domains.mark())
+
+  // What it had read of the bytes is read again, unless it's of no more use.
+  claim @is_settled() or @has_read(domains)
+
   while @path.last() is some(last) and last.mark > domains.mark() {
+    invariant @keeps_marks(old self, domains.mark())
+
     @taken.remove(last.spot)
     @path.pop()
   }
@@ -83,8 +105,49 @@ pub fn RouteRules.undo(edit self, domains: Domains) {
 
 // Keeps the path as it is for good, when the trail is emptied after `narrow` has ended.
 pub fn RouteRules.commit(edit self) {
+  claim @path.size == old @path.size and @read_until == 0
+  claim every i, footprint in @path {
+    footprint == Footprint { mark: 0, spot: (old @path)[i].spot }
+  }
+
   for edit footprint in @path { footprint.mark = 0 }
   @read_until = 0
+}
+
+// No waypoint was settled after the mark.
+pub spec fn RouteRules.is_at(self, mark: Int) -> Bool {
+  if @path.last() is some(last) { last.mark <= mark } else { true }
+}
+
+// The path that a mark stands for.
+pub spec fn RouteRules.path_as_of(self, mark: Int) -> [Footprint] {
+  claim if @is_at(mark) { result == @path }
+
+  rewound(@path, mark)
+}
+
+spec fn rewound(path: [Footprint], mark: Int) -> [Footprint] {
+  if path.last() is some(last) and last.mark > mark {
+    rewound(path[..path.size - 1], mark)
+  } else {
+    path
+  }
+}
+
+// Each mark up to this one still stands for the same path.
+pub spec fn RouteRules.keeps_marks(self, before: RouteRules, last: Int) -> Bool {
+  @steps == before.steps and every mark in 0..=last { @path_as_of(mark) == before.path_as_of(mark) }
+}
+
+// Its passages and digits are those that the bytes allow now, and it trusts no earlier sweep.
+pub spec fn RouteRules.has_read(self, domains: Domains) -> Bool {
+  first = @shape.file_size() - 2 * (@steps + 1)
+  @read_until == domains.mark()
+    and not @is_swept
+    and @passages == @shape.passages(domains)
+    and every k in 0..2 * (@steps + 1 - @path.size) {
+      domains.faces.get(first + k) is some(faces) and @digits[k] == byte_set.digits_of(faces)
+    }
 }
 
 // Returns the cells of the settled part, with room for all the others.
@@ -101,9 +164,14 @@ fn RouteRules.tip(self) -> Spot { @path[@path.size - 1].spot }
 
 // Extends the path for as long as it has only one way to go. It's much quicker than a sweep.
 pub simd fn RouteRules.walk(edit self, edit domains: Domains) {
-  claim domains.extends(old domains)
+  proved require @is_at(domains.mark())
+  claim domains.extends(old domains) and @is_at(domains.mark())
+  claim @keeps_marks(old self, (old domains).mark() - 1)
 
   while not @is_settled() {
+    invariant domains.extends(old domains) and @is_at(domains.mark())
+    invariant @keeps_marks(old self, (old domains).mark() - 1)
+
     at = column_byte(@shape, @path.size)
     var closed = Board.crossing(domains.digits(at), domains.digits(at - 1)).complement()
     closed.add_all(@taken)
@@ -116,6 +184,11 @@ pub simd fn RouteRules.walk(edit self, edit domains: Domains) {
 }
 
 inline fn RouteRules.add_to_path(edit self, edit domains: Domains, spot: Spot) {
+  proved require not @taken.has(spot)
+  proved require @is_at(domains.mark())
+  claim domains.extends(old domains) and @is_at(domains.mark())
+  claim @keeps_marks(old self, (old domains).mark() - 1)
+
   @write_spot(edit domains, @path.size, spot)
   @path.push(Footprint { mark: u16(domains.mark()), spot })
   @taken.add(spot)
@@ -130,7 +203,9 @@ inline fn RouteRules.write_spot(self, edit domains: Domains, waypoint: Int, spot
 
 // Narrows all the waypoints that are past the path. Call it until it changes nothing.
 pub simd fn RouteRules.narrow(edit self, edit domains: Domains) {
-  claim domains.extends(old domains)
+  proved require @is_at(domains.mark())
+  claim domains.extends(old domains) and @is_at(domains.mark())
+  claim @keeps_marks(old self, (old domains).mark() - 1)
 
   if @is_settled() { return }
   @read_changes(domains)
@@ -147,6 +222,8 @@ pub simd fn RouteRules.narrow(edit self, edit domains: Domains) {
 inline fn RouteRules.first_byte(self) -> Int { column_byte(@shape, @steps) - 1 }
 
 simd fn RouteRules.read_all(edit self, domains: Domains) {
+  claim @has_read(domains)
+
   @passages = @shape.passages(domains)
   first_byte = @first_byte()
   for block in 0..=(@steps - @path.size) / block_size {

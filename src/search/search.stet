@@ -6,7 +6,7 @@ import ./dead_ends { DeadEnds }
 import ./domains { Contradiction, Domains, Mark, Position }
 import ./jingle_rules { JingleRules }
 import ./maze_rules { Groups, MazeRules }
-import ./route_rules { RouteRules, Steps }
+import ./route_rules { Footprint, RouteRules, Steps }
 import ./shape { Shape, doors, walls }
 import ./trails
 
@@ -28,7 +28,7 @@ data Question { at: Size, aspect: Aspect }
 data Choice { mark: u16, question: u16, kept: u32, before: ProofOnly<Snapshot> }
 
 // A full copy of what a choice may change. Only proofs keep one, to compare with what undo gives.
-spec data Snapshot { domains: Domains, groups: Groups }
+spec data Snapshot { domains: Domains, groups: Groups, path: List<Footprint> }
 
 // The route goes first, since it's the hardest to fit in among the others' choices.
 type Stage = route | rest
@@ -201,7 +201,7 @@ inline fn Search.choose(edit self, question: Size, kept: u32) {
   proved require @remembers_choices() and @is_caught_up()
   claim @remembers_choices() and @is_caught_up()
 
-  spec before = Snapshot { domains: @domains, groups: @maze.groups }
+  spec before = Snapshot { domains: @domains, groups: @maze.groups, path: @route.path }
   mark = u16(@domains.mark())
   @choices.push(Choice { mark, question: u16(question), kept, before: proof_only(before) })
 }
@@ -218,6 +218,7 @@ inline fn Search.take_back(edit self) -> Choice? {
 
   // The search is exactly as it was when that choice was made.
   claim if result is some(choice) { @looks_like(choice.before) and @is_caught_up() }
+  claim if result is not none { @route.is_settled() or @route.has_read(@domains) }
 
   choice = try @choices.pop()
   @undo(choice.mark)
@@ -226,11 +227,14 @@ inline fn Search.take_back(edit self) -> Choice? {
 
 spec fn Search.looks_like(self, snapshot: Snapshot) -> Bool {
   @maze.groups == snapshot.groups
+    and @route.path == snapshot.path
     and every byte in 0..domains.capacity { @domains.set(byte) == snapshot.domains.set(byte) }
 }
 
 // The rules keep nothing that came of a change which has been undone.
-spec fn Search.is_caught_up(self) -> Bool { @maze.is_at(@domains.mark()) }
+spec fn Search.is_caught_up(self) -> Bool {
+  @maze.is_at(@domains.mark()) and @route.is_at(@domains.mark())
+}
 
 // Each choice's mark still stands for the search as it was then.
 spec fn Search.remembers_choices(self) -> Bool {
@@ -244,6 +248,7 @@ spec fn Search.remembers_choices(self) -> Bool {
 spec fn Search.can_return_to(self, choice: Choice) -> Bool {
   choice.mark <= @domains.mark()
     and @maze.groups_as_of(choice.mark) == choice.before.groups
+    and @route.path_as_of(choice.mark) == choice.before.path
     and every byte in 0..domains.capacity {
       @domains.set_as_of(choice.mark, byte) == choice.before.domains.set(byte)
     }
@@ -325,6 +330,9 @@ inline fn Search.assume(edit self, question: Question, kept: u32) -> Bool {
       @domains.keep_faces(question.at, kept)
     }
 
+    // Undo tells what came of an answer by its place on the trail.
+    if @domains.mark() == mark { panic("an answer has to rule out some of the byte's values") }
+
     if question.aspect == :digit {
       @route.walk(edit @domains)
       @settle(mark, mark)
@@ -358,13 +366,16 @@ inline fn Search.follow_jingle(edit self, at: Size, mark: Mark) {
 // marks say how far the jingle's and the maze's have followed the trail.
 fn Search.settle(edit self, jingle_since: Mark, maze_since: Mark) {
   proved require maze_since <= @domains.mark() and @maze.is_at(maze_since)
+  proved require @route.is_at(@domains.mark())
   claim @domains.extends(old @domains) and @maze.keeps_marks(old @maze, maze_since)
-  claim @is_caught_up()
+  claim @route.keeps_marks(old @route, (old @domains).mark() - 1) and @is_caught_up()
 
   var jingle_mark = jingle_since, maze_mark = maze_since
   loop {
     invariant maze_since <= maze_mark <= @domains.mark() and @maze.is_at(maze_mark)
     invariant @domains.extends(old @domains) and @maze.keeps_marks(old @maze, maze_since)
+    invariant @route.is_at(@domains.mark())
+      and @route.keeps_marks(old @route, (old @domains).mark() - 1)
 
     @jingle.narrow_since(edit @domains, jingle_mark)
     jingle_mark = @domains.mark()

@@ -45,6 +45,8 @@ pub fn Shape.byte_beside(self, spot: Spot, way: Way) -> Int {
 
 // Returns the boundaries that may still be doors.
 pub inline fn Shape.passages(self, domains: Domains) -> Passages {
+  claim result.stay_inside()
+
   var passages = Passages {}
   all_columns = (u32(1) << @width) - 1
   for row in 0..@height {

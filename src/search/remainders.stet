@@ -170,6 +170,7 @@ pub inline fn Networks.narrow_since(self, network: Int, edit domains: Domains, m
   claim domains.extends(old domains)
 
   layout = @layouts[network]
+  since = domains.mark()
   var next = mark
   while next < domains.mark() {
     change = domains.trail[next]
@@ -177,11 +178,14 @@ pub inline fn Networks.narrow_since(self, network: Int, edit domains: Domains, m
     left = domains.remainders[change.at]
     if left == change.remainders { continue }
 
+    // If a byte's only link has narrowed it, it has nothing to tell the byte at the other end.
+    node = @nodes[layout.nodes[change.at]]
+    if (next > since) & (node.link_count <= 1) { continue }
+
     // The bytes that are linked to this one lose the remainders that it has no partner left for.
     bits = (left | (left >> 9)) & 0x1ff
     low = @low_partners[bits & 31]
     high = @high_partners[bits >> 5]
-    node = @nodes[layout.nodes[change.at]]
     for link in node.links[..node.link_count] {
       domains.keep_remainders(
         Int(change.at) + link.offset,

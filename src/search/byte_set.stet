@@ -38,6 +38,9 @@ pub fn remainders_of(value: u8) -> Remainders {
   (u16(1) << (value % 9)) | (u16(512) << (value % 5))
 }
 
+// Whether each of the first set's remainders is in the second.
+pub inline fn is_within(some_of: u16, all_of: u16) -> Bool { some_of & ~all_of == 0 }
+
 pub fn faces_with(digits: Digits) -> Faces {
   claim every value: u8 {
     (face_of(value) & result != 0) == ((digits >> (value % 16)) & 1 == 1)

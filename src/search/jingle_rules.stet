@@ -1,6 +1,6 @@
 // The jingle's rules, as a network over the bytes. Each add_ function is a rule in FORMATS.md.
 import ./domains { Domains, Mark }
-import ./remainders { Draft, Networks, Slot }
+import ./remainders { Draft, Networks, Sets, Slot }
 
 const first_bar = 2
 const bar_size = 33
@@ -50,6 +50,8 @@ pub fn JingleRules.is_unsettled(self, at: Size, remainders: u16) -> Bool {
 }
 
 pub fn JingleRules.link_count(self, at: Size) -> Int { networks.link_count(@network, at) }
+
+pub fn JingleRules.allows(self, sets: Sets) -> Bool { networks.allows(@network, sets) }
 
 pub fn JingleRules.narrow_all(self, edit domains: Domains) {
   networks.narrow_all(@network, edit domains)

@@ -2,6 +2,8 @@ import ./domains { Domains }
 import /src/jingle
 import ./pinning { allows, has_just, partly_pinned, pin, pinned, succeeds_at }
 import /src/samples { fanfare }
+import ./search
+import ./shape { Shape }
 
 test "a choice spreads to the bytes that are linked to it" {
   rules = JingleRules.new(fanfare().size)
@@ -32,4 +34,19 @@ test "with every byte chosen, the rules agree with the reader" {
     expect succeeds_at(() => rules.narrow_all(edit domains))
       == succeeds_at(() => { _ = jingle.read(file) })
   }
+}
+
+// The claims on contradictions are about what the links allow, and would be empty if that's
+// nothing.
+test "the links allow a jingle of each length, and not one with a wrong note" {
+  shape = Shape { width: each(7..=16), height: each(7, 13, 16) }
+  file = search.find(shape, 1, 100_000).file
+  rules = JingleRules.new(file.size)
+  var domains = pinned(file)
+  rules.narrow_all(edit domains)
+  expect rules.allows(domains.remainders)
+
+  var sets = copy domains.remainders
+  sets[voices(0, 0).bass.at] = 1 << 1  // The first chord has no second degree.
+  expect not rules.allows(sets)
 }

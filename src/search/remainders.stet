@@ -1,8 +1,10 @@
 // A network of rules about bytes' remainders, each of which ties one byte or two.
 //
 // Rules are written into a Draft, and drafts are packed into Networks while the program is built.
-import ./byte_set { Remainders, any_remainder }
-import ./domains { Domains, Mark, capacity }
+part proofs/remainders
+
+import ./byte_set { Remainders, any_remainder, is_within }
+import ./domains { Change, Domains, Mark, Position, capacity }
 
 // A remainder by 3 is kept as three remainders by 9.
 pub type Modulus = u8 where it is 1 | 3 | 5 | 9
@@ -89,37 +91,36 @@ pub type Networks<n> {
   // For a set of remainders from 0 to 4, or from 5 to 8, what goes with it in each relation.
   low_partners: [[u16; max_relations]; 32],
   high_partners: [[u16; max_relations]; 16],
+} where only_grows(low_partners) and only_grows(high_partners)
+
+// A larger set of remainders has all the partners that a smaller one has.
+fn only_grows(table: [[u16; max_relations]]) -> Bool {
+  table.size <= 32 and every fewer in 0..table.size {
+    every more in 0..table.size {
+      not is_within(u16(fewer), u16(more))
+        or every number in 0..max_relations { is_within(table[fewer][number], table[more][number]) }
+    }
+  }
 }
 
 pub fn pack<n>(write_rules: fn(Int, edit Draft)) -> Networks<n> {
   var draft = Draft { nodes: [], relations: [] }, known = List<Node>()
-  var networks = Networks<n> {
-    layouts: [Layout {}; n],
-    nodes: [Node {}; max_nodes],
-    low_partners: [[0; max_relations]; 32],
-    high_partners: [[0; max_relations]; 16],
-  }
-
+  var layouts = [Layout {}; n], nodes = [Node {}; max_nodes]
   for number in 0..n {
     draft.nodes = List.filled(capacity, Node {})
     write_rules(number, edit draft)
-    for at, node in draft.nodes {
-      networks.layouts[number].nodes[at] = u8(number_of(node, edit known))
-    }
+    for at, node in draft.nodes { layouts[number].nodes[at] = u8(number_of(node, edit known)) }
   }
 
-  networks.nodes[..known.size].copy_from(known)
+  nodes[..known.size].copy_from(known)
+  var low_partners = [[u16(0); max_relations]; 32], high_partners = [[u16(0); max_relations]; 16]
   for number, relation in draft.relations {
-    for bits in 0..32 {
-      networks.low_partners[bits][number] = partners(relation[..5], bits)
-    }
+    for bits in 0..32 { low_partners[bits][number] = partners(relation[..5], bits) }
 
-    for bits in 0..16 {
-      networks.high_partners[bits][number] = partners(relation[5..], bits)
-    }
+    for bits in 0..16 { high_partners[bits][number] = partners(relation[5..], bits) }
   }
 
-  networks
+  Networks<n> { layouts, nodes, low_partners, high_partners }
 }
 
 fn partners(relation: [Remainders], bits: Int) -> u16 {
@@ -157,6 +158,62 @@ pub inline fn Networks.link_count(self, network: Int, at: Int) -> Int {
   @nodes[@layouts[network].nodes[at]].link_count
 }
 
+// Some remainders for each byte. A single file has one for each.
+pub type Sets = [Remainders; capacity]
+
+// Whether each byte has a remainder, and only those that have a partner across each of its links.
+// Only claims and tests ask this.
+pub fn Networks.allows(self, network: Int, sets: Sets) -> Bool {
+  0 <= network < n and every at in 0..capacity {
+    node = @nodes[@layouts[network].nodes[at]]
+    sets[at] != 0 and node.links[..node.link_count].all(link => {
+      @has_partners(sets, at + link.offset, sets[at], link.relation)
+    })
+  }
+}
+
+fn Networks.has_partners(self, sets: Sets, at: Int, among: u16, relation: RelationNumber) -> Bool {
+  if sets.get(at) is some(set) { is_within(set, @partners_of(among, relation)) } else { true }
+}
+
+fn Networks.partners_of(self, remainders: u16, relation: RelationNumber) -> u16 {
+  bits = (remainders | (remainders >> 9)) & 0x1ff
+  @low_partners[bits & 31][relation] | @high_partners[bits >> 5][relation]
+}
+
+// Nothing that the links allow was possible before, for both the emptied byte and the reasons.
+pub spec fn Networks.explains(
+  self,
+  network: Int,
+  before: Domains,
+  trail: [Change],
+  mark: Mark,
+  emptied: Position,
+) -> Bool {
+  every sets: Sets {
+    if @allows(network, sets) and @fits_reasons(network, sets, before, trail, mark) {
+      not is_within(sets[emptied], before.remainders[emptied])
+    }
+  }
+}
+
+// The sets were possible before for each reason, which is a byte that `narrow_since` follows up.
+pub spec fn Networks.fits_reasons(
+  self,
+  network: Int,
+  sets: Sets,
+  before: Domains,
+  trail: [Change],
+  mark: Mark,
+) -> Bool {
+  0 <= network < n and every i in mark..trail.size {
+    at = trail[i].at
+    if i < before.mark() or @link_count(network, at) > 1 {
+      is_within(sets[at], before.remainders[at])
+    }
+  }
+}
+
 // Applies every rule, until none has more to take. After that, `narrow_since` is enough.
 pub fn Networks.narrow_all(self, network: Int, edit domains: Domains) {
   for at, number in @layouts[network].nodes { domains.keep_remainders(at, @nodes[number].allowed) }
@@ -168,11 +225,22 @@ pub fn Networks.narrow_all(self, network: Int, edit domains: Domains) {
 // Follows up each change since the mark, including those that this makes.
 pub inline fn Networks.narrow_since(self, network: Int, edit domains: Domains, mark: Mark) {
   claim domains.extends(old domains)
+  claim (old domains).trail.is_prefix_of(domains.trail)
+
+  // A contradiction is real, and comes of just the emptied byte and those that it followed up.
+  claim if fails contradiction {
+    contradiction.emptied is some(emptied)
+      and @explains(network, old domains, domains.trail, mark, emptied)
+  }
 
   layout = @layouts[network]
   since = domains.mark()
   var next = mark
   while next < domains.mark() {
+    invariant mark <= next and (old domains).trail.is_prefix_of(domains.trail)
+    invariant domains.extends(old domains)
+    invariant @has_lost_nothing(network, old domains, domains, mark)
+
     change = domains.trail[next]
     next += 1
     left = domains.remainders[change.at]
@@ -186,11 +254,18 @@ pub inline fn Networks.narrow_since(self, network: Int, edit domains: Domains, m
     bits = (left | (left >> 9)) & 0x1ff
     low = @low_partners[bits & 31]
     high = @high_partners[bits >> 5]
+    spec start = domains
     for link in node.links[..node.link_count] {
-      domains.keep_remainders(
-        Int(change.at) + link.offset,
-        low[link.relation] | high[link.relation],
-      )
+      invariant (old domains).trail.is_prefix_of(domains.trail)
+        and start.trail.is_prefix_of(domains.trail)
+      invariant domains.extends(old domains)
+      invariant @has_lost_nothing(network, old domains, domains, mark)
+
+      (to, allowed) = (Int(change.at) + link.offset, low[link.relation] | high[link.relation])
+      spec was = domains
+      proof follows_link(self, network, old domains, start, was, mark, next - 1, link)
+      domains.keep_remainders(to, allowed)
+      proof loses_nothing(self, network, old domains, was, domains, mark, to, allowed)
     }
   }
 }

@@ -2,9 +2,12 @@
 //
 // The search backs out of its choices in order, even those that had no part in a contradiction, so
 // it meets the same one dozens of times. This changes none of its steps, and only saves the work.
-import ./byte_set { Remainders }
-import ./domains { Domains, Mark, Position }
+part proofs/dead_ends
+
+import ./byte_set { Remainders, is_within }
+import ./domains { Change, Domains, Mark, Position, capacity }
 import ./jingle_rules { JingleRules }
+import ./remainders { Sets }
 
 // A byte has no remainders but these.
 data Premise { at: Position, remainders: Remainders }
@@ -14,6 +17,27 @@ data Premise { at: Position, remainders: Remainders }
 data DeadEnd { at: Position, start: u16, end: u16 }
 
 pub type DeadEnds { known: List<DeadEnd> = [], premises: List<Premise> = [] }
+  claim every dead_end in @known { dead_end.start <= dead_end.end <= @premises.size }
+
+// Nothing that the jingle's links allow meets all of any dead end's premises. That says nothing of
+// the search's sets, so no undo or restart can make it false.
+pub spec fn DeadEnds.are_true(self, jingle: JingleRules) -> Bool {
+  every dead_end in @known {
+    is_impossible(@premises[dead_end.start..dead_end.end], jingle)
+  }
+}
+
+spec fn is_impossible(premises: [Premise], jingle: JingleRules) -> Bool {
+  opaque
+
+  every sets: Sets {
+    if jingle.allows(sets) { not meets(sets, premises) }
+  }
+}
+
+spec fn meets(sets: Sets, premises: [Premise]) -> Bool {
+  every premise in premises { is_within(sets[premise.at], premise.remainders) }
+}
 
 // When it has this many premises it starts afresh, so that it stays small and quick to look
 // through.
@@ -28,15 +52,30 @@ pub fn DeadEnds.clear(edit self) {
 
 // Whether the byte that was just narrowed is known to lead to a contradiction.
 pub inline fn DeadEnds.foresee(self, domains: Domains, at: Int) -> Bool {
+  claim every jingle: JingleRules {
+    if result and @are_true(jingle) { jingle.rules_out(domains) }
+  }
+
+  prove every jingle: JingleRules {
+    every dead_end in @known {
+      premises = @premises[dead_end.start..dead_end.end]
+      if is_impossible(premises, jingle) and meets(domains.remainders, premises) {
+        jingle.rules_out(domains)
+      }
+    }
+  } by {
+    is_ruled_out(@premises[dead_end.start..dead_end.end], jingle, domains)
+  }
+
   @known.any(dead_end => {
     dead_end.at == at and @premises[dead_end.start..dead_end.end].all(premise => {
-      domains.remainders[premise.at] & ~premise.remainders == 0
+      is_within(domains.remainders[premise.at], premise.remainders)
     })
   })
 }
 
 // Learns from a contradiction, and undoes the changes that led to it. Those have to be the
-// jingle's alone, from the mark on, and to have come of narrowing one byte once all was settled.
+// jingle's alone, and to have come of narrowing the one byte that's last on the trail before them.
 pub fn DeadEnds.learn(
   edit self,
   edit domains: Domains,
@@ -44,20 +83,41 @@ pub fn DeadEnds.learn(
   at: Position,
   since: Mark,
   emptied: Position,
+  before: ProofOnly<Domains>,
 ) {
+  proved require since == before.mark() and since > 0 and before.trail[since - 1].at == at
+  proved require domains.extends(before) and before.trail.is_prefix_of(domains.trail)
+  proved require jingle.explains(before, domains.trail, since - 1, emptied)
+  claim if (old self).are_true(jingle) { @are_true(jingle) }
+  claim domains.extends(before)
+
   if @premises.size >= max_premises { @clear() }
   if @premises.is_empty() { @premises.reserve(max_premises) }
   start = @premises.size
+  spec (kept, trail) = (@premises, domains.trail)
   @premises.push(Premise { at, remainders: 0 })
   @premises.push(Premise { at: emptied, remainders: 0 })
 
   // Each step took its reasons from the byte that it narrowed, and from one that had been narrowed
   // before. A byte with one link only follows that one, so it's never a reason.
-  for change in domains.trail[since..] {
+  for done, change in domains.trail[since..] {
+    invariant kept.is_prefix_of(@premises) and @premises.size >= start + 2
+    invariant @premises[start].at == at and @premises[start + 1].at == emptied
+    invariant every i in since..since + done {
+      if jingle.link_count(trail[i].at) > 1 { names(@premises[start..], trail[i].at) }
+    }
+
     if jingle.link_count(change.at) > 1 { @premises.push(Premise { at: change.at, remainders: 0 }) }
   }
 
   domains.undo(since)
+  prove every byte in 0..capacity { domains.set(byte) == before.set(byte) }
+  spec blank = @premises[start..]
   for edit premise in @premises[start..] { premise.remainders = domains.remainders[premise.at] }
+  proof is_learned(blank, @premises[start..], jingle, before, trail, emptied)
+  prove every dead_end in @known {
+    @premises[dead_end.start..dead_end.end] == kept[dead_end.start..dead_end.end]
+  }
+
   @known.push(DeadEnd { at, start: u16(start), end: u16(@premises.size) })
 }

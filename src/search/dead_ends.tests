@@ -27,9 +27,10 @@ fn count_foreseen(seed: u64) -> Int {
     foreseen += Int(is_foreseen)
 
     since = domains.mark()
+    spec before = domains
     jingle.narrow_since(edit domains, mark) catch e {
       if not is_foreseen and e.emptied is some(emptied) {
-        dead_ends.learn(edit domains, jingle, u16(at), since, emptied)
+        dead_ends.learn(edit domains, jingle, u16(at), since, emptied, proof_only(before))
         expect dead_ends.foresee(domains, at)
         expect meet_last_premises(dead_ends, jingle) fails Contradiction { .. }
       }

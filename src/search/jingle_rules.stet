@@ -1,5 +1,6 @@
 // The jingle's rules, as a network over the bytes. Each add_ function is a rule in FORMATS.md.
-import ./domains { Domains, Mark }
+import ./byte_set { is_within }
+import ./domains { Change, Domains, Mark, Position, capacity }
 import ./remainders { Draft, Networks, Sets, Slot }
 
 const first_bar = 2
@@ -53,12 +54,38 @@ pub fn JingleRules.link_count(self, at: Size) -> Int { networks.link_count(@netw
 
 pub fn JingleRules.allows(self, sets: Sets) -> Bool { networks.allows(@network, sets) }
 
+// Nothing that the links allow is still possible.
+pub spec fn JingleRules.rules_out(self, domains: Domains) -> Bool {
+  every sets: Sets {
+    if @allows(sets) {
+      any at in 0..capacity { not is_within(sets[at], domains.remainders[at]) }
+    }
+  }
+}
+
+// Nothing that they allow was possible before, for the emptied byte and for those on the trail
+// since the mark. Of the bytes that were narrowed later, only those with several links count.
+pub spec fn JingleRules.explains(
+  self,
+  before: Domains,
+  trail: [Change],
+  mark: Mark,
+  emptied: Position,
+) -> Bool {
+  networks.explains(@network, before, trail, mark, emptied)
+}
+
 pub fn JingleRules.narrow_all(self, edit domains: Domains) {
   networks.narrow_all(@network, edit domains)
 }
 
 pub fn JingleRules.narrow_since(self, edit domains: Domains, mark: Mark) {
-  claim domains.extends(old domains)
+  claim domains.extends(old domains) and (old domains).trail.is_prefix_of(domains.trail)
+  claim if fails contradiction {
+    contradiction.emptied is some(emptied) and @explains(old domains, domains.trail, mark, emptied)
+  }
+
+  claim if fails { @rules_out(old domains) }
 
   networks.narrow_since(@network, edit domains, mark)
 }

@@ -48,6 +48,8 @@ type Search {
   // The doors of the false trails.
   wishes: List<Position> = [],
 }
+  // Whatever is undone or restarted, each contradiction that it remembers is a real one.
+  claim @dead_ends.are_true(@jingle)
 
 // The budget is the most choices that it may make. The same arguments always give the same answer.
 pub fn find(shape: Shape, seed: u64, budget: Size) -> Found fails OutOfBudget {
@@ -349,13 +351,18 @@ inline fn Search.assume(edit self, question: Question, kept: u32) -> Bool {
 
 // Follows up the one change since the mark under the jingle's rules, unless it's known to fail.
 inline fn Search.follow_jingle(edit self, at: Size, mark: Mark) {
+  proved require @domains.mark() == mark + 1 and @domains.trail[mark].at == at
   claim @domains.extends(old @domains)
+
+  // Whether it foresees a contradiction or finds one, the jingle's links really leave no way on.
+  claim if fails { @jingle.rules_out(old @domains) }
 
   if @dead_ends.foresee(@domains, at) { fail Contradiction {} }
   since = @domains.mark()
+  spec before = @domains
   @jingle.narrow_since(edit @domains, mark) catch e {
     if e.emptied is some(emptied) {
-      @dead_ends.learn(edit @domains, @jingle, u16(at), since, emptied)
+      @dead_ends.learn(edit @domains, @jingle, u16(at), since, emptied, proof_only(before))
     }
 
     fail e

@@ -22,6 +22,8 @@ pub type DeadEnds { known: List<DeadEnd> = [], premises: List<Premise> = [] }
 // Nothing that the jingle's links allow meets all of any dead end's premises. That says nothing of
 // the search's sets, so no undo or restart can make it false.
 pub spec fn DeadEnds.are_true(self, jingle: JingleRules) -> Bool {
+  opaque
+
   every dead_end in @known {
     is_impossible(@premises[dead_end.start..dead_end.end], jingle)
   }

@@ -201,7 +201,7 @@ simd fn Search.answer(edit self, stage: Stage, question_count: Size) -> Bool fai
 // Notes a guess, so that it can be undone.
 inline fn Search.choose(edit self, question: Size, kept: u32) {
   proved require @remembers_choices() and @is_caught_up()
-  claim @remembers_choices() and @is_caught_up()
+  claim @remembers_choices() and @is_caught_up() and @choices.size == old @choices.size + 1
 
   spec before = Snapshot { domains: @domains, groups: @maze.groups, path: @route.path }
   mark = u16(@domains.mark())
@@ -239,25 +239,33 @@ spec fn Search.is_caught_up(self) -> Bool {
 }
 
 // Each choice's mark still stands for the search as it was then.
-spec fn Search.remembers_choices(self) -> Bool {
+spec fn Search.remembers_choices(self) -> Bool { can_return_to(@choices, @domains, @maze, @route) }
+
+spec fn can_return_to(
+  choices: [Choice],
+  sets: Domains,
+  maze: MazeRules,
+  route: RouteRules,
+) -> Bool {
   opaque
 
-  (every choice in @choices { @can_return_to(choice) }) and every j in 0..@choices.size {
-    every i in 0..j { @choices[i].mark <= @choices[j].mark }
-  }
-}
-
-spec fn Search.can_return_to(self, choice: Choice) -> Bool {
-  choice.mark <= @domains.mark()
-    and @maze.groups_as_of(choice.mark) == choice.before.groups
-    and @route.path_as_of(choice.mark) == choice.before.path
-    and every byte in 0..domains.capacity {
-      @domains.set_as_of(choice.mark, byte) == choice.before.domains.set(byte)
+  (every choice in choices {
+    choice.mark <= sets.mark()
+      and maze.groups_as_of(choice.mark) == choice.before.groups
+      and route.path_as_of(choice.mark) == choice.before.path
+      and every byte in 0..domains.capacity {
+        sets.set_as_of(choice.mark, byte) == choice.before.domains.set(byte)
+      }
+  })
+    and every j in 0..choices.size {
+      every i in 0..j { choices[i].mark <= choices[j].mark }
     }
 }
 
 // Gives up the means to undo what has been done so far, so that the trail stays short.
 fn Search.commit(edit self) {
+  claim @choices.size == 0 and @remembers_choices() and @is_caught_up()
+
   @choices.clear()
   @dead_ends.clear()
   @domains.commit()
@@ -287,6 +295,8 @@ fn Search.choose_route_length(edit self) -> Size {
 // Returns what one answer to the question keeps, or none if it has only one answer left. An answer
 // is as likely as the share of the byte's values that it keeps.
 inline fn Search.propose(edit self, question: Question) -> u32? {
+  claim identical(self, Search { ..old self, rng: @rng })
+
   set = @domains.set(question.at)
   values = set.values()
 

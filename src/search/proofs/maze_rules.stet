@@ -7,6 +7,8 @@ spec data Snapshot { groups: Groups, ranks: List<Int> }
 spec fn Snapshot.rank(self, node: Int) -> Int { @ranks.get(node) else 0 }
 
 spec fn Snapshot.is_sound(self) -> Bool {
+  opaque
+
   @groups.leaders[outer_wall] == outer_wall
     and @groups.sizes[outer_wall] >= node_count
     and (every node in 0..node_count { @is_in_ring(node) })

@@ -102,6 +102,70 @@ test "a file that's refused or missing is reported" with scenarios {
   })
 }
 
+// Expects the reader's own command to refuse the file, and for this reason.
+fn expect_refused(reader: Str, file: [u8], reason: Str) {
+  write_file("bad", file)
+  expect run_command("{reader} bad") == refusal(1, "not a {reader}: {reason}")
+}
+
+fn flipped(file: [u8], at: Size, bits: u8) -> List<u8> {
+  var damaged = copy file
+  damaged[at] ^= bits
+  damaged
+}
+
+test "maze says what's wrong with a damaged file" with scenarios {
+  with_tool(() => {
+    comb = samples.comb()
+    expect_refused("maze", [5, 6], "a side is shorter than 7 cells")
+    expect_refused("maze", comb[..98], "its header calls for 99 bytes")
+    expect_refused("maze", flipped(comb, 98, 1), "there's no way to column 7, row 6")
+    expect_refused("maze", flipped(comb, 17, 1), "its passages form a loop")
+  })
+}
+
+test "route says what's wrong with a damaged file" with scenarios {
+  with_tool(() => {
+    for (goal_column, cells, reason) in [
+      (5, samples.walk("E"), "its goal is too near the start"),
+      (7, copy samples.walk("E")[1..], "it doesn't start in the top left cell"),
+      (7, samples.walk("SSSSSSS"), "step 7 goes off the map"),
+      (7, samples.walk("EE") + samples.walk(""), "step 3 doesn't go to a neighboring cell"),
+      (7, samples.walk("ESWN"), "step 4 returns to an earlier cell"),
+      (7, samples.walk("ES"), "it never reaches its goal"),
+    ] {
+      expect_refused("route", samples.route_file(u8(goal_column), 6, cells), reason)
+    }
+  })
+}
+
+test "jingle says what's wrong with a damaged file, and counts bars from 1" with scenarios {
+  with_tool(() => {
+    for (at, bits, reason) in [
+      (2, 4, "in bar 1, a chord is out of place"),
+      (38, 1, "in bar 2, a beat doesn't fit its chord"),
+      (11, 2, "in bar 1, a voice leaps too far, or the lead stands still"),
+      (7, 2, "in bar 1, an off-beat strays from its beat"),
+      (73, 13, "in bar 3, the lead's rhythm isn't that of two bars before"),
+      (39, 1, "in bar 2, the drum is out of step"),
+      (101, 7, "it doesn't end on the victory chord"),
+    ] {
+      expect_refused("jingle", flipped(samples.fanfare(), at, u8(bits)), reason)
+    }
+  })
+}
+
+test "show refuses a route that crosses a wall, though each reader accepts it" with scenarios {
+  with_tool(() => {
+    write_file("moved", flipped(flipped(samples.forged(), 76, 0x10), 77, 0x10))
+    for reader in ["maze", "route", "jingle"] {
+      expect run_command("{reader} moved").exit_code == 0
+    }
+
+    expect run_command("show moved") == refusal(1, "step 19 of the route crosses a wall")
+  })
+}
+
 test "make writes a file that the readers open, and shows what show does" with scenarios {
   with_tool(() => {
     made = run_command("make out --width 9 --height 8 --seed 5")

@@ -49,7 +49,13 @@ pub fn faces_with(digits: Digits) -> Faces {
   u32(digits) * 0x1_0001
 }
 
-pub fn digits_of(faces: Faces) -> Digits { u16.wrap(faces | (faces >> 16)) }
+pub fn digits_of(faces: Faces) -> Digits {
+  claim every digit in 0..16 {
+    ((result >> digit) & 1 == 1) == (faces & faces_with(u16(1) << digit) != 0)
+  }
+
+  u16.wrap(faces | (faces >> 16))
+}
 
 pub fn ByteSet.has(self, value: u8) -> Bool {
   @faces & face_of(value) != 0 and @remainders & remainders_of(value) != 0

@@ -6,7 +6,7 @@ import masks
 import ./board { Passages, Spot, Way }
 import ./byte_set { Faces }
 import ./domains { Domains }
-import /src/grid { Side }
+import /src/grid { Coordinate, Side, max_side }
 
 pub const header_size = 2
 
@@ -46,6 +46,7 @@ pub fn Shape.byte_beside(self, spot: Spot, way: Way) -> Int {
 // Returns the boundaries that may still be doors.
 pub inline fn Shape.passages(self, domains: Domains) -> Passages {
   claim result.stay_inside()
+  claim every row in 0..max_side { @is_row_of(result, domains, row) }
 
   var passages = Passages {}
   all_columns = (u32(1) << @width) - 1
@@ -58,6 +59,17 @@ pub inline fn Shape.passages(self, domains: Domains) -> Passages {
 
   passages.down.rows[@height - 1] = 0
   passages
+}
+
+// The row has just those of its passages that are in the maze, and whose bytes may be doors.
+pub spec fn Shape.is_row_of(self, passages: Passages, domains: Domains, row: Coordinate) -> Bool {
+  every column in 0..max_side {
+    spot = Spot.at(column, row)
+    has_right = column < @width - 1 and row < @height
+    has_below = column < @width and row < @height - 1
+    passages.right.has(spot) == (has_right and domains.faces[@right_of(column, row)] & doors != 0)
+      and passages.down.has(spot) == (has_below and domains.faces[@below(column, row)] & doors != 0)
+  }
 }
 
 // The maze and the route both find the bottom right cell in the header.

@@ -47,6 +47,9 @@ pub fn RouteRules.narrow(edit self, edit domains: Domains) {
   for i in 1..@places.size {
     from = @settled_cell(domains, i - 1) else continue
     to = @settled_cell(domains, i) else continue
+
+    // An earlier door's byte may also be a waypoint's, and have settled it out of reach.
+    if not from.touches(to) { fail Contradiction {} }
     domains.narrow(@shape.between(from, to), doors)
   }
 }

@@ -128,6 +128,7 @@ pub proof fn reads_what_matters(jingle: Jingle, file: [u8], at: Size) {
   claim jingle.reads(at) == jingle.depends_on(file, at)
 
   if jingle.reads(at) {
+    // Flipping that bit changes what the byte means to every format.
     damage.changes_every_reading(file[at])
     notices_change(jingle, file, damage.flipped(file, at, damage.telling_bit), at)
   } else {

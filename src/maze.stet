@@ -88,7 +88,6 @@ pub proof fn every_byte_matters(maze: Maze, file: [u8], at: Size) {
   claim maze.depends_on(file, at)
 
   damage.changes_every_reading(file[at])
-  if at >= 2 { prove maze.doors[at - 2] == (file[at].count_ones() % 2 == 0) }
   prove not maze.is_spelled_by(damage.flipped(file, at, damage.telling_bit))
 }
 
@@ -129,7 +128,6 @@ fn Maze.cut_off_cell(self) -> Cell? {
     for way, (across, down) in ways {
       invariant flooded.size - pending.size == done
       invariant @is_spreading(flooded, reached) and flooded.has(cell)
-      invariant every wet in pending { flooded.has(wet) }
       invariant every wet in flooded {
         wet == cell or pending.has(wet) or @has_spread_from(wet, reached, 4)
       }

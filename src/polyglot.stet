@@ -111,8 +111,6 @@ spec fn dependents(
 proof fn starts_shared(reader_counts: [u8], end: Int) {
   require 0 <= end <= reader_counts.size, every at in 0..end { reader_counts[at] > 1 }
   claim reader_counts.count(readers => readers > 1) >= end
-
-  count_join(reader_counts[..end], reader_counts[end..], readers => readers > 1)
 }
 
 // Whether the cells lead from entrance to exit of the maze in the file, without crossing a wall or

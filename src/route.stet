@@ -117,6 +117,7 @@ pub proof fn reads_what_matters(route: Route, file: [u8], at: Size) {
   claim route.reads(at, file.size) == route.depends_on(file, at)
 
   if route.reads(at, file.size) {
+    // Flipping that bit changes what the byte means to every format.
     damage.changes_every_reading(file[at])
     notices_change(route, file, damage.flipped(file, at, damage.telling_bit), at)
   } else {

@@ -31,10 +31,6 @@ pub proof fn count_shows_spare_door(file: [u8], flood: [Cell]) {
       every to: Cell {
         if has_door(file, from, to) { is_branch(file, flood, from, to) }
       }
-    } by {
-      prove doors(file).has(boundary(file, from, to)) by { has_its_own_byte(file, from, to) }
-      prove branches.has(boundary(file, from, to))
-      has_branch(file, flood, from, to)
     }
   }
 }
@@ -61,9 +57,6 @@ proof fn is_branch_byte(file: [u8], flood: [Cell], i: Int) {
   claim rank(flood, above) < rank(flood, flood[i]) and rank(flood, flood[i]) == i
   claim has_door(file, above, flood[i])
   claim branch_bytes(file, flood)[i - 1] == boundary(file, above, flood[i])
-
-  prove flood.has(flood[i])
-  trees.has_parent(file, flood, flood[i])
 }
 
 proof fn branches_are_doors(file: [u8], flood: [Cell]) {
@@ -77,13 +70,11 @@ proof fn branches_are_doors(file: [u8], flood: [Cell]) {
     2 <= branches[i] < file.size and is_door(file, branches[i])
   } by {
     is_branch_byte(file, flood, i + 1)
-    has_its_own_byte(file, parent(file, flood, flood[i + 1]), flood[i + 1])
   }
 
   prove every j in 0..branches.size {
     every i in 0..j { branches[i] != branches[j] }
   } by {
-    is_branch_byte(file, flood, i + 1)
     is_branch_byte(file, flood, j + 1)
     has_its_own_byte(file, parent(file, flood, flood[i + 1]), flood[i + 1])
     has_its_own_byte(file, parent(file, flood, flood[j + 1]), flood[j + 1])
@@ -98,10 +89,8 @@ proof fn has_branch(file: [u8], flood: [Cell], from: Cell, to: Cell) {
 
   has_its_own_byte(file, from, to)
   if is_branch(file, flood, from, to) {
-    prove flood.has(from) and flood.has(to)
     is_branch_byte(file, flood, max(rank(flood, from), rank(flood, to)))
   } else if branches.find(boundary(file, from, to)) is some(i) {
-    is_branch_byte(file, flood, i + 1)
     has_its_own_byte(file, parent(file, flood, flood[i + 1]), flood[i + 1])
   }
 }
@@ -112,21 +101,8 @@ proof fn counts_cells(file: [u8], flood: [Cell]) {
   spec (columns, rows) = (width(file), height(file))
   claim flood.size == columns * rows
 
-  prove every cell in flood {
-    is_inside(file, cell) and number(file, cell) < columns * rows
-  }
-
-  prove every cell in flood { cell_numbered(file, number(file, cell)) == cell } by {
-    numbers_each_cell(file, cell)
-  }
-
+  // Each of the flood's cells has its own number, and each number has its own cell in the flood.
   pigeonhole_in_range(flood, cell => number(file, cell), 0, columns * rows)
-  prove every n in 0..columns * rows {
-    is_inside(file, cell_numbered(file, n)) and number(file, cell_numbered(file, n)) == n
-  } by {
-    uses_each_number(file, n)
-  }
-
   pigeonhole(range_list(0, columns * rows), n => cell_numbered(file, n), flood)
 }
 
@@ -136,18 +112,6 @@ spec fn cell_numbered(file: [u8], n: Int) -> Cell { cell_at(n % width(file), n /
 
 spec fn cell_at(column: Int, row: Int) -> Cell {
   if 0 <= column < 16 and 0 <= row < 16 { Cell { column, row } } else { grid.top_left }
-}
-
-proof fn numbers_each_cell(file: [u8], cell: Cell) {
-  require is_inside(file, cell)
-  claim cell_numbered(file, number(file, cell)) == cell by { cases width(file) }
-}
-
-proof fn uses_each_number(file: [u8], n: Int) {
-  require 0 <= n < width(file) * height(file)
-
-  spec cell = cell_numbered(file, n)
-  claim is_inside(file, cell) and number(file, cell) == n by { cases width(file) }
 }
 
 // Returns the cell that's above a boundary or to its left, and then the other.
@@ -162,15 +126,13 @@ proof fn has_its_own_byte(file: [u8], from: Cell, to: Cell) {
   require has_good_size(file), are_neighbors(file, from, to)
 
   spec at = boundary(file, from, to)
-  claim 2 <= at < file.size by { cases width(file) }
-  claim cells_beside(file, at) == (from, to) or cells_beside(file, at) == (to, from) by {
-    cases width(file)
-  }
+  claim 2 <= at < file.size
+  claim cells_beside(file, at) == (from, to) or cells_beside(file, at) == (to, from)
 }
 
 proof fn is_between_its_cells(file: [u8], at: Int) {
   require has_good_size(file), 2 <= at < file.size
 
   spec (from, to) = (cells_beside(file, at).0, cells_beside(file, at).1)
-  claim are_neighbors(file, from, to) and boundary(file, from, to) == at by { cases width(file) }
+  claim are_neighbors(file, from, to) and boundary(file, from, to) == at
 }

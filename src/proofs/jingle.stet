@@ -35,9 +35,7 @@ proof fn decodes_bar(file: [u8], bar: Size) {
 
 proof fn judges_chord(notes: Notes, chord: Chord, file: [u8], at: Int, count: Int) {
   require notes.is_at(file, at), count >= 0
-  claim fits_chord(notes, chord, count == 0) == format.is_in_chord(file, at, Int(chord), count) by {
-    cases chord
-  }
+  claim fits_chord(notes, chord, count == 0) == format.is_in_chord(file, at, Int(chord), count)
 }
 
 proof fn judges_bar(jingle: Jingle, file: [u8], at: Size) {
@@ -61,20 +59,17 @@ proof fn notices_change(jingle: Jingle, file: [u8], other: [u8], at: Size) {
   if 2 <= at < format.ending_start(file) {
     spec bar = (at - 2) / 33
     spec start = format.bar_start(bar)
-    prove jingle.bars[bar].is_at(file, start)
     if at > start {
       spec count = (at - start - 1) / 8
       beat_notices_change(jingle.bars[bar].beats[count], file, other, start + 1 + 8 * count, at)
     }
-
-    prove not jingle.bars[bar].is_at(other, start)
   }
 }
 
 proof fn beat_notices_change(beat: Beat, file: [u8], other: [u8], start: Int, at: Int) {
   require beat.is_at(file, start), start <= at < start + 8
   require (format.byte(other, at) - format.byte(file, at)).abs() == 4
-  claim not beat.is_at(other, start) by { cases at - start }
+  claim not beat.is_at(other, start)
 }
 
 proof fn ignores_the_rest(jingle: Jingle, file: [u8], other: [u8]) {
@@ -103,6 +98,4 @@ proof fn ignores_the_rest(jingle: Jingle, file: [u8], other: [u8]) {
 proof fn one_bar_is_at(first: Bar, second: Bar, file: [u8], at: Int) {
   require first.is_at(file, at), second.is_at(file, at)
   claim first == second
-
-  prove every count in 0..4 { first.beats[count] == second.beats[count] }
 }

@@ -61,19 +61,7 @@ proof fn spreads(maze: Maze, cells: [Cell], from: Cell, to: Cell) {
   claim maze.has_grown(cells + [to])
 
   spec longer = cells + [to]
-  prove format.has_no_repeats(longer)
   pigeonhole_in_range(longer, cell => 16 * cell.row + cell.column, 0, 256)
-  prove every j in 1..longer.size {
-    any i in 0..j { maze.has_door(longer[i], longer[j]) }
-  } by {
-    if j < cells.size {
-      if cells[..j].find_where(cell => maze.has_door(cell, cells[j])) is some(i) {
-        prove maze.has_door(longer[i], longer[j])
-      }
-    } else if cells.find(from) is some(i) {
-      prove maze.has_door(longer[i], longer[j])
-    }
-  }
 }
 
 proof fn is_complete(maze: Maze, cells: [Cell], reached: [[Bool; 16]; 16]) {
@@ -96,10 +84,7 @@ proof fn counts_doors(maze: Maze, file: [u8], count: Int) {
   claim maze.doors[..count].count(is_door => is_door)
     == range_list(2, 2 + count).count(at => format.is_door(file, at))
 
-  if count > 0 {
-    counts_doors(maze, file, count - 1)
-    prove maze.doors[count - 1] == format.is_door(file, 1 + count)
-  }
+  if count > 0 { counts_doors(maze, file, count - 1) }
 }
 
 proof fn stays_in_flood(maze: Maze, file: [u8], flood: [Cell], way: [Cell], to: Cell, i: Int) {
@@ -108,11 +93,7 @@ proof fn stays_in_flood(maze: Maze, file: [u8], flood: [Cell], way: [Cell], to: 
   decreases i
   claim flood.has(way[i])
 
-  if i > 0 {
-    stays_in_flood(maze, file, flood, way, to, i - 1)
-    has_the_files_doors(maze, file)
-    prove maze.has_door(way[i - 1], way[i])
-  }
+  if i > 0 { stays_in_flood(maze, file, flood, way, to, i - 1) }
 }
 
 proof fn flood_decides(maze: Maze, file: [u8], flood: [Cell], dry: Cell?) {
@@ -126,12 +107,8 @@ proof fn flood_decides(maze: Maze, file: [u8], flood: [Cell], dry: Cell?) {
         stays_in_flood(maze, file, flood, way.list, cell, way.list.size - 1)
       }
     }
-
-    prove not format.has_one_way(file, grid.top_left, cell)
   } else {
-    prove trees.covers(file, flood)
     counts_doors(maze, file, maze.doors.size)
-    prove maze.door_count() == doors.doors(file).size
     doors.count_shows_spare_door(file, flood)
     trees.decides(file, flood)
   }

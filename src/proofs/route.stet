@@ -6,12 +6,6 @@ proof fn notices_change(route: Route, file: [u8], other: [u8], at: Size) {
   require read(file) returns given and given == route
   require route.reads(at, file.size), other[at] % 16 != file[at] % 16
   claim not (read(other) returns again and again == route)
-
-  if at >= 2 {
-    spec i = (file.size - 1 - at) / 2
-    prove route.cells[i].column == format.column(file, i)
-      and route.cells[i].row == format.row(file, i)
-  }
 }
 
 proof fn ignores_the_rest(route: Route, file: [u8], other: [u8]) {
@@ -25,20 +19,5 @@ proof fn ignores_the_rest(route: Route, file: [u8], other: [u8]) {
       and format.row(other, i) == format.row(file, i)
   }
 
-  prove every i in 0..count { format.is_good_waypoint(other, i) } by {
-    prove format.is_good_waypoint(file, i)
-  }
-
-  prove format.is_route(other, count)
-  spec again = read(other)
-  has_one_length(other, count, again.cells.size)
-  prove every i in 0..count { again.cells[i] == route.cells[i] }
-}
-
-// The goal can come only once.
-proof fn has_one_length(file: [u8], first: Int, second: Int) {
-  require format.is_route(file, first), format.is_route(file, second)
-  claim first == second
-
-  prove format.is_good_waypoint(file, first - 1) and format.is_good_waypoint(file, second - 1)
+  prove every i in 0..count { format.is_good_waypoint(other, i) }
 }

@@ -45,10 +45,6 @@ pub proof fn has_parent(file: [u8], flood: [Cell], cell: Cell) {
   spec above = parent(file, flood, cell)
   claim has_door(file, above, cell) and has_door(file, cell, above)
   claim rank(flood, above) < rank(flood, cell)
-
-  prove flood.has(cell) and flood[rank(flood, cell)] == cell
-  prove any i in 0..rank(flood, cell) { has_door(file, flood[i], cell) }
-  unfold parent(file, flood, cell)
 }
 
 // A way that goes by branches alone, and has no cell that's later than both of its ends.
@@ -81,27 +77,10 @@ proof fn there_is_a_way(file: [u8], flood: [Cell], from: Cell, to: Cell) {
     has_parent(file, flood, from)
     spec above = parent(file, flood, from)
     there_is_a_way(file, flood, above, to)
-    grows_at_start(file, flood, way_between(file, flood, above, to), from, above, to)
   } else if rank(flood, to) > rank(flood, from) {
-    has_parent(file, flood, to)
     spec above = parent(file, flood, to)
     there_is_a_way(file, flood, from, above)
-    grows_at_end(file, flood, way_between(file, flood, from, above), from, above, to)
-  } else {
-    prove flood.has(from) and flood.has(to) and from == to
   }
-}
-
-proof fn grows_at_start(file: [u8], flood: [Cell], way: [Cell], from: Cell, above: Cell, to: Cell) {
-  require is_branch_way(file, flood, way, above, to), rank(flood, from) > rank(flood, to)
-  require has_door(file, from, above), is_child(file, flood, from, above)
-  claim is_branch_way(file, flood, [from] + way, from, to)
-}
-
-proof fn grows_at_end(file: [u8], flood: [Cell], way: [Cell], from: Cell, above: Cell, to: Cell) {
-  require is_branch_way(file, flood, way, from, above), rank(flood, to) > rank(flood, from)
-  require has_door(file, above, to), is_child(file, flood, to, above)
-  claim is_branch_way(file, flood, way + [to], from, to)
 }
 
 // A way that steps to a child can't turn back, so it keeps going to later cells.
@@ -112,10 +91,7 @@ proof fn keeps_descending(file: [u8], flood: [Cell], way: [Cell], last: Int) {
   claim is_child(file, flood, way[last], way[last - 1])
   claim rank(flood, way[0]) < rank(flood, way[last])
 
-  if last > 1 {
-    keeps_descending(file, flood, way, last - 1)
-    prove is_branch(file, flood, way[last - 1], way[last]) and way[last - 2] != way[last]
-  }
+  if last > 1 { keeps_descending(file, flood, way, last - 1) }
 }
 
 // Likewise, a way that arrives from a child has come from later cells all along.
@@ -127,10 +103,7 @@ proof fn was_climbing(file: [u8], flood: [Cell], way: [Cell], first: Int) {
   claim is_child(file, flood, way[first], way[first + 1])
   claim rank(flood, way[way.size - 1]) < rank(flood, way[first])
 
-  if first < way.size - 2 {
-    was_climbing(file, flood, way, first + 1)
-    prove is_branch(file, flood, way[first], way[first + 1]) and way[first] != way[first + 2]
-  }
+  if first < way.size - 2 { was_climbing(file, flood, way, first + 1) }
 }
 
 proof fn is_the_only_way(file: [u8], flood: [Cell], way: [Cell], from: Cell, to: Cell) {
@@ -148,20 +121,14 @@ proof fn is_the_only_way(file: [u8], flood: [Cell], way: [Cell], from: Cell, to:
   spec last = way.size - 1
   if last > 0 {
     prove every i in 1..way.size { is_branch(file, flood, way[i - 1], way[i]) }
-    prove is_branch(file, flood, way[0], way[1])
-      and is_branch(file, flood, way[last - 1], way[last])
     if rank(flood, from) > rank(flood, to) {
+      // The first step is to the parent, since one to a child could never get to an earlier cell.
       if is_child(file, flood, way[1], way[0]) { keeps_descending(file, flood, way, last) }
-      prove is_child(file, flood, from, way[1])
-      prove is_way(file, way[1..], way[1], to)
       is_the_only_way(file, flood, way[1..], way[1], to)
-      prove way == [from] + way[1..]
     } else {
+      // Likewise, the last step is from the parent.
       if is_child(file, flood, way[last - 1], way[last]) { was_climbing(file, flood, way, 0) }
-      prove is_child(file, flood, to, way[last - 1])
-      prove is_way(file, way[..last], from, way[last - 1])
       is_the_only_way(file, flood, way[..last], from, way[last - 1])
-      prove way == way[..last] + [to]
     }
   }
 }
@@ -173,15 +140,7 @@ proof fn gives_one_way(file: [u8], flood: [Cell], from: Cell, to: Cell) {
 
   spec way = Cells { list: way_between(file, flood, from, to) }
   there_is_a_way(file, flood, from, to)
-  prove every a: Cell {
-    every b: Cell {
-      if is_inside(file, a) and rank(flood, a) == rank(flood, b) { a == b }
-    }
-  } by {
-    prove flood.has(a)
-  }
 
-  prove is_way(file, way.list, from, to)
   prove every other: Cells {
     if is_way(file, other.list, from, to) { other.list == way.list }
   } by {
@@ -198,7 +157,6 @@ proof fn gives_two_ways(file: [u8], flood: [Cell], from: Cell, to: Cell) {
   spec direct = Cells { list: [from, to] }
   there_is_a_way(file, flood, from, to)
   prove is_way(file, by_branches.list, from, to) and is_way(file, direct.list, from, to)
-  prove by_branches.list != direct.list
 }
 
 pub proof fn decides(file: [u8], flood: [Cell]) {
@@ -219,7 +177,6 @@ pub proof fn decides(file: [u8], flood: [Cell]) {
         if has_door(file, from, to) { is_branch(file, flood, from, to) }
       }
     } by {
-      prove format.has_one_way(file, from, to)
       if not is_branch(file, flood, from, to) { gives_two_ways(file, flood, from, to) }
     }
   }

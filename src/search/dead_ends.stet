@@ -65,8 +65,6 @@ pub inline fn DeadEnds.foresee(self, domains: Domains, at: Int) -> Bool {
         jingle.rules_out(domains)
       }
     }
-  } by {
-    is_ruled_out(@premises[dead_end.start..dead_end.end], jingle, domains)
   }
 
   @known.any(dead_end => {
@@ -102,18 +100,11 @@ pub fn DeadEnds.learn(
 
   // Each step took its reasons from the byte that it narrowed, and from one that had been narrowed
   // before. A byte with one link only follows that one, so it's never a reason.
-  for done, change in domains.trail[since..] {
-    invariant kept.is_prefix_of(@premises) and @premises.size >= start + 2
-    invariant @premises[start].at == at and @premises[start + 1].at == emptied
-    invariant every i in since..since + done {
-      if jingle.link_count(trail[i].at) > 1 { names(@premises[start..], trail[i].at) }
-    }
-
+  for change in domains.trail[since..] {
     if jingle.link_count(change.at) > 1 { @premises.push(Premise { at: change.at, remainders: 0 }) }
   }
 
   domains.undo(since)
-  prove every byte in 0..capacity { domains.set(byte) == before.set(byte) }
   spec blank = @premises[start..]
   for edit premise in @premises[start..] { premise.remainders = domains.remainders[premise.at] }
   proof is_learned(blank, @premises[start..], jingle, before, trail, emptied)

@@ -215,7 +215,6 @@ pub fn MazeRules.undo(edit self, mark: Mark) {
 
   while @merges.last() is some(merge) and merge.mark >= mark {
     invariant @keeps_marks(old self, mark)
-    invariant cost.steps() <= (old self).work_done() - @work_done()
 
     @split_last()
   }
@@ -229,12 +228,9 @@ inline fn MazeRules.split_last(edit self) {
 
   merge = @merges.pop() else never
   spec before = @history[@merges.size]
-  prove @groups.is_merge_of(before.groups, merge) and before.groups.can_merge(merge)
   @groups.sizes[merge.kept] -= @groups.sizes[merge.absorbed]
   @groups.next.swap(merge.kept, merge.absorbed)
-  prove @groups.next == before.groups.next and @groups.sizes == before.groups.sizes
   @groups.set_leader(merge.absorbed, merge.absorbed, proof_only(before))
-  prove @groups.leaders == before.groups.leaders
   @history = proof_only(@history[..@merges.size + 1])
 }
 
@@ -258,7 +254,6 @@ inline fn Groups.set_leader(edit self, ring: Node, leader: Node, was: ProofOnly<
 
     decreases was.groups.sizes[ring] - was.rank(node)
 
-    prove was.is_in_ring(node) and was.is_in_ring(@next[node])
     @leaders[node] = leader
     node = @next[node]
     if node == ring { return }

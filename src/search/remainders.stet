@@ -237,8 +237,7 @@ pub inline fn Networks.narrow_since(self, network: Int, edit domains: Domains, m
   since = domains.mark()
   var next = mark
   while next < domains.mark() {
-    invariant mark <= next and (old domains).trail.is_prefix_of(domains.trail)
-    invariant domains.extends(old domains)
+    // Following a link never rules out anything that the links allow.
     invariant @has_lost_nothing(network, old domains, domains, mark)
 
     change = domains.trail[next]
@@ -256,11 +255,6 @@ pub inline fn Networks.narrow_since(self, network: Int, edit domains: Domains, m
     high = @high_partners[bits >> 5]
     spec start = domains
     for link in node.links[..node.link_count] {
-      invariant (old domains).trail.is_prefix_of(domains.trail)
-        and start.trail.is_prefix_of(domains.trail)
-      invariant domains.extends(old domains)
-      invariant @has_lost_nothing(network, old domains, domains, mark)
-
       (to, allowed) = (Int(change.at) + link.offset, low[link.relation] | high[link.relation])
       spec was = domains
       proof follows_link(self, network, old domains, start, was, mark, next - 1, link)

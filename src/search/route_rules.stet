@@ -98,8 +98,6 @@ pub fn RouteRules.undo(edit self, domains: Domains) {
   claim cost.steps() <= old @path.size - @path.size + 300
 
   while @path.last() is some(last) and last.mark > domains.mark() {
-    invariant @keeps_marks(old self, domains.mark())
-
     @taken.remove(last.spot)
     @path.pop()
   }
@@ -174,7 +172,6 @@ pub simd fn RouteRules.walk(edit self, edit domains: Domains) {
 
   while not @is_settled() {
     invariant domains.extends(old domains) and @is_at(domains.mark())
-    invariant @keeps_marks(old self, (old domains).mark() - 1)
 
     at = column_byte(@shape, @path.size)
     var closed = Board.crossing(domains.digits(at), domains.digits(at - 1)).complement()

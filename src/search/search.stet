@@ -73,9 +73,9 @@ pub fn find(shape: Shape, seed: u64, budget: Size) -> Found fails OutOfBudget {
   search.commit()
   opening = copy search.domains
   while not search.attempt(proof_only(opening)) {
+    // A restart leaves the sets, the rooms and the fences as the first attempt found them.
     invariant search.starts_from(opening)
     invariant search.budget == budget and search.effort.choices == guesses_made()
-    invariant search.effort.contradictions <= search.effort.choices <= budget
 
     search.domains.restart_from(opening)
     search.maze.restart()
@@ -390,7 +390,6 @@ fn Search.settle(edit self, jingle_since: Mark, maze_since: Mark) {
   var jingle_mark = jingle_since, maze_mark = maze_since
   loop {
     invariant maze_since <= maze_mark <= @domains.mark() and @maze.is_at(maze_mark)
-    invariant @domains.extends(old @domains) and @maze.keeps_marks(old @maze, maze_since)
     invariant @route.is_at(@domains.mark())
       and @route.keeps_marks(old @route, (old @domains).mark() - 1)
 

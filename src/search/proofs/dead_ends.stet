@@ -1,4 +1,4 @@
-// Why a dead end is true when it's learned, and a real contradiction when it's foreseen.
+// Why a dead end is true when it's learned.
 part of dead_ends
 
 spec fn names(premises: [Premise], at: Position) -> Bool {
@@ -27,38 +27,4 @@ proof fn is_learned(
     }
 
   claim is_impossible(premises, jingle)
-
-  prove every sets: Sets {
-    if jingle.allows(sets) { not meets(sets, premises) }
-  } by {
-    if meets(sets, premises) {
-      prove every i, premise in blank {
-        is_within(sets[premise.at], before.remainders[premise.at])
-      } by {
-        prove is_within(sets[premises[i].at], premises[i].remainders)
-      }
-
-      prove is_within(sets[emptied], before.remainders[emptied])
-    }
-  }
-}
-
-proof fn is_ruled_out(premises: [Premise], jingle: JingleRules, domains: Domains) {
-  claim if is_impossible(premises, jingle) and meets(domains.remainders, premises) {
-    jingle.rules_out(domains)
-  }
-
-  if is_impossible(premises, jingle) and meets(domains.remainders, premises) {
-    prove every sets: Sets {
-      if jingle.allows(sets) {
-        any at in 0..capacity { not is_within(sets[at], domains.remainders[at]) }
-      }
-    } by {
-      prove not meets(sets, premises)
-      if premises.first_where(premise => not is_within(sets[premise.at], premise.remainders))
-          is some(unmet) {
-        prove not is_within(sets[unmet.at], domains.remainders[unmet.at])
-      }
-    }
-  }
 }

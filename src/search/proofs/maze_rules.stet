@@ -113,10 +113,6 @@ spec fn merged_rank(before: Snapshot, merge: Merge, node: Int) -> Int {
 proof fn starts_well(groups: Groups) {
   require groups.are_apart()
   claim first_snapshot(groups).is_sound()
-
-  prove every node in 0..node_count { groups.has_room_for(node) } by {
-    count_range(groups.leaders, other => other == node)
-  }
 }
 
 proof fn is_never_the_outer_wall(now: Snapshot, first: Node, second: Node) {
@@ -124,12 +120,6 @@ proof fn is_never_the_outer_wall(now: Snapshot, first: Node, second: Node) {
   require now.groups.leaders[first] == first, now.groups.leaders[second] == second
   claim outer_wall
     != if now.groups.sizes[first] < now.groups.sizes[second] { first } else { second }
-
-  spec other = if first == outer_wall { second } else { first }
-  prove now.groups.has_room_for(other)
-  prove members(now.groups.leaders, other) < node_count by {
-    count_with(now.groups.leaders, outer_wall, other, each => each == other)
-  }
 }
 
 proof fn counts_members(before: [Node], after: [Node], merge: Merge, leader: Int) {
@@ -157,13 +147,9 @@ proof fn merges_well(before: Snapshot, groups: Groups, merge: Merge) {
   claim after.is_sound()
 
   prove every node in 0..node_count { after.rank(node) == merged_rank(before, merge, node) }
-  prove before.is_in_ring(merge.kept) and before.is_in_ring(merge.absorbed)
-  prove every node in 0..node_count { after.is_in_ring(node) } by {
-    prove before.is_in_ring(node) and before.is_in_ring(groups.next[node])
-  }
+  prove every node in 0..node_count { after.is_in_ring(node) }
 
   prove every node in 0..node_count { groups.has_room_for(node) } by {
-    prove before.groups.has_room_for(node) and before.groups.has_room_for(merge.absorbed)
     if node != merge.absorbed {
       counts_members(before.groups.leaders, groups.leaders, merge, node)
     }

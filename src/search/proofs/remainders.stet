@@ -63,8 +63,6 @@ proof fn fits_fewer_reasons<n>(
 ) {
   require shorter.is_prefix_of(longer), networks.fits_reasons(network, sets, before, longer, mark)
   claim networks.fits_reasons(network, sets, before, shorter, mark)
-
-  prove every i in mark..shorter.size { shorter[i] == longer[i] }
 }
 
 // The link is one of a reason's, whose remainders were read at the start.
@@ -137,19 +135,4 @@ proof fn loses_nothing<n>(
   }
 
   claim networks.has_lost_nothing(network, before, now, mark)
-
-  prove every sets: Sets {
-    if networks.allows(network, sets)
-        and networks.fits_reasons(network, sets, before, now.trail, mark) {
-      every at in 0..capacity {
-        if is_within(sets[at], before.remainders[at]) { is_within(sets[at], now.remainders[at]) }
-      }
-    }
-  } by {
-    fits_fewer_reasons(networks, network, sets, before, was.trail, now.trail, mark)
-    if 0 <= to < capacity {
-      prove is_within(sets[to], allowed)
-      prove if is_within(sets[to], was.remainders[to]) { is_within(sets[to], now.remainders[to]) }
-    }
-  }
 }

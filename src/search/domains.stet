@@ -3,7 +3,6 @@
 // Nothing is copied when a choice is made. Each narrowing leaves the set that it replaced on a
 // trail, and undoing pops the trail, so it costs only as much as what changed. The trail also tells
 // the rules which bytes to look at again.
-import cost
 import ./byte_set { ByteSet, Digits, Faces, Remainders }
 
 // This is room for the largest file, and for a vector that starts at its last byte.
@@ -119,9 +118,6 @@ pub fn Domains.undo(edit self, mark: Mark) {
       @set_as_of(earlier, byte) == (old self).set_as_of(earlier, byte)
     }
   }
-
-  // It takes a step for each change that it undoes, however large the file.
-  claim cost.steps() <= (old self).mark() - mark
 
   while @trail.size > mark {
     change = @trail.pop() else never

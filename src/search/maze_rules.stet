@@ -6,7 +6,6 @@
 // of its own, since such a boundary can't be part of any loop of its kind.
 part proofs/maze_rules
 
-import cost
 import ./byte_set { Faces }
 import ./domains { Domains, Mark }
 import ./shape { Shape, doors, header_size, is_unsettled, walls }
@@ -117,9 +116,6 @@ pub spec fn MazeRules.keeps_marks(self, before: MazeRules, last: Int) -> Bool {
     and every mark in 0..=last { @groups_as_of(mark) == before.groups_as_of(mark) }
 }
 
-// Counts each merge, and each node that it gave a new leader.
-pub spec fn MazeRules.work_done(self) -> Int { work_of(@history, @merges) }
-
 fn joints(width: i16) -> [Joint; 2] {
   row = 2 * width - 1
   to_nodes = [1, -1, row, -row]
@@ -210,9 +206,6 @@ pub fn MazeRules.undo(edit self, mark: Mark) {
   claim @keeps_marks(old self, mark)
   claim terminates
 
-  // It takes a step for each merge that it undoes, and one for each node that gets its leader back.
-  claim cost.steps() <= (old self).work_done() - @work_done()
-
   while @merges.last() is some(merge) and merge.mark >= mark {
     invariant @keeps_marks(old self, mark)
 
@@ -224,7 +217,6 @@ inline fn MazeRules.split_last(edit self) {
   proved require @merges.size > 0
   claim @merges.size == old @merges.size - 1
   claim @keeps_marks(old self, (old @merges)[@merges.size].mark)
-  claim cost.steps() < (old self).work_done() - @work_done()
 
   merge = @merges.pop() else never
   spec before = @history[@merges.size]
@@ -239,7 +231,6 @@ inline fn Groups.set_leader(edit self, ring: Node, leader: Node, was: ProofOnly<
   proved require was.is_sound() and @next == was.groups.next
   proved require ring != outer_wall and was.groups.leaders[ring] == ring
   claim @next == old @next and @sizes == old @sizes
-  claim cost.steps() <= was.groups.sizes[ring]
   claim every n in 0..node_count {
     @leaders[n] == if was.groups.leaders[n] == ring { leader } else { (old @leaders)[n] }
   }

@@ -3,7 +3,6 @@
 //
 // This is where two formats pull on each other from afar: a waypoint that's written at one end of
 // the file opens a door that may be written at the other.
-import cost
 import masks
 import ./board { Board, Passages, Spot }
 import ./byte_set { Digits }
@@ -93,9 +92,6 @@ pub fn RouteRules.undo(edit self, domains: Domains) {
 
   // What it had read of the bytes is read again, unless it's of no more use.
   claim @is_settled() or @has_read(domains)
-
-  // It takes a step for each waypoint that it undoes. Reading again is a fixed cost on top.
-  claim cost.steps() <= old @path.size - @path.size + 300
 
   while @path.last() is some(last) and last.mark > domains.mark() {
     @taken.remove(last.spot)

@@ -88,14 +88,6 @@ spec fn count_before(merges: [Merge], mark: Int) -> Int {
   if last.mark < mark { merges.size } else { count_before(merges[..merges.size - 1], mark) }
 }
 
-spec fn work_of(history: [Snapshot], merges: [Merge]) -> Int {
-  merge = merges.last() else return 0
-  before = history.get(merges.size - 1) else return 0
-  1
-    + before.groups.sizes[merge.absorbed]
-    + work_of(history[..merges.size], merges[..merges.size - 1])
-}
-
 spec fn first_snapshot(groups: Groups) -> Snapshot { Snapshot { groups, ranks: [] } }
 
 // The new ring goes from the kept leader round all of the absorbed ring, and then round its own.

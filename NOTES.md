@@ -3,6 +3,8 @@
 ## Open questions
 - SPEC.md doesn't say when a byte "matters" to a reader. Here it matters if flipping one of its bits
   makes the reader refuse the file or read something else. "Most" is taken as more than half.
+- Does rule 6 allow a small fixed cost? Until the route is complete, each undo also reads its
+  passages and digits from the bytes again. SPEC.md asks only that undo be cheap, so this was kept.
 
 ## What must always hold
 1. Every file that the forge writes opens, unchanged, as a maze, as a route and as a jingle.

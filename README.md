@@ -50,7 +50,7 @@ Here's the maze of a 7 by 7 file, with its route, and the first bars of its jing
 Each byte has a set of the values that it may still take, kept as the digits, parities and
 remainders that are left. The search settles what one byte means to one format, and then narrows all
 the sets under the three sets of rules until nothing changes. Each narrowing goes on a trail, so
-backing out of a contradiction costs only what changed. The rules follow that trail too:
+putting the sets back costs only what changed. The rules follow that trail too:
 
 - The jingle's are tables that are worked out when the program is built. The contradictions that
   they find are remembered, since backtracking tends to meet them again.
@@ -61,25 +61,56 @@ backing out of a contradiction costs only what changed. The rules follow that tr
 The search is in src/search/, and package.stet bars it and the readers from calling each other.
 
 ## How sure it is
-**Proved**
-- Nothing is written unless the search returned it, and all three readers then accepted those very
-  bytes. So a search that gives up writes nothing.
-- In a file that `make` writes or `show` accepts, the route leads from the entrance to the exit,
-  visits no cell twice and crosses no wall, as FORMATS.md reads the raw bytes.
-- No file can make a reader panic.
-- Narrowing a set by digits, parity or remainders keeps just its values that are allowed.
-- Undoing to a mark gives each byte exactly the set that it had then.
+The claims on the readers are about the raw bytes, by the rules of FORMATS.md as src/formats/ states
+them. That folder uses nothing of the readers' or the search's.
 
-The first two hold because they're **checked on every run**: the search itself isn't proved, and if
-it found a bad file, `make` would panic without writing it. That more than one reader reads most of
-the bytes is checked in the same way.
+**Proved of the readers,** for any file
+- The maze reader accepts just the files that have the size in their header, and exactly one way
+  between any two cells. Its doors and walls are those that the bytes spell.
+- The route reader accepts just the files that follow its rules, and its waypoints are those that
+  the bytes spell.
+- The jingle reader accepts just the files that follow the music's seven rules. Its key, tempo,
+  chords, notes and drums are those that the bytes spell.
+- No file can make a reader panic or run forever.
+
+**Proved of the check** that `make` and `show` put a file through
+- It passes just the files that all three readers accept, and whose route leads from the entrance to
+  the exit, visits no cell twice and crosses no wall.
+- It counts a byte for a reader just if flipping one of its bits makes that reader refuse the file,
+  or read something else.
+- In a file that it passes, more than half of the bytes matter to more than one reader. That follows
+  from today's formats, so no file can reach the refusal for it, which a test calls directly.
+- Nothing is written unless the search returned it, and those very bytes then passed the check. So
+  a search that gives up writes nothing.
+
+That a written file is good is therefore **checked on every run**. The search isn't proved to find
+only good files, and if it found a bad one, `make` would panic without writing it.
+
+**Proved of the search,** unless it panics or never ends
+- It makes no more choices than its budget, and gives up only when it has made just that many. It
+  backs out of no more contradictions than that. `make` searches once, on the budget it was given.
+- Narrowing a set by digits, parity or remainders keeps just its values that are allowed.
+- Backing out of a choice leaves each byte's set, the maze's rooms and fences, and the route's path
+  exactly as they were when it was made. Unless the route is complete, its passages and digits are
+  then those that the bytes allow. This relies on each answer narrowing its byte, which is checked
+  on every call.
+- Every attempt begins with the sets, rooms and fences that the first did. Starting its route leaves
+  a path of just the entrance, and the passages and digits that the bytes allow.
+- Whatever is undone or restarted, each contradiction that it remembers or foresees is real: the
+  search's tables for the jingle allow nothing there. That those tables are the music's rules is
+  only tested.
 
 **Only tested**
-- That the readers accept every good file and enforce the rest of their rules, such as one way
-  between any two cells, and the music's. They're compared with the search's separate account of
-  each format, and tried on noise.
-- That the search finds a file at every size, quickly, and keeps to its budget.
+- That the search ends without a panic, and finds a file at every size, quickly.
+- That its rules narrow the sets as they should, and rule out no good file. They're compared with
+  the readers.
+- That the rooms, fences, passages and digits keep up with the bytes between one undo and the next.
+  The maze's and the route's rules are each compared with plain ones, through random choices and
+  undos, and the route's through restarts too.
+- That undo is cheap. A test sees that the trail holds only what changed, and a script times whole
+  searches. Nothing measures what the rules' own undo costs.
 - That it gives each seed the same file, after the same choices, as the plain search in
-  src/search/plain/. That covers what the rules keep beside the sets, and undoing it.
-- That the bytes that a reader reads are those that matter to it, which is tried by flipping bits.
+  src/search/plain/.
+- The reason that a refusal gives, the other messages and the exit codes.
+- That `make` writes its file whole or not at all.
 - The drawings and the score, which are compared with the plain code in src/plain/.

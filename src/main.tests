@@ -102,6 +102,15 @@ test "a file that's refused or missing is reported" with scenarios {
   })
 }
 
+test "a file of more than 1 MiB is refused before any reader sees it" with scenarios {
+  with_tool(() => {
+    write_file("film", List.filled((1 << 20) + 1, u8(0)))
+    command = each("maze", "route", "jingle", "show")
+    expect run_command("{command} film")
+      == refusal(2, "\"film\": it has more than 1,048,576 bytes, which is the most that's read")
+  })
+}
+
 // Expects the reader's own command to refuse the file, and for this reason.
 fn expect_refused(reader: Str, file: [u8], reason: Str) {
   write_file("bad", file)

@@ -20,6 +20,9 @@ claim before io.save(_, bytes, _) {
   any search.find(_, _, _) returned found { found.file == bytes }
 }
 
+// Every file is read with a limit of 1 MiB, so none can use up the memory.
+claim before io.read(_, max_bytes) { max_bytes == 1 << 20 }
+
 claim never uses files except [io.read, io.save]
 
 // Forges and reads files that are a maze, the route through it and a victory jingle, all at once.

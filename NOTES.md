@@ -5,6 +5,8 @@
   makes the reader refuse the file or read something else. "Most" is taken as more than half.
 - Does rule 6 allow a small fixed cost? Until the route is complete, each undo also reads its
   passages and digits from the bytes again. SPEC.md asks only that undo be cheap, so this was kept.
+- Is 1 MiB enough for a file that's read? SPEC.md speaks only of a few hundred bytes, but FORMATS.md
+  allows a route or a jingle of any size. A larger one is refused, so that rule 4 holds.
 
 ## What must always hold
 1. Every file that the forge writes opens, unchanged, as a maze, as a route and as a jingle.

@@ -18,8 +18,8 @@ Build it with `stet build`, which writes tmp/main.
 | `--budget N` | 100000 | The most choices that the search may make. A 12 by 12 maze needs a few hundred. |
 
 It exits with 1 if the budget runs out or a reader refuses the file, and with 2 for a bad option or
-a file that can't be read or written. A 12 by 12 maze takes about 1 ms, and 16 by 16 about 2 ms,
-plus the wait for the disk.
+a file that can't be read or written. A file of more than 1 MiB isn't read. A 12 by 12 maze takes
+about 1 ms, and 16 by 16 about 2 ms, plus the wait for the disk.
 
 Here's the maze of a 7 by 7 file, with its route, and the first bars of its jingle. In the score,
 `-` holds a note, and `K`, `S` and `x` are a kick, a snare and a hi-hat.
@@ -71,7 +71,8 @@ them. That folder uses nothing of the readers' or the search's.
   the bytes spell.
 - The jingle reader accepts just the files that follow the music's seven rules. Its key, tempo,
   chords, notes and drums are those that the bytes spell.
-- No file can make a reader panic or run forever.
+- No file can make a reader panic or run forever, if there's enough memory. The commands read files
+  with a limit of 1 MiB. That the largest fits in memory is only tested.
 
 **Proved of the check** that `make` and `show` put a file through
 - It passes just the files that all three readers accept, and whose route leads from the entrance to

@@ -44,9 +44,21 @@ Command is cli.Cli
 Make is cli.Cli
 
 data GaveUp { seed: u64, budget: Size }
+data TooLarge { path: Text }
+
+TooLarge is Shown {
+  fn text(self) -> Text {
+    limit = max_file_bytes.with_commas()
+    "\"{@path}\": it has more than {limit} bytes, which is the most that's read"
+  }
+}
 
 // This is room for all that `make` prints of the largest file.
 const report_bytes = 10_000
+
+// A route's or a jingle's format allows any size, but a reader needs several times as much memory.
+// This is over 2,000 times the largest file that `make` writes.
+const max_file_bytes = 1 << 20
 
 // Returns what to print.
 fn run(command: Command) -> Text {
@@ -54,13 +66,19 @@ fn run(command: Command) -> Text {
   out.reserve(report_bytes)
   match command {
     :make(file, options) => make(file.path(), options, edit out)
-    :show(file) => describe(polyglot.check(io.read(file.path())), edit out)
-    :maze(file) => drawing.draw_maze(maze.read(io.read(file.path())), edit out)
-    :route(file) => drawing.draw_route(route.read(io.read(file.path())), edit out)
-    :jingle(file) => score.write(jingle.read(io.read(file.path())), edit out)
+    :show(file) => describe(polyglot.check(load(file)), edit out)
+    :maze(file) => drawing.draw_maze(maze.read(load(file)), edit out)
+    :route(file) => drawing.draw_route(route.read(load(file)), edit out)
+    :jingle(file) => score.write(jingle.read(load(file)), edit out)
   }
 
   out
+}
+
+fn load(file: cli.File) -> List<u8> {
+  io.read(file.path(), max_bytes: max_file_bytes) catch io.Error { reason: :too_large, path, .. } {
+    fail TooLarge { path }
+  }
 }
 
 fn make(path: Path, options: Make, edit out: Text) {
@@ -111,6 +129,7 @@ fn main() -> u8 {
       route.Flaw(flaw) => report(1, "not a route: {flaw}")
       jingle.Flaw(flaw) => report(1, "not a jingle: {flaw}")
       polyglot.Flaw(flaw) => report(1, "{flaw}")
+      TooLarge(file) => report(2, "{file}")
       io.Error(error) => report(2, "{error}")
     }
   }

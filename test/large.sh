@@ -1,5 +1,5 @@
 #!/bin/sh
-# Gives the built program, $PROGRAM, files that don't fit in memory.
+# Gives the built program, $PROGRAM, files that don't fit in memory, and the largest that it reads.
 set -eu
 
 expect_too_large() {
@@ -19,3 +19,17 @@ for command in maze route jingle show; do
   expect_too_large "$command" /dev/zero
   yes | expect_too_large "$command" /dev/stdin
 done
+
+# This jingle has a bar on I and a bar on V, over and over, and then unread bytes up to the limit.
+bars='0 4200 8882 2441 8882 4200 8882 2441 8882  3 4140 8882 6411 8882 4140 8882 6411 8882'
+{
+  echo 00
+  yes "$bars" | head -n 15887
+  echo 740
+} | tr -d ' \n' | tr '0-8' '\000-\010' > symphony
+truncate -s 1M symphony
+"$PROGRAM" jingle symphony > score
+test "$(grep -c '^ *lead |' score)" = 15888
+
+printf x >> symphony
+expect_too_large jingle symphony

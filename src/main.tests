@@ -215,6 +215,13 @@ test "bad options and a place that can't be written are refused" with scenarios 
   })
 }
 
+test "make won't send its file to standard output, where the report goes" with scenarios {
+  with_tool(() => {
+    expect run_command("make /dev/stdout --seed 1")
+      == refusal(2, "the file can't go to standard output, since the report is printed there")
+  })
+}
+
 test "whatever fails during make, the file is the old one or the new one" with scenarios {
   with_tool(() => {
     write_file("out", samples.forged())

@@ -7,6 +7,9 @@
   passages and digits from the bytes again. SPEC.md asks only that undo be cheap, so this was kept.
 - Is 1 MiB enough for a file that's read? SPEC.md speaks only of a few hundred bytes, but FORMATS.md
   allows a route or a jingle of any size. A larger one is refused, so that rule 4 holds.
+- May `make` ask the system whether its file is standard output? It goes by the name, so
+  `make /dev/stderr > prize 2>&1` still puts the report after the file, against rule 1. Asking needs
+  `io.is_same_file` added to main's `claim never uses files`, and /dev/stdout to package.stet.
 
 ## What must always hold
 1. Every file that the forge writes opens, unchanged, as a maze, as a route and as a jingle.

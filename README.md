@@ -9,7 +9,8 @@ Build it with `stet build`, which writes tmp/main.
     tmp/main maze prize.bin             # open it in one reader: maze, route or jingle
     tmp/main show prize.bin             # check it in all three, and show it again
 
-`make` replaces the file if there is one. It takes these options.
+`make` replaces the file if there is one. It prints its report on standard output, so it won't send
+the file there. It takes these options.
 
 | Option | Default | |
 |-|-|-|

@@ -113,12 +113,22 @@ fn describe(found: Polyglot, edit out: Text) {
   out.add("one reader, and {found.bytes_shared_by(3)} to all three.\n")
 }
 
+// `io.save` refuses a link to standard output, but it writes through these two names.
+fn names_standard_output(path: Str) -> Bool {
+  names = path.split('/').filter(name => name is not "" | ".")
+  path.starts_with("/") and names is ["dev", "stdout"] | ["dev", "fd", "1"]
+}
+
 fn report(exit_code: u8, message: Str) -> u8 {
   io.report(exit_code, "forge: {system.unquoted_line(message)}")
 }
 
 fn main() -> u8 {
   command = cli.read<Command>("forge") catch e { return cli.report(e) }
+  if command is :make(file, _) and names_standard_output(file.text()) {
+    return report(2, "the file can't go to standard output, since the report is printed there")
+  }
+
   output = run(command) catch e {
     return match e {
       GaveUp(spent) => report(

@@ -84,6 +84,8 @@ them. That folder uses nothing of the readers' or the search's.
   from today's formats, so no file can reach the refusal for it, which a test calls directly.
 - Nothing is written unless the search returned it, and those very bytes then passed the check. So
   a search that gives up writes nothing.
+- `make` asks the search for the size and the seed that it was given. It writes only to the file
+  that it was given, and doesn't succeed without writing it.
 
 That a written file is good is therefore **checked on every run**. The search isn't proved to find
 only good files, and if it found a bad one, `make` would panic without writing it.

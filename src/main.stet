@@ -87,6 +87,17 @@ fn make(path: Path, options: Make, edit out: Text) {
   claim before search.find(_, _, budget) { budget == options.budget }
   claim (fails GaveUp) == (search.find failed _)
 
+  // It searches for the size and with the seed that were asked for.
+  claim before search.find(wanted, tried, _) {
+    wanted.width == options.width
+      and wanted.height == options.height
+      and (options.seed is none or options.seed == tried)
+  }
+
+  // It writes only where it was told to, and doesn't succeed without having written.
+  claim before io.save(destination, _, _) { destination == path }
+  claim if succeeds { io.save returned _ }
+
   seed = options.seed else u64(Random.below(1_000_000_000))
   shape = Shape { width: options.width, height: options.height }
   found = search.find(shape, seed, options.budget) catch _ {

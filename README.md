@@ -16,7 +16,7 @@ the file there. It takes these options.
 |-|-|-|
 | `--width N`, `--height N` | 12 | The maze's size in cells, from 7 to 16. The file has 86 to 482 bytes. |
 | `--seed N` | random | The same seed and size give the same file. |
-| `--budget N` | 100000 | The most choices that the search may make. A 12 by 12 maze needs a few hundred. |
+| `--budget N` | 100000 | The most choices that the search may make. A 12 by 12 maze usually needs a few hundred, and 16 by 16 a few thousand. |
 
 It exits with 1 if the budget runs out or a reader refuses the file, and with 2 for a bad option or
 a file that can't be read or written. A file of more than 1 MiB isn't read. A 12 by 12 maze takes
@@ -116,5 +116,6 @@ only good files, and if it found a bad one, `make` would panic without writing i
 - That it gives each seed the same file, after the same choices, as the plain search in
   src/search/plain/.
 - The reason that a refusal gives, the other messages and the exit codes.
-- That `make` writes its file whole or not at all.
-- The drawings and the score, which are compared with the plain code in src/plain/.
+- That `make` writes its file whole or not at all, and keeps its report out of it.
+- The drawings and the score, which are compared with the plain code in src/plain/, and the totals
+  that are printed with them.

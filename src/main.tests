@@ -222,6 +222,14 @@ test "make won't send its file to standard output, where the report goes" with s
   })
 }
 
+test "make won't send its file to standard error, and says so before it searches" with scenarios {
+  with_tool(() => {
+    arguments = each("/dev/stderr --seed 1", "/dev/fd/2 --seed 1 --budget 0")
+    expect run_command("make {arguments}")
+      == refusal(2, "the file can't go to standard error, since complaints are printed there")
+  })
+}
+
 test "whatever fails during make, the file is the old one or the new one" with scenarios {
   with_tool(() => {
     write_file("out", samples.forged())

@@ -36,10 +36,31 @@ for name in $names; do
   judge "$name, to a pipe"
 done
 
+# Expects exit code 2, and that the files after the first two arguments hold just this refusal.
+expect_refused() {
+  what=$1 refusal=$2
+  shift 2
+  cat "$@" > arrived
+  [ "$(cat code)" = 2 ] && echo "$refusal" | cmp -s - arrived && return
+  echo "$what: expected a refusal, but got exit code $(cat code) and $(wc -c < arrived) bytes"
+  wrong=1
+}
+
+to_output="forge: the file can't go to standard output, since the report is printed there"
+to_error="forge: the file can't go to standard error, since complaints are printed there"
+
+forge /dev/stderr > got 2>&1
+expect_refused "/dev/stderr, joined to the report" "$to_output" got
+forge /dev/fd/3 3>&1 2> err | cat > got
+expect_refused "/dev/fd/3, in the report's pipe" "$to_output" got err
+forge /dev/fd/3 3> got > got 2> err
+expect_refused "/dev/fd/3, in the report's file" "$to_output" got err
+forge /dev/stderr > /dev/full 2> got
+expect_refused "/dev/stderr, with no room for the report" "$to_error" got
 forge got > got 2> err
-judge "the file that the report goes to"
+expect_refused "the file that the report goes to" "$to_output" got err
 forge /dev/stderr > report 2> got
-judge /dev/stderr
+expect_refused /dev/stderr "$to_error" report got
 forge /dev/fd/3 > report 2> err 3> got
 judge /dev/fd/3
 

@@ -20,6 +20,26 @@ claim before io.save(_, bytes, _) {
   any search.find(_, _, _) returned found { found.file == bytes }
 }
 
+// Nothing is written where either output goes, as far as the system can tell, unless it's all
+// thrown away.
+claim before io.save(path, _, _) {
+  (was_not_matched(path, "/dev/stdout") and was_not_matched(path, "/dev/stderr"))
+    or was_compared(path, "/dev/null", true)
+}
+
+// The system was asked whether these are one file, and gave this answer.
+spec fn was_compared(path: Path, name: Str, is_same: Bool) -> Bool {
+  any io.is_same_file(first, second) returned answer {
+    first == path and second.bytes == name.bytes and answer == is_same
+  }
+}
+
+// The system was asked whether these are one file, and said no or couldn't tell.
+spec fn was_not_matched(path: Path, name: Str) -> Bool {
+  was_compared(path, name, false)
+    or any io.is_same_file(first, second) failed _ { first == path and second.bytes == name.bytes }
+}
+
 // Every file is read with a limit of 1 MiB, so none can use up the memory.
 claim before io.read(_, max_bytes) { max_bytes == 1 << 20 }
 

@@ -59,6 +59,9 @@ forge /dev/stderr > /dev/full 2> got
 expect_refused "/dev/stderr, with no room for the report" "$to_error" got
 forge got > got 2> err
 expect_refused "the file that the report goes to" "$to_output" got err
+ln got hard_link
+forge hard_link > got 2> err
+expect_refused "a hard link to the report's file" "$to_output" hard_link err
 forge /dev/stderr > report 2> got
 expect_refused /dev/stderr "$to_error" report got
 forge /dev/fd/3 > report 2> err 3> got

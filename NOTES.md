@@ -7,9 +7,6 @@
   passages and digits from the bytes again. SPEC.md asks only that undo be cheap, so this was kept.
 - Is 1 MiB enough for a file that's read? SPEC.md speaks only of a few hundred bytes, but FORMATS.md
   allows a route or a jingle of any size. A larger one is refused, so that rule 4 holds.
-- May `make` ask the system whether its file is standard output? It goes by the name, so
-  `make /dev/stderr > prize 2>&1` still puts the report after the file, against rule 1. Asking needs
-  `io.is_same_file` added to main's `claim never uses files`, and /dev/stdout to package.stet.
 
 ## What must always hold
 1. Every file that the forge writes opens, unchanged, as a maze, as a route and as a jingle.
@@ -20,6 +17,9 @@
 5. A search that runs out of budget says so, and writes nothing.
 6. Undoing a choice puts back exactly what was possible before it, at the cost of only what changed.
 7. A maze of 12 by 12 cells is forged within seconds.
+8. Nothing that `make` prints ever ends up in a file with the bytes that it forged.
+9. A `make` that's refused writes none of the file.
+10. Each seed and size keeps its file and its report, with its counts of choices and contradictions.
 
 ## Other rules
 - A forged route takes about 35 to 50 percent as many steps as the maze has cells. The route reader
@@ -27,4 +27,10 @@
 - A choice, which the budget counts, is a guess at what one byte means to one format, or at the
   route's length. Trying the other values after a contradiction costs nothing more.
 - `make` writes its file whole or not at all, and before it prints anything.
-- Tuning doesn't change what a seed gives: its file, or its counts of choices and contradictions.
+- `make` may ask the system whether two names are one file. For that, package.stet lets it read
+  standard output, standard error and /dev/null, and no more.
+- If the file's place is both outputs, the refusal names standard output.
+- Another name for /dev/null, such as a link, is let off as /dev/null is. But /dev/stdout,
+  /dev/stderr, /dev/fd/1 and /dev/fd/2 are refused even when they lead there, and a link to one of
+  those fails with "access is denied".
+- A refusal goes to standard error even if that's the file, so `make prize 2>> prize` adds that line.

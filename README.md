@@ -9,8 +9,7 @@ Build it with `stet build`, which writes tmp/main.
     tmp/main maze prize.bin             # open it in one reader: maze, route or jingle
     tmp/main show prize.bin             # check it in all three, and show it again
 
-`make` replaces the file if there is one. It prints its report on standard output, so it won't send
-the file there. It takes these options.
+`make` replaces the file if there is one. It takes these options.
 
 | Option | Default | |
 |-|-|-|
@@ -21,6 +20,17 @@ the file there. It takes these options.
 It exits with 1 if the budget runs out or a reader refuses the file, and with 2 for a bad option or
 a file that can't be read or written. A file of more than 1 MiB isn't read. A 12 by 12 maze takes
 about 1 ms, and 16 by 16 about 2 ms, plus the wait for the disk.
+
+`make` won't write its file to where its standard output or its standard error goes, whatever that
+place is called. It refuses before it searches, and exits with 2. The exception is `make /dev/null`,
+which shows a seed without keeping it.
+
+Where the system can't compare two places, `make` goes by the name alone. It knows /dev/stdout,
+/dev/stderr, /dev/fd/1 and /dev/fd/2, and /dev/tty if either output is a terminal. So:
+- The system doesn't say which terminal /dev/tty stands for. If a link or the shell leads there, as
+  in `make /dev/fd/3 3> /dev/tty`, the bytes can share the screen with the report.
+- An output's file can't be compared if its path can't be looked up, as when it's over 4,096 bytes
+  long. `make` carries on, though a line on standard error may say that a read was denied.
 
 Here's the maze of a 7 by 7 file, with its route, and the first bars of its jingle. In the score,
 `-` holds a note, and `K`, `S` and `x` are a kick, a snare and a hi-hat.
@@ -86,6 +96,9 @@ them. That folder uses nothing of the readers' or the search's.
   a search that gives up writes nothing.
 - `make` asks the search for the size and the seed that it was given. It writes only to the file
   that it was given, and doesn't succeed without writing it.
+- Nothing is written to a place until the system has been asked whether each output goes there, and
+  has said no or failed to answer, unless it says that the place is /dev/null. A `make` that
+  refuses a place because it prints there has neither searched nor written.
 
 That a written file is good is therefore **checked on every run**. The search isn't proved to find
 only good files, and if it found a bad one, `make` would panic without writing it.
@@ -116,6 +129,8 @@ only good files, and if it found a bad one, `make` would panic without writing i
 - That it gives each seed the same file, after the same choices, as the plain search in
   src/search/plain/.
 - The reason that a refusal gives, the other messages and the exit codes.
-- That `make` writes its file whole or not at all, and keeps its report out of it.
+- That `make` writes its file whole or not at all.
+- That the system's answers, and the names that `make` knows, keep all that it prints out of its
+  file, and that other places aren't refused.
 - The drawings and the score, which are compared with the plain code in src/plain/, and the totals
   that are printed with them.

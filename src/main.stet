@@ -2,6 +2,7 @@
 import cli
 import io
 import system
+import unix
 import ./drawing
 import ./grid { Side }
 import ./jingle
@@ -43,7 +44,7 @@ spec fn was_not_matched(path: Path, name: Str) -> Bool {
 // Every file is read with a limit of 1 MiB, so none can use up the memory.
 claim before io.read(_, max_bytes) { max_bytes == 1 << 20 }
 
-claim never uses files except [io.read, io.save]
+claim never uses files except [io.read, io.save, io.is_same_file]
 
 // Forges and reads files that are a maze, the route through it and a victory jingle, all at once.
 type Command =
@@ -63,8 +64,24 @@ data Make {
 Command is cli.Cli
 Make is cli.Cli
 
+// The places where `make` prints.
+table Output      | stream: unix.Stream | device: Str | descriptor: Str {
+  standard_output | :output             | "stdout"    | "1"
+  standard_error  | :error              | "stderr"    | "2"
+}
+
+data Clash { output: Output }
 data GaveUp { seed: u64, budget: Size }
 data TooLarge { path: Text }
+
+Clash is Shown {
+  fn text(self) -> Text {
+    match @output {
+      :standard_output => "the file can't go to standard output, since the report is printed there"
+      :standard_error => "the file can't go to standard error, since complaints are printed there"
+    }
+  }
+}
 
 TooLarge is Shown {
   fn text(self) -> Text {
@@ -118,6 +135,12 @@ fn make(path: Path, options: Make, edit out: Text) {
   claim before io.save(destination, _, _) { destination == path }
   claim if succeeds { io.save returned _ }
 
+  // If it refuses the place, it hasn't searched or written.
+  claim if fails Clash(_) { search.find never called and io.save never called }
+
+  if clashes(path, :standard_output) { fail Clash { output: :standard_output } }
+  if clashes(path, :standard_error) { fail Clash { output: :standard_error } }
+
   seed = options.seed else u64(Random.below(1_000_000_000))
   shape = Shape { width: options.width, height: options.height }
   found = search.find(shape, seed, options.budget) catch _ {
@@ -144,10 +167,37 @@ fn describe(found: Polyglot, edit out: Text) {
   out.add("one reader, and {found.bytes_shared_by(3)} to all three.\n")
 }
 
-// `io.save` refuses a link to standard output, but it writes through these two names.
-fn names_standard_output(path: Str) -> Bool {
-  names = path.split('/').filter(name => name is not "" | ".")
-  path.starts_with("/") and names is ["dev", "stdout"] | ["dev", "fd", "1"]
+// Returns true if `make` mustn't write to this path, since the output goes there. /dev/null keeps
+// nothing, so it's let off unless it's called by the output's own name.
+fn clashes(path: Path, output: Output) -> Bool {
+  output.is_named(path.display())
+    or (is_known_same(path, output.path()) and not is_known_same(path, "/dev/null"))
+}
+
+fn Output.path(self) -> Path {
+  match self {
+    :standard_output => "/dev/stdout"
+    :standard_error => "/dev/stderr"
+  }
+}
+
+fn Output.is_named(self, path: Str) -> Bool {
+  if not path.starts_with("/") { return false }
+  match path.split('/').filter(name => name is not "" | ".") {
+    // The system takes this for a device of its own, and not the terminal that it stands for.
+    ["dev", "tty"] => Terminal.is_terminal(@stream)
+    ["dev", device] => device == @device
+    ["dev", "fd", descriptor] => descriptor == @descriptor
+    else => false
+  }
+}
+
+// Returns false for a place that can't be compared, such as a report's file whose path is too long.
+// Any other failure stops `make`, since the answer might have been yes.
+fn is_known_same(first: Path, second: Path) -> Bool {
+  io.is_same_file(first, second) catch io.Error { reason: :denied | :invalid | :unsupported, .. } {
+    false
+  }
 }
 
 fn report(exit_code: u8, message: Str) -> u8 {
@@ -156,12 +206,9 @@ fn report(exit_code: u8, message: Str) -> u8 {
 
 fn main() -> u8 {
   command = cli.read<Command>("forge") catch e { return cli.report(e) }
-  if command is :make(file, _) and names_standard_output(file.text()) {
-    return report(2, "the file can't go to standard output, since the report is printed there")
-  }
-
   output = run(command) catch e {
     return match e {
+      Clash(clash) => report(2, "{clash}")
       GaveUp(spent) => report(
         1,
         "seed {spent.seed} used up its budget of {spent.budget} choices, so nothing was written",

@@ -3,6 +3,7 @@ import server/scenarios {
   CommandResult, check_all_or_nothing, check_concurrent, read_file, read_file_bytes, run_command,
   write_file,
 }
+import system { FakeDisk }
 import ./samples
 
 fn with_tool(scene: fn()) {
@@ -228,6 +229,28 @@ test "make won't send its file to standard error, and says so before it searches
     expect run_command("make {arguments}")
       == refusal(2, "the file can't go to standard error, since complaints are printed there")
   })
+}
+
+const seed_3_report: [u8] = embed "../test/seed_3.out"
+
+test "make /dev/null shows a seed just as a make that keeps it does" with scenarios {
+  with_tool(() => {
+    shown = seed_3_report.utf8_lossy()
+    for place in ["/dev/null", "prize"] {
+      expect run_command("make {place} --width 7 --height 7 --seed 3")
+        == CommandResult { stdout: "{shown}Seed 3 took 68 choices, and met 0 contradictions.\n" }
+    }
+
+    expect run_command("show prize") == CommandResult { stdout: shown }
+  })
+}
+
+test "make stops if a comparison breaks" with Fs, Disk, FileInfo, FileControl = FakeDisk.new() {
+  reason = each<system.FsError>(:other, :too_many)
+  FileInfo.stat.answer_next(:failed(reason))
+  var out = ""
+  expect make("prize", Make { seed: 1 }, edit out) fails io.Error { .. }
+  expect not Fs.files.has("prize")
 }
 
 test "whatever fails during make, the file is the old one or the new one" with scenarios {

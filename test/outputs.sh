@@ -67,4 +67,12 @@ expect_refused /dev/stderr "$to_error" report got
 forge /dev/fd/3 > report 2> err 3> got
 judge /dev/fd/3
 
+# The system can't compare a file whose path is this long. That mustn't stop an ordinary make.
+(
+  top=$PWD long_name=$(printf '%0250d' 0)
+  for _ in $(seq 17); do mkdir "$long_name" && cd -P "$long_name" || exit 1; done
+  { cd "$top" && "$PROGRAM" make prize --seed 1 2> err; } > report && "$PROGRAM" show prize > shown
+) || { echo "a report that can't be compared: $(cat err)"; wrong=1; }
+rm -rf 0*
+
 exit $wrong

@@ -200,11 +200,18 @@ test "make prints the seed that it picked, which forges the same file again" wit
 test "a search that runs out of budget says so, and writes nothing" with scenarios {
   with_tool(() => {
     write_file("old", "keep me")
-    budget = each(0, 50)
-    gave_up = refusal(1, "seed 1 used up its budget of {budget} choices, so nothing was written")
+    (budget, spent) = each((0, "0 choices"), (1, "1 choice"), (2, "2 choices"), (50, "50 choices"))
+    gave_up = refusal(1, "seed 1 used up its budget of {spent}, so nothing was written")
     expect run_command("make new --seed 1 --budget {budget}") == gave_up
     expect run_command("make old --seed 1 --budget {budget}") == gave_up
     expect read_file("new") is none and read_file("old") == "keep me"
+  })
+}
+
+test "a large budget is reported as it was given, without commas" with scenarios {
+  with_tool(() => {
+    expect run_command("make out --width 16 --height 16 --seed 1 --budget 1000")
+      == refusal(1, "seed 1 used up its budget of 1000 choices, so nothing was written")
   })
 }
 

@@ -208,6 +208,15 @@ test "a search that runs out of budget says so, and writes nothing" with scenari
   })
 }
 
+test "no budget but 1 is spoken of in the singular" with scenarios {
+  with_tool(() => {
+    for budget in 0..=101 {
+      complaint = run_command("make out --seed 1 --budget {budget}").stderr
+      expect complaint.contains(" {budget} choices,") == (budget != 1)
+    }
+  })
+}
+
 test "a large budget is reported as it was given, without commas" with scenarios {
   with_tool(() => {
     expect run_command("make out --width 16 --height 16 --seed 1 --budget 1000")

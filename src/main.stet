@@ -83,6 +83,14 @@ Clash is Shown {
   }
 }
 
+GaveUp is Shown {
+  fn text(self) -> Text {
+    // The budget is shown as it's typed, without the commas that `with_noun` would add.
+    noun = if @budget == 1 { "choice" } else { "choices" }
+    "seed {@seed} used up its budget of {@budget} {noun}, so nothing was written"
+  }
+}
+
 TooLarge is Shown {
   fn text(self) -> Text {
     limit = max_file_bytes.with_commas()
@@ -209,10 +217,7 @@ fn main() -> u8 {
   output = run(command) catch e {
     return match e {
       Clash(clash) => report(2, "{clash}")
-      GaveUp(spent) => report(
-        1,
-        "seed {spent.seed} used up its budget of {spent.budget} choices, so nothing was written",
-      )
+      GaveUp(spent) => report(1, "{spent}")
       maze.Flaw(flaw) => report(1, "not a maze: {flaw}")
       route.Flaw(flaw) => report(1, "not a route: {flaw}")
       jingle.Flaw(flaw) => report(1, "not a jingle: {flaw}")

@@ -1,21 +1,16 @@
 # Notes
 
-## Open questions
-- SPEC.md doesn't say when a byte "matters" to a reader. Here it matters if flipping one of its bits
-  makes the reader refuse the file or read something else. "Most" is taken as more than half.
-- Does rule 6 allow a small fixed cost? Until the route is complete, each undo also reads its
-  passages and digits from the bytes again. SPEC.md asks only that undo be cheap, so this was kept.
-- Is 1 MiB enough for a file that's read? SPEC.md speaks only of a few hundred bytes, but FORMATS.md
-  allows a route or a jingle of any size. A larger one is refused, so that rule 4 holds.
-
 ## What must always hold
 1. Every file that the forge writes opens, unchanged, as a maze, as a route and as a jingle.
 2. The route leads from the maze's entrance to its exit, a cell at a time, and never crosses a wall.
-3. Most of a written file's bytes matter to more than one reader.
+3. Most of a written file's bytes matter to more than one reader. A byte matters to a reader if
+   flipping one of its bits makes that reader refuse the file or read something else. "Most" is more
+   than half.
 4. A reader judges a file by its bytes alone, and shares nothing with the search. It refuses random
    or damaged data with a reason, and never crashes.
 5. A search that runs out of budget says so, and writes nothing.
-6. Undoing a choice puts back exactly what was possible before it, at the cost of only what changed.
+6. Undoing a choice puts back exactly what was possible before it, at the cost of only what changed,
+   plus a small, bounded amount.
 7. A maze of 12 by 12 cells is forged within seconds.
 8. Nothing that `make` prints ever ends up in a file with the bytes that it forged.
 9. A `make` that's refused writes none of the file.
@@ -26,6 +21,8 @@
   accepts any length.
 - A choice, which the budget counts, is a guess at what one byte means to one format, or at the
   route's length. Trying the other values after a contradiction costs nothing more.
+- 1 MiB is the most that's read, though FORMATS.md allows a route or a jingle of any size. A larger
+  file exits with 2.
 - `make` writes its file whole or not at all, and before it prints anything.
 - `make` may ask the system whether two names are one file. For that, package.stet lets it read
   standard output, standard error and /dev/null, and no more.

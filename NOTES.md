@@ -14,15 +14,29 @@
 7. A maze of 12 by 12 cells is forged within seconds.
 8. Nothing that `make` prints ever ends up in a file with the bytes that it forged.
 9. A `make` that's refused writes none of the file.
-10. Each seed and size keeps its file and its report, with its counts of choices and contradictions.
+10. With no sketch, or one that asks for nothing, each seed and size keeps its file and its report,
+    with its counts of choices and contradictions.
+11. Every file that's written from a sketch has every wall, door, cell, key, chord and note that the
+    sketch gives. The same sketch, size and seed give the same file.
+12. `make` never changes the sketch, and keeps to its budget.
+13. A sketch is never called impossible if some file meets it.
+14. A malformed sketch is refused before any search, even with a budget of 0. So is one whose doors
+    form a loop, whose walls cut off a cell, that keeps the route off the entrance or the exit, or
+    whose chords and notes break a rule of the music.
+15. These are found on the default budget, within seconds:
+    - at any size, a forged file's own sketch, whole or without its bars or its grid
+    - at 12 by 12, doors along the top and down the right side
+    - at 12 by 12, nine times in ten, a random 5 by 5 patch of any maze, or three random cells on
+      the route and three off
 
 ## Other rules
-- A forged route takes about 35 to 50 percent as many steps as the maze has cells. The route reader
-  accepts any length.
+- A forged route takes about 35 to 50 percent as many steps as the maze has cells. Where a sketch
+  needs it, the route may be shorter, down to the shortest. It needn't ever have more steps than half
+  the cells. The route reader accepts any length.
 - A choice, which the budget counts, is a guess at what one byte means to one format, or at the
   route's length. Trying the other values after a contradiction costs nothing more.
 - 1 MiB is the most that's read, though FORMATS.md allows a route or a jingle of any size. A larger
-  file exits with 2.
+  file or sketch exits with 2.
 - `make` writes its file whole or not at all, and before it prints anything.
 - `make` may ask the system whether two names are one file. For that, package.stet lets it read
   standard output, standard error and /dev/null, and no more.

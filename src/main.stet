@@ -12,6 +12,7 @@ import ./route
 import ./score
 import ./search/search
 import ./search/shape { Shape }
+import ./sketch_text
 
 // Nothing is ever written but what the search found within its budget, and all three readers
 // passed.
@@ -53,6 +54,7 @@ type Command =
   | maze(file: cli.File)        // read a file as a maze, and draw it
   | route(file: cli.File)       // read a file as a route, and draw it
   | jingle(file: cli.File)      // read a file as a jingle, and print its score
+  | sketch(file: cli.File)      // check a file in all three readers, and print its whole sketch
 
 data Make {
   width: Side = 12,        // the maze's columns
@@ -115,6 +117,7 @@ fn run(command: Command) -> Text {
     :maze(file) => drawing.draw_maze(maze.read(load(file)), edit out)
     :route(file) => drawing.draw_route(route.read(load(file)), edit out)
     :jingle(file) => score.write(jingle.read(load(file)), edit out)
+    :sketch(file) => sketch_text.write(polyglot.check(load(file)).whole_sketch(), edit out)
   }
 
   out

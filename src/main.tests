@@ -106,7 +106,7 @@ test "a file that's refused or missing is reported" with scenarios {
 test "a file of more than 1 MiB is refused before any reader sees it" with scenarios {
   with_tool(() => {
     write_file("film", List.filled((1 << 20) + 1, u8(0)))
-    command = each("maze", "route", "jingle", "show")
+    command = each("maze", "route", "jingle", "show", "sketch")
     expect run_command("{command} film")
       == refusal(2, "\"film\": it has more than 1,048,576 bytes, which is the most that's read")
   })
@@ -281,5 +281,43 @@ test "a file that's shown while it's forged is the old one or the new one" with 
     write_file("out", samples.forged())
     other = each("show out", "make out --width 8 --height 7 --seed 2")
     check_concurrent("make out --width 7 --height 7 --seed 1", other)
+  })
+}
+
+test "sketch prints a file's whole sketch" with scenarios {
+  with_tool(() => {
+    expect run_command("make prize --width 8 --height 7 --seed 3").exit_code == 0
+    whole = """
+      key G
+      bar I 3 - 1 - 5 - 3 5
+      bar V 5 - 2 4 5 7 7 -
+      #################
+      #o.o#.......#...#
+      ###.#.#.###.###.#
+      #o.o#.#.#.......#
+      #.#####.#########
+      #o.o.o.o.o.o.o.o#
+      #######.#######.#
+      #...........#o.o#
+      #.#.#########.###
+      #.#.#.#o.o.o.o#.#
+      #.#.#.#.#######.#
+      #.#.#.#o.o..#o.o#
+      #.###.###.###.#.#
+      #.......#o.o.o#o#
+      #################
+      """
+    expect run_command("sketch prize") == CommandResult { stdout: "{whole}\n" }
+  })
+}
+
+test "sketch refuses what show refuses, in the same way" with scenarios {
+  with_tool(() => {
+    write_file("no_route", flipped(samples.forged(), 84, 0x11))
+    write_file("no_jingle", flipped(samples.forged(), 2, 0x03))
+    write_file("moved", flipped(flipped(samples.forged(), 76, 0x10), 77, 0x10))
+    file = each("missing", "empty", "no_route", "no_jingle", "moved")
+    refused = run_command("show {file}")
+    expect refused.exit_code != 0 and run_command("sketch {file}") == refused
   })
 }

@@ -5,6 +5,7 @@ import ./grid { Cell }
 import ./jingle { Jingle }
 import ./maze { Maze }
 import ./route { Route }
+import ./sketch { Sketch, Square }
 
 // reader_counts has, for each byte, how many of the readers it matters to.
 pub data Polyglot { maze: Maze, route: Route, jingle: Jingle, reader_counts: List<u8> }
@@ -91,6 +92,40 @@ fn check_sharing(reader_counts: [u8]) {
 // Returns how many bytes matter to at least this many readers.
 pub fn Polyglot.bytes_shared_by(self, readers: Int) -> Int {
   @reader_counts.count(count => count >= readers)
+}
+
+// Returns the sketch that leaves nothing to the forge.
+pub fn Polyglot.whole_sketch(self) -> Sketch {
+  var whole = Sketch { width: @maze.width, height: @maze.height, key: Int(@jingle.key) }
+  for bar in @jingle.bars { whole.bars.push(sketch_of(bar)) }
+  for row in 0..whole.height {
+    for column in 0..whole.width { whole.squares[row][column] = @square(Cell { column, row }) }
+  }
+
+  whole
+}
+
+fn sketch_of(bar: jingle.Bar) -> sketch.Bar {
+  var sketched = sketch.Bar { chord: Int(bar.chord) }
+  for count, beat in bar.beats {
+    sketched.lead[2 * count] = beat.notes.lead
+    sketched.lead[2 * count + 1] = beat.off_beat.lead else sketch.hold
+  }
+
+  sketched
+}
+
+fn Polyglot.square(self, cell: Cell) -> Square {
+  var square = Square { on_route: @route.cells.has(cell) }
+  if cell.column + 1 < @maze.width {
+    square.door_right = @maze.has_door(cell, Cell { ..cell, column: cell.column + 1 })
+  }
+
+  if cell.row + 1 < @maze.height {
+    square.door_below = @maze.has_door(cell, Cell { ..cell, row: cell.row + 1 })
+  }
+
+  square
 }
 
 // How many of the readers would notice a flipped bit in the byte.

@@ -14,7 +14,7 @@ expect_too_large() {
 # This takes no room on the disk. It goes first, since without a limit it fails at once, where an
 # endless file would use up the machine's memory.
 truncate -s 1T disk_image
-for command in maze route jingle show; do
+for command in maze route jingle show sketch; do
   expect_too_large "$command" disk_image
   expect_too_large "$command" /dev/zero
   yes | expect_too_large "$command" /dev/stdin

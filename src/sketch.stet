@@ -1,0 +1,27 @@
+// What a maker asks of a file. Wherever a sketch has none, it leaves the thing to the forge.
+//
+// Both the search and the check of its answer use this, so it takes nothing from either.
+import ./grid { Side, max_side }
+
+// These three are numbered as in FORMATS.md. A note is a degree from 0 to 7, or a hold.
+pub type MajorKey = Int where 0 <= it < 7
+pub type Chord = Int where 0 <= it < 5
+pub type Note = Int where 0 <= it < 9
+
+pub const hold = 8
+pub const eighths = 8
+
+pub data Bar { chord: Chord? = none, lead: [Note?; eighths] = [none; eighths] }
+
+// A cell, and the boundaries to its right and below it. Where a door is false, there's a wall.
+pub data Square { on_route: Bool? = none, door_right: Bool? = none, door_below: Bool? = none }
+
+// The squares are by row, and then by column. Those outside the maze ask for nothing, and nor does
+// its border. So a sketch that has only a size asks for nothing.
+pub data Sketch {
+  width: Side,
+  height: Side,
+  key: MajorKey? = none,
+  bars: List<Bar> = [],
+  squares: [[Square; max_side]; max_side] = [[Square {}; max_side]; max_side],
+}

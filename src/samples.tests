@@ -71,6 +71,28 @@ pub fn fanfare() -> List<u8> {
   concat([[1, 40], score.bytes.filter(symbol => symbol.is_digit()).map(symbol => symbol - '0')])
 }
 
+// A sketch of 7 by 7, with an initial in its walls, two clues and an opening tune.
+pub const monogram = """
+  key G
+  bar I 1 2 3 - 5 7 8 -
+  bar ? 7 - ? ? ? ? ? ?
+  ###############
+  #????????????o#
+  #?#######?#?#?#
+  #?#?.?.?#?????#
+  #?###.###?#?#?#
+  #???#?#???????#
+  #?#?#.#?#?#?#?#
+  #???#?#???????#
+  #?#?#?#?#?#?#?#
+  #?????????????#
+  #?#?#?#?#?#?#?#
+  #?????????????#
+  #?#?#?#?#?#?#?#
+  #.????????????#
+  ###############
+  """
+
 // A file that the search once found, with a maze of 7 by 7.
 pub fn forged() -> List<u8> {
   hex = """

@@ -25,3 +25,9 @@ pub data Sketch {
   bars: List<Bar> = [],
   squares: [[Square; max_side]; max_side] = [[Square {}; max_side]; max_side],
 }
+
+// Returns how many bars a file of this size has. Each takes 33 bytes, and 5 aren't in any bar.
+pub fn Sketch.bar_count(self) -> Int {
+  file_size = 2 + 2 * @width * @height - @width - @height
+  (file_size - 5) / 33
+}

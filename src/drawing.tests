@@ -1,10 +1,10 @@
 import ./grid { Side }
 import ./plain/drawing as plain
 import ./search/search
-import ./search/shape { Shape }
+import ./sketch { Sketch }
 
 test "its pictures are the plain ones" (width: Side, height: Side, seed: u64) {
-  file = search.find(Shape { width, height }, seed, 100_000).file
+  file = search.find(Sketch { width, height }, seed, 100_000).file
   (the_maze, the_route) = (maze.read(file), route.read(file))
   var out = ""
   draw_maze(the_maze, edit out)

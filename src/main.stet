@@ -11,7 +11,7 @@ import ./polyglot { Polyglot }
 import ./route
 import ./score
 import ./search/search
-import ./search/shape { Shape }
+import ./sketch { Sketch }
 import ./sketch_text
 
 // Nothing is ever written but what the search found within its budget, and all three readers
@@ -153,8 +153,8 @@ fn make(path: Path, options: Make, edit out: Text) {
   if clashes(path, :standard_error) { fail Clash { output: :standard_error } }
 
   seed = options.seed else u64(Random.below(1_000_000_000))
-  shape = Shape { width: options.width, height: options.height }
-  found = search.find(shape, seed, options.budget) catch _ {
+  sketch = Sketch { width: options.width, height: options.height }
+  found = search.find(sketch, seed, options.budget) catch _ {
     fail GaveUp { seed, budget: options.budget }
   }
 

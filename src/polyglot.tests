@@ -1,7 +1,6 @@
 import ./grid { Side }
 import ./samples { forged }
 import ./search/search
-import ./search/shape { Shape }
 
 test "a forged file passes, and each byte is counted for the readers that it matters to" {
   polyglot = check(forged())
@@ -78,6 +77,6 @@ fn counts_by_flipping(file: [u8]) -> List<u8> {
 expect check(forged()).reader_counts == counts_by_flipping(forged())
 
 test "the bytes that a reader reads are those that matter" (width: Side, height: Side, seed: u64) {
-  file = search.find(Shape { width, height }, seed, 100_000).file
+  file = search.find(Sketch { width, height }, seed, 100_000).file
   expect check(file).reader_counts == counts_by_flipping(file)
 }

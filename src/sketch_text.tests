@@ -1,16 +1,10 @@
 import ./polyglot
 import ./samples { monogram }
 import ./search/search
-import ./search/shape { Shape }
 import ./sketch { Square }
+import ./sketches { text_of }
 
 const blank_bar = "bar ? ? ? ? ? ? ? ? ?\n"
-
-fn text_of(sketch: Sketch) -> Text {
-  var text = ""
-  write(sketch, edit text)
-  text
-}
 
 fn blank_grid(width: Side, height: Side) -> Text {
   text_of(Sketch { width, height }).trim_prefix("key ?\n")
@@ -56,7 +50,7 @@ test "blank lines, extra spaces and carriage returns at line ends are ignored" {
 }
 
 test "a file's whole sketch reads back the same" (width: Side, height: Side, seed: u64) {
-  whole = polyglot.check(search.find(Shape { width, height }, seed, 100_000).file).whole_sketch()
+  whole = polyglot.check(search.find(Sketch { width, height }, seed, 100_000).file).whole_sketch()
   expect whole.bars.size == whole.bar_count()
   expect read(text_of(whole), 12, 12) == whole
   expect not text_of(whole).has('?')

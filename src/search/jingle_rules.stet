@@ -2,6 +2,7 @@
 import ./byte_set { is_within }
 import ./domains { Change, Domains, Mark, Position, capacity }
 import ./remainders { Draft, Networks, Sets, Slot }
+import /src/sketch { Bar }
 
 const first_bar = 2
 const bar_size = 33
@@ -88,6 +89,16 @@ pub fn JingleRules.narrow_since(self, edit domains: Domains, mark: Mark) {
   claim if fails { @rules_out(old domains) }
 
   networks.narrow_since(@network, edit domains, mark)
+}
+
+// Keeps just the chords and the notes that a sketch gives, for its bars from the first on.
+pub fn narrow_to(bars: [Bar], edit domains: Domains) {
+  for number, bar in bars {
+    if bar.chord is some(given) { chord(number).narrow_to(given, edit domains) }
+    for eighth, note in bar.lead {
+      if note is some(given) { voices(number, eighth).lead.narrow_to(given, edit domains) }
+    }
+  }
 }
 
 fn add_rules(edit rules: Draft, bar_count: Size) {

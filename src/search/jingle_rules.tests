@@ -3,7 +3,7 @@ import /src/jingle
 import ./pinning { allows, has_just, partly_pinned, pin, pinned, succeeds_at }
 import /src/samples { fanfare }
 import ./search
-import ./shape { Shape }
+import /src/sketch { Sketch }
 
 test "a choice spreads to the bytes that are linked to it" {
   rules = JingleRules.new(fanfare().size)
@@ -39,8 +39,8 @@ test "with every byte chosen, the rules agree with the reader" {
 // The claims on contradictions are about what the links allow, and would be empty if that's
 // nothing.
 test "the links allow a jingle of each length, and not one with a wrong note" {
-  shape = Shape { width: each(7..=16), height: each(7, 13, 16) }
-  file = search.find(shape, 1, 100_000).file
+  size = Sketch { width: each(7..=16), height: each(7, 13, 16) }
+  file = search.find(size, 1, 100_000).file
   rules = JingleRules.new(file.size)
   var domains = pinned(file)
   rules.narrow_all(edit domains)

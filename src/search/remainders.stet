@@ -12,6 +12,10 @@ pub type Modulus = u8 where it is 1 | 3 | 5 | 9
 // A byte, and what it's divided by.
 pub data Slot { at: Size, modulus: Modulus }
 
+pub fn Slot.narrow_to(self, remainder: Int, edit domains: Domains) {
+  domains.keep_remainders(@at, select(@modulus, other => other == remainder))
+}
+
 // For each remainder of one byte, the remainders of another that go with it.
 type Relation = [Remainders; 9]
 

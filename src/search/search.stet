@@ -8,6 +8,7 @@ import ./jingle_rules { JingleRules }
 import ./maze_rules { Groups, MazeRules }
 import ./route_rules { Footprint, RouteRules, Steps }
 import ./shape { Shape, doors, walls }
+import /src/sketch { Sketch }
 import ./trails
 
 // An early choice can doom an attempt without showing it. So after this many contradictions, the
@@ -34,6 +35,7 @@ spec data Snapshot { domains: Domains, groups: Groups, path: List<Footprint> }
 type Stage = route | rest
 
 type Search {
+  sketch: Sketch,
   shape: Shape,
   domains: Domains,
   maze: MazeRules,
@@ -52,7 +54,7 @@ type Search {
   claim @dead_ends.are_true(@jingle)
 
 // The budget is the most choices that it may make. The same arguments always give the same answer.
-pub fn find(shape: Shape, seed: u64, budget: Size) -> Found fails OutOfBudget {
+pub fn find(sketch: Sketch, seed: u64, budget: Size) -> Found fails OutOfBudget {
   // It keeps to its budget, and gives up only once that's spent.
   claim if succeeds { result.effort.choices <= budget }
   claim if fails spent { spent.effort.choices == budget }
@@ -65,7 +67,7 @@ pub fn find(shape: Shape, seed: u64, budget: Size) -> Found fails OutOfBudget {
   claim if succeeds { result.effort.contradictions <= budget }
   claim if fails spent { spent.effort.contradictions <= budget }
 
-  var search = Search.new(shape, seed, budget)
+  var search = Search.new(sketch, seed, budget)
   search.open() catch _ {
     panic("the header and the jingle's rules leave room for each other")
   }
@@ -81,21 +83,34 @@ pub fn find(shape: Shape, seed: u64, budget: Size) -> Found fails OutOfBudget {
     search.maze.restart()
   }
 
-  // The values that are left for a byte differ only in what no rule cares about, such as the tempo.
-  file = List.filled_by(shape.file_size(), at => {
-    values = search.domains.set(at).values()
-    values.nth(search.rng.below(values.size()))
+  Found { file: search.pick_values(), effort: search.effort }
+}
+
+// The values that are left for a byte differ only in what no rule cares about, such as the tempo.
+fn Search.pick_values(edit self) -> List<u8> {
+  var file = List.filled_by(@shape.file_size(), at => {
+    values = @domains.set(at).values()
+    values.nth(@rng.below(values.size()))
   })
 
-  Found { file, effort: search.effort }
+  // The key is another such thing. Its byte's digit leaves two or three values for each key.
+  if @sketch.key is some(key) {
+    values = List.filled_by(256, value => u8(value))
+    in_key = values.filter(value => value % 7 == key and @domains.set(0).has(value))
+    file[0] = in_key[@rng.below(in_key.size)]
+  }
+
+  file
 }
 
 spec fn guesses_made() -> Int {
   Search.choose_route_length.calls.size + Search.choose.calls.size
 }
 
-fn Search.new(shape: Shape, seed: u64, budget: Size) -> Search {
+fn Search.new(sketch: Sketch, seed: u64, budget: Size) -> Search {
+  shape = Shape { width: sketch.width, height: sketch.height }
   Search {
+    sketch,
     shape,
     domains: Domains.new(),
     maze: MazeRules.new(shape),
@@ -322,6 +337,8 @@ inline fn Search.propose(edit self, question: Question) -> u32? {
 fn Search.start(edit self, steps: Steps) {
   proved require @maze.is_at(0)
 
+  jingle_rules.narrow_to(@sketch.bars, edit @domains)
+  @shape.narrow_boundaries(@sketch, edit @domains)
   @route.start(edit @domains, steps)
   @route.walk(edit @domains)
   @settle(0, 0)

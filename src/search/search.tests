@@ -7,11 +7,13 @@ import /src/route
 import ./pinning { allows, partly_pinned, pinned, succeeds_at }
 import ./plain/search as plain
 import ./plain/shape as plain_shape
+import /src/sketch { Bar }
+import /src/sketches
 
-const dozen = Shape { width: 12, height: 12 }
+const dozen = Sketch { width: 12, height: 12 }
 
 test "what it finds opens in all three readers" (width: Side, height: Side, seed: u64) {
-  file = find(Shape { width, height }, seed, 100_000).file
+  file = find(Sketch { width, height }, seed, 100_000).file
   drawn = maze.read(file)
   expect drawn.width == width and drawn.height == height
   expect route.read(file).goal == drawn.exit()
@@ -20,17 +22,16 @@ test "what it finds opens in all three readers" (width: Side, height: Side, seed
 }
 
 // Returns the file, if there is one, and the choices, contradictions and attempts that it took.
-fn outcome(shape: Shape, seed: u64, budget: Size) -> (List<u8>?, [Int; 3]) {
-  found = find(shape, seed, budget) catch e {
+fn outcome(sketch: Sketch, seed: u64, budget: Size) -> (List<u8>?, [Int; 3]) {
+  found = find(sketch, seed, budget) catch e {
     return (none, [e.effort.choices, e.effort.contradictions, e.effort.attempts])
   }
 
   (found.file, [found.effort.choices, found.effort.contradictions, found.effort.attempts])
 }
 
-fn plain_outcome(shape: Shape, seed: u64, budget: Size) -> (List<u8>?, [Int; 3]) {
-  same_shape = plain_shape.Shape { width: shape.width, height: shape.height }
-  found = plain.find(same_shape, seed, budget) catch e {
+fn plain_outcome(sketch: Sketch, seed: u64, budget: Size) -> (List<u8>?, [Int; 3]) {
+  found = plain.find(sketch, seed, budget) catch e {
     return (none, [e.effort.choices, e.effort.contradictions, e.effort.attempts])
   }
 
@@ -39,15 +40,16 @@ fn plain_outcome(shape: Shape, seed: u64, budget: Size) -> (List<u8>?, [Int; 3])
 
 test "it does just what the plain search does" (shape: Shape, seed: u64, short_budget: u8) {
   set_time_limit(120s)
+  blank = Sketch { width: shape.width, height: shape.height }
   for budget in [Int(short_budget), 100_000] {
-    expect outcome(shape, seed, budget) == plain_outcome(shape, seed, budget)
+    expect outcome(blank, seed, budget) == plain_outcome(blank, seed, budget)
   }
 }
 
 test "it does so on a puzzle maker's batch too" {
   (side, seed) = if each(true, false) { (12, each(1..=10)) } else { (16, each(2, 3, 12, 17)) }
-  shape = Shape { width: side, height: side }
-  expect outcome(shape, u64(seed), 100_000) == plain_outcome(shape, u64(seed), 100_000)
+  blank = Sketch { width: side, height: side }
+  expect outcome(blank, u64(seed), 100_000) == plain_outcome(blank, u64(seed), 100_000)
 }
 
 test "a seed still gives the file that it always has" {
@@ -55,7 +57,7 @@ test "a seed still gives the file that it always has" {
     f64691a677e17b0c65361a8951aba33e7ecff62851bba88fabcd1a8e5ce81f7441cd1d1cee88c1480686a6
     4596f45504c525e5c6947664757474743384825552d6f2a64185c1b44163b19342627252f1f2c0e1d0a0c0
     """
-  (file, effort) = outcome(Shape { width: 7, height: 7 }, 1, 100_000)
+  (file, effort) = outcome(Sketch { width: 7, height: 7 }, 1, 100_000)
   expect file == codec.from_hex(hex.replace("\n", ""))
   expect effort[..2] == [69, 0]
 }
@@ -63,11 +65,11 @@ test "a seed still gives the file that it always has" {
 // Returns a search for files of the same size as a good one.
 fn search_like(file: [u8]) -> Search {
   drawn = maze.read(file)
-  Search.new(Shape { width: drawn.width, height: drawn.height }, 0, 0)
+  Search.new(Sketch { width: drawn.width, height: drawn.height }, 0, 0)
 }
 
 test "the three sets of rules together never rule out a good file" (side: Side, seed: u64) {
-  file = find(Shape { width: side, height: side }, seed, 100_000).file
+  file = find(Sketch { width: side, height: side }, seed, 100_000).file
   var search = search_like(file)
   search.domains = partly_pinned(file, seed)
   search.open()
@@ -103,7 +105,7 @@ test "a seed repeats its file, and another seed gives another" {
 test "it recovers from contradictions, and from attempts that are doomed" {
   efforts = List
     .filled_by(10, seed => seed)
-    .map(seed => find(Shape { width: 16, height: 16 }, u64(seed), 100_000).effort)
+    .map(seed => find(Sketch { width: 16, height: 16 }, u64(seed), 100_000).effort)
   expect efforts.any(effort => effort.attempts == 1 and effort.contradictions > 0)
   expect efforts.any(effort => effort.attempts > 1)
 }
@@ -135,4 +137,22 @@ test "false trails are long, so there are few dead ends" {
   }
 
   expect dead_ends < 10 * 144 / 5
+}
+
+test "a file has the key that's asked for, at every width" {
+  sketch = Sketch { width: each(7..=16), height: 7, key: each(0..7) }
+  sketches.expect_met(sketch, find(sketch, 1, 100_000).file)
+}
+
+test "a file has the chords, notes, doors and walls that are asked for" (seed: u64) {
+  var sketch = sketches.monogram()
+  sketch.squares[0][6].on_route = none
+  sketch.squares[6][0].on_route = none
+  sketches.expect_met(sketch, find(sketch, seed, 100_000).file)
+  expect outcome(sketch, seed, 100_000) == plain_outcome(sketch, seed, 100_000)
+}
+
+test "bars that ask for nothing leave a seed's file as it was" (seed: u64) {
+  blank_bars = Sketch { ..dozen, bars: List.filled(7, Bar {}) }
+  expect find(blank_bars, seed, 100_000) == find(dozen, seed, 100_000)
 }

@@ -7,6 +7,7 @@ import ./board { Passages, Spot, Way }
 import ./byte_set { Faces }
 import ./domains { Domains }
 import /src/grid { Coordinate, Side, max_side }
+import /src/sketch { Sketch }
 
 pub const header_size = 2
 
@@ -76,4 +77,20 @@ pub spec fn Shape.is_row_of(self, passages: Passages, domains: Domains, row: Coo
 pub fn Shape.narrow_header(self, edit domains: Domains) {
   domains.keep_faces(0, byte_set.faces_with(u16(1) << (@width - 1)))
   domains.keep_faces(1, byte_set.faces_with(u16(1) << (@height - 1)))
+}
+
+// Keeps just the doors and the walls that a sketch gives.
+pub fn Shape.narrow_boundaries(self, sketch: Sketch, edit domains: Domains) {
+  for row in 0..@height {
+    for column in 0..@width {
+      square = sketch.squares[row][column]
+      if square.door_right is some(is_door) {
+        domains.keep_faces(@right_of(column, row), if is_door { doors } else { walls })
+      }
+
+      if square.door_below is some(is_door) {
+        domains.keep_faces(@below(column, row), if is_door { doors } else { walls })
+      }
+    }
+  }
 }

@@ -8,6 +8,7 @@ import ./maze_rules { MazeRules }
 import ./remainders { Network }
 import ./route_rules { RouteRules }
 import ./shape { Shape, doors, walls }
+import /src/sketch { Sketch }
 import ./trails
 
 // An early choice can doom an attempt without showing it. So after this many contradictions, the
@@ -27,6 +28,7 @@ data Question { at: Size, aspect: Aspect }
 data Choice { mark: Mark, question: Size, chosen: ByteSet }
 
 type Search {
+  sketch: Sketch,
   shape: Shape,
   domains: Domains,
   maze: MazeRules,
@@ -38,18 +40,28 @@ type Search {
 }
 
 // The budget is the most choices that it may make. The same arguments always give the same answer.
-pub fn find(shape: Shape, seed: u64, budget: Size) -> Found fails OutOfBudget {
-  var search = Search.new(shape, seed, budget)
+pub fn find(sketch: Sketch, seed: u64, budget: Size) -> Found fails OutOfBudget {
+  var search = Search.new(sketch, seed, budget)
   while not search.attempt() { search.domains.undo(0) }
 
   // The values that are left for a byte differ only in what no rule cares about, such as the tempo.
   var file = List<u8>()
-  for at in 0..shape.file_size() { file.push(search.any_value(at)) }
+  for at in 0..search.shape.file_size() { file.push(search.any_value(at)) }
+  if sketch.key is some(key) {
+    search.domains.narrow(0, byte_set.matching(value => value % 7 == key)) catch _ {
+      panic("every digit goes with every key")
+    }
+
+    file[0] = search.any_value(0)
+  }
+
   Found { file, effort: search.effort }
 }
 
-fn Search.new(shape: Shape, seed: u64, budget: Size) -> Search {
+fn Search.new(sketch: Sketch, seed: u64, budget: Size) -> Search {
+  shape = Shape { width: sketch.width, height: sketch.height }
   Search {
+    sketch,
     shape,
     domains: Domains.new(shape.file_size()),
     maze: MazeRules.new(shape),
@@ -153,8 +165,36 @@ fn Search.any_value(edit self, at: Size) -> u8 {
 
 fn Search.start(edit self) {
   @shape.narrow_header(edit @domains)
+  @narrow_to_sketch()
   @jingle.narrow_all(edit @domains)
   @settle(@domains.mark())
+}
+
+fn Search.narrow_to_sketch(edit self) {
+  for number, bar in @sketch.bars {
+    start = 2 + 33 * number
+    if bar.chord is some(chord) {
+      @domains.narrow(start, byte_set.matching(value => value % 5 == chord))
+    }
+
+    for eighth, note in bar.lead {
+      degree = note else continue
+      @domains.narrow(start + 1 + 4 * eighth, byte_set.matching(value => value % 9 == degree))
+    }
+  }
+
+  for row, squares in @sketch.squares {
+    for column, square in squares {
+      for (at, door) in [
+        (@shape.right_of(column, row), square.door_right),
+        (@shape.below(column, row), square.door_below),
+      ] {
+        if door is some(is_door) {
+          @domains.narrow(at, if is_door { doors } else { walls })
+        }
+      }
+    }
+  }
 }
 
 // Narrows a byte, and then all that follows from that. Returns false on a contradiction.

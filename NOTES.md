@@ -33,8 +33,10 @@
 - A forged route takes about 35 to 50 percent as many steps as the maze has cells. Where a sketch
   needs it, the route may be shorter, down to the shortest. It needn't ever have more steps than half
   the cells. The route reader accepts any length.
-- A choice, which the budget counts, is a guess at what one byte means to one format, or at the
-  route's length. Trying the other values after a contradiction costs nothing more.
+- A sketch is taken to need a shorter route if it leaves only one, or once 30,000 choices have found
+  no file. The least length then falls by a percent of the cells for every 500 choices.
+- A choice, which the budget counts, is a guess at what one byte means to one format, at the
+  route's length, or at one step of a route that's drafted for a sketch's grid. Trying the other values after a contradiction costs nothing more.
 - 1 MiB is the most that's read, though FORMATS.md allows a route or a jingle of any size. A larger
   file or sketch exits with 2.
 - `make` writes its file whole or not at all, and before it prints anything.

@@ -31,3 +31,11 @@ pub fn Sketch.bar_count(self) -> Int {
   file_size = 2 + 2 * @width * @height - @width - @height
   (file_size - 5) / 33
 }
+
+// Whether it gives any chord or note.
+pub fn Sketch.has_tune(self) -> Bool { @bars.any(bar => bar != Bar {}) }
+
+// Whether it gives any wall, door or cell.
+pub fn Sketch.has_marks(self) -> Bool {
+  @squares.any(row => row.any(square => square != Square {}))
+}

@@ -16,6 +16,10 @@ pub fn Spot.column(self) -> Coordinate { Int(@number % 16) }
 
 pub fn Spot.row(self) -> Coordinate { Int(@number / 16) }
 
+pub fn Spot.distance(self, other: Spot) -> Int {
+  (@column() - other.column()).abs() + (@row() - other.row()).abs()
+}
+
 // The ways out of a cell are left, up, right and down, in that order.
 pub type Way = Int where 0 <= it < 4
 
@@ -77,6 +81,26 @@ pub inline fn Board.remove(edit self, spot: Spot) {
 }
 
 pub inline fn Board.has(self, spot: Spot) -> Bool { (@rows[spot.row()] >> spot.column()) & 1 == 1 }
+
+pub fn Board.has_all(self, other: Board) -> Bool {
+  var missing = copy other
+  missing.remove_all(self)
+  missing == Board {}
+}
+
+// Returns the cells in reading order.
+pub fn Board.spots(self) -> List<Spot> {
+  var spots = List<Spot>()
+  for row in 0..max_side {
+    var columns = @rows[row]
+    while columns != 0 {
+      spots.push(Spot.at(columns.trailing_zeros(), row))
+      columns &= columns - 1
+    }
+  }
+
+  spots
+}
 
 pub inline fn Board.size(self) -> Int { @rows.sum(columns => columns.count_ones()) }
 

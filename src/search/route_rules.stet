@@ -32,6 +32,7 @@ type Block = Int where 0 <= it < block_count
 // The route is settled from the entrance on. The path has that part, and taken has its cells.
 pub type RouteRules {
   shape: Shape,
+  avoided: Board,  // The cells that a sketch keeps the route off.
   steps: Steps = 1,
   pub readonly path: List<Footprint> = [],
   pub readonly taken: Board = Board {},
@@ -56,8 +57,8 @@ pub type RouteRules {
   claim @path.all_distinct(footprint => footprint.spot)
   claim @passages.stay_inside()
 
-pub fn RouteRules.new(shape: Shape) -> RouteRules {
-  var rules = RouteRules { shape }
+pub fn RouteRules.new(shape: Shape, avoided: Board = Board {}) -> RouteRules {
+  var rules = RouteRules { shape, avoided }
   rules.path.reserve(max_steps + 1)
   rules.landmarks.reserve(max_steps + 1)
   rules
@@ -76,6 +77,7 @@ pub fn RouteRules.start(edit self, edit domains: Domains, steps: Steps) {
 
   claim if succeeds { @has_read(domains) and @is_at(domains.mark()) }
 
+  if @avoided.has(Spot.at(0, 0)) { fail Contradiction {} }
   @steps = steps
   @path.clear()
   @taken = Board {}
@@ -172,6 +174,7 @@ pub simd fn RouteRules.walk(edit self, edit domains: Domains) {
     at = column_byte(@shape, @path.size)
     var closed = Board.crossing(domains.digits(at), domains.digits(at - 1)).complement()
     closed.add_all(@taken)
+    closed.add_all(@avoided)
     ways = @passages.ways_from(@tip(), avoiding: closed)
     if ways == 0 { fail Contradiction {} }
     if not ways.is_power_of_two() { return }
@@ -192,7 +195,7 @@ inline fn RouteRules.add_to_path(edit self, edit domains: Domains, spot: Spot) {
   @is_swept = false
 }
 
-inline fn RouteRules.write_spot(self, edit domains: Domains, waypoint: Int, spot: Spot) {
+pub inline fn RouteRules.write_spot(self, edit domains: Domains, waypoint: Int, spot: Spot) {
   at = column_byte(@shape, waypoint)
   domains.keep_faces(at, byte_set.faces_with(u16(1) << spot.column()))
   domains.keep_faces(at - 1, byte_set.faces_with(u16(1) << spot.row()))
@@ -279,6 +282,7 @@ inline fn RouteRules.find_places(edit self, edit domains: Domains, count: Steps)
   }
 
   var closed = copy @taken
+  closed.add_all(@avoided)
   for landmark in @landmarks {
     if closed.has(landmark.spot) { fail Contradiction {} }
     closed.add(landmark.spot)

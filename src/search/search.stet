@@ -1,9 +1,11 @@
 // The search: it makes a choice, narrows every byte under all three sets of rules, and backtracks
 // on a contradiction.
 import random { Rng }
+import ./board { Board }
 import ./byte_set
 import ./dead_ends { DeadEnds }
 import ./domains { Contradiction, Domains, Mark, Position }
+import ./drafts { Draft, Terrain }
 import ./jingle_rules { JingleRules }
 import ./maze_rules { Groups, MazeRules }
 import ./route_rules { Footprint, RouteRules, Steps }
@@ -14,6 +16,11 @@ import ./trails
 // An early choice can doom an attempt without showing it. So after this many contradictions, the
 // search undoes everything and starts afresh.
 const patience = 100
+
+// A search for a sketch insists on a route of the usual length for this many choices, which is over
+// ten times what the largest maze tends to need. Then it lowers its aim a percent at a time.
+const usual_route_choices = 30_000
+const choices_per_percent = 500
 
 pub data Effort { choices: Size = 0, contradictions: Size = 0, attempts: Size = 0 }
 pub data Found { file: List<u8>, effort: Effort }
@@ -37,6 +44,7 @@ type Stage = route | rest
 type Search {
   sketch: Sketch,
   shape: Shape,
+  terrain: Terrain?,  // This is none if the sketch has no marks.
   domains: Domains,
   maze: MazeRules,
   route: RouteRules,
@@ -59,7 +67,8 @@ pub fn find(sketch: Sketch, seed: u64, budget: Size) -> Found fails OutOfBudget 
   claim if succeeds { result.effort.choices <= budget }
   claim if fails spent { spent.effort.choices == budget }
 
-  // The count is honest: it has one for each route's length, and one for each guess at a byte.
+  // The count is honest: it has one for each route's length, each step of a draft and each guess at
+  // a byte.
   claim if succeeds { result.effort.choices == guesses_made() }
   claim if fails spent { spent.effort.choices == guesses_made() }
 
@@ -104,17 +113,19 @@ fn Search.pick_values(edit self) -> List<u8> {
 }
 
 spec fn guesses_made() -> Int {
-  Search.choose_route_length.calls.size + Search.choose.calls.size
+  Search.choose_route_length.calls.size + Draft.advance.calls.size + Search.choose.calls.size
 }
 
 fn Search.new(sketch: Sketch, seed: u64, budget: Size) -> Search {
   shape = Shape { width: sketch.width, height: sketch.height }
+  terrain = if sketch.has_marks() { Terrain.new(sketch) } else { none }
   Search {
     sketch,
     shape,
+    terrain,
     domains: Domains.new(),
     maze: MazeRules.new(shape),
-    route: RouteRules.new(shape),
+    route: RouteRules.new(shape, terrain?.avoided else Board {}),
     jingle: JingleRules.new(shape.file_size()),
     rng: random.new(seed),
     budget,
@@ -142,7 +153,8 @@ fn Search.attempt(edit self, opening: ProofOnly<Domains>) -> Bool fails OutOfBud
 
   @spend_choice()  // The route's length is the first choice.
   @effort.attempts += 1
-  steps = @choose_route_length()
+  var steps = @choose_route_length()
+  if @terrain is some(terrain) { steps = @follow_draft(terrain, steps) else return false }
   @start(steps) catch _ { return false }
   if not @answer(:route, 2 * (steps + 1)) { return false }
 
@@ -300,11 +312,41 @@ fn Search.spend_choice(edit self) {
 }
 
 // A route that visits 35 to 50 percent of the cells winds, and still leaves room for false trails.
-// Every step away from the exit has to be made up by one toward it, so detours come in pairs.
 fn Search.choose_route_length(edit self) -> Size {
+  @route_length(@rng.between(@least_percent(), 50))
+}
+
+// Every step away from the exit has to be made up by one toward it, so detours come in pairs.
+fn Search.route_length(self, percent: Int) -> Size {
   shortest = @shape.width + @shape.height - 2
-  wanted = @shape.cell_count() * @rng.between(35, 50) / 100
-  shortest + (wanted - shortest).round_down(2)
+  wanted = @shape.cell_count() * percent / 100
+  shortest + max(wanted - shortest, 0).round_down(2)
+}
+
+// A sketch may leave no room for a usual route, so its search settles for less as time goes on.
+// That doesn't depend on the budget, or the budget would change a seed's file.
+fn Search.least_percent(self) -> Int {
+  if @terrain is none and not @sketch.has_tune() { return 35 }
+  max(35 - max(@effort.choices - usual_route_choices, 0) / choices_per_percent, 0)
+}
+
+// Drafts a route, and holds the waypoints that it has in sketched places. Returns its length, or
+// none if the draft came to nothing.
+fn Search.follow_draft(edit self, terrain: Terrain, wanted_steps: Size) -> Size? {
+  var draft = Draft.new(terrain, wanted_steps)
+  while not draft.has_arrived(terrain) {
+    if draft.steps() == @shape.cell_count() / 2 { return none }
+    @spend_choice()
+    if not draft.advance(terrain, edit @rng) { return none }
+  }
+
+  if draft.steps() < @route_length(@least_percent()) and not draft.is_forced { return none }
+  for waypoint, spot in draft.path {
+    if not terrain.sketched.has(spot) { continue }
+    @route.write_spot(edit @domains, waypoint, spot) catch _ { return none }
+  }
+
+  draft.steps()
 }
 
 // Returns what one answer to the question keeps, or none if it has only one answer left. An answer

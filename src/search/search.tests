@@ -144,15 +144,91 @@ test "a file has the key that's asked for, at every width" {
   sketches.expect_met(sketch, find(sketch, 1, 100_000).file)
 }
 
+test "a file has all that the monogram asks for" (seed: u64) {
+  _ = route_steps(sketches.monogram(), seed)
+}
+
 test "a file has the chords, notes, doors and walls that are asked for" (seed: u64) {
   var sketch = sketches.monogram()
   sketch.squares[0][6].on_route = none
   sketch.squares[6][0].on_route = none
   sketches.expect_met(sketch, find(sketch, seed, 100_000).file)
-  expect outcome(sketch, seed, 100_000) == plain_outcome(sketch, seed, 100_000)
+  tune = Sketch { width: 7, height: 7, key: sketch.key, bars: sketch.bars }
+  expect outcome(tune, seed, 100_000) == plain_outcome(tune, seed, 100_000)
 }
 
 test "bars that ask for nothing leave a seed's file as it was" (seed: u64) {
   blank_bars = Sketch { ..dozen, bars: List.filled(7, Bar {}) }
   expect find(blank_bars, seed, 100_000) == find(dozen, seed, 100_000)
+}
+
+// Expects to find a file that meets the sketch on the default budget, and returns its route's
+// length.
+fn route_steps(sketch: Sketch, seed: u64) -> Int {
+  file = find(sketch, seed, 100_000).file
+  sketches.expect_met(sketch, file)
+  route.read(file).steps()
+}
+
+test "a file's own sketch is found, whole or without its bars or its grid" (
+  shape: Shape,
+  first_seed: u64,
+  seed: u64,
+) {
+  blank = Sketch { width: shape.width, height: shape.height }
+  whole = polyglot.check(find(blank, first_seed, 100_000).file).whole_sketch()
+  _ = route_steps(whole, seed)
+  _ = route_steps(Sketch { ..whole, bars: [] }, seed)
+  _ = route_steps(Sketch { ..whole, squares: blank.squares }, seed)
+}
+
+test "doors along the top and down the right side get the shortest route" (seed: u64) {
+  expect route_steps(sketches.along_the_edge(12), seed) == 22
+}
+
+test "a route is short if the sketch leaves it several ways, but no long one" {
+  var sketch = sketches.along_the_edge(7)
+  sketch.squares[0][0].door_right = none
+  for row in 2..7 { sketch.squares[row][0].on_route = false }
+  for column in 2..6 { sketch.squares[1][column].on_route = false }
+  sketch.squares[2][1].on_route = false
+  expect route_steps(sketch, 1) is 12 | 14
+}
+
+test "a route is of the usual length if the sketch leaves room" (seed: u64) {
+  var sketch = Sketch { ..dozen, bars: sketches.monogram().bars }
+  expect 50 <= route_steps(sketch, seed) <= 72
+  sketch.squares[3][8].on_route = true
+  sketch.squares[5][5].door_right = false
+  expect 50 <= route_steps(sketch, seed) <= 72
+}
+
+test "patches of mazes are found, and so are three cells on the route and three off" {
+  set_time_limit(120s)
+  seed = u64(each(0..10))
+  var rng = random.new(seed)
+  maze_sketch = sketches.random_maze(12, edit rng)
+  _ = route_steps(sketches.patch(maze_sketch, 5, edit rng), seed)
+  _ = route_steps(sketches.clues(12, edit rng), seed)
+}
+
+test "a search for a sketch keeps to its budget, which doesn't change its file" (seed: u64) {
+  found = find(sketches.monogram(), seed, 100_000)
+  expect find(sketches.monogram(), seed, found.effort.choices) == found
+  for budget in [0, 1, 5, found.effort.choices - 1] {
+    (file, effort) = outcome(sketches.monogram(), seed, budget)
+    expect file is none and effort[0] == budget
+  }
+}
+
+test "a sketch that no route fits runs out of budget" {
+  var sketch = sketches.along_the_edge(7)
+  match each(0..4) {
+    0 => sketch.squares[3][3].on_route = true
+    1 => sketch.squares[0][3].on_route = false
+    2 => sketch.squares[0][0].on_route = false
+    else => sketch.squares[6][6].on_route = false
+  }
+
+  expect find(sketch, 1, 500) fails OutOfBudget { .. }
 }

@@ -73,6 +73,19 @@ pub fn patch(whole: Sketch, side: Int, edit rng: Rng) -> Sketch {
   sketch
 }
 
+// Leaves about half of a sketch's marks to the forge.
+pub fn faded(take sketch: Sketch, edit rng: Rng) -> Sketch {
+  for edit row in sketch.squares {
+    for edit square in row {
+      if rng.chance(0.5) { square.on_route = none }
+      if rng.chance(0.5) { square.door_right = none }
+      if rng.chance(0.5) { square.door_below = none }
+    }
+  }
+
+  sketch
+}
+
 pub fn text_of(sketch: Sketch) -> Text {
   var text = ""
   sketch_text.write(sketch, edit text)

@@ -91,11 +91,16 @@ pub fn Draft.has_arrived(self, terrain: Terrain) -> Bool { @tip() == terrain.exi
 // A step that a draft may take, with the cells that it closes and how many it leaves for the rest.
 data Step { to: Spot, closed: Board, usable_count: Int }
 
-// Takes one of the steps that best suit the wanted length. Returns false if there's no way on.
+// The share of steps that aim for the wanted length. That aim is only a guess, and if it were
+// always followed, every draft through a crowded sketch would take the same wrong turn.
+const steering = 0.7
+
+// Takes a step, most often one that best suits the wanted length. Returns false if there's no way
+// on.
 pub fn Draft.advance(edit self, terrain: Terrain, edit rng: Rng) -> Bool {
   var steps = @possible_steps(terrain)
-  if steps.size > 1 {
-    @is_forced = false
+  if steps.size > 1 { @is_forced = false }
+  if steps.size > 1 and rng.chance(steering) {
     least = steps.map(step => @misfit(step, terrain)).min() else never
     steps.retain(step => @misfit(step, terrain) == least)
   }

@@ -212,6 +212,14 @@ test "patches of mazes are found, and so are three cells on the route and three 
   _ = route_steps(sketches.clues(12, edit rng), seed)
 }
 
+test "a file's own sketch is found with half of its marks left out" {
+  set_time_limit(120s)
+  seed = u64(each(0..10))
+  var rng = random.new(seed)
+  whole = polyglot.check(find(Sketch { width: 10, height: 10 }, seed, 100_000).file).whole_sketch()
+  _ = route_steps(sketches.faded(whole, edit rng), seed)
+}
+
 test "a search for a sketch keeps to its budget, which doesn't change its file" (seed: u64) {
   found = find(sketches.monogram(), seed, 100_000)
   expect find(sketches.monogram(), seed, found.effort.choices) == found

@@ -148,13 +148,20 @@ test "a file has all that the monogram asks for" (seed: u64) {
   _ = route_steps(sketches.monogram(), seed)
 }
 
-test "a file has the chords, notes, doors and walls that are asked for" (seed: u64) {
-  var sketch = sketches.monogram()
-  sketch.squares[0][6].on_route = none
-  sketch.squares[6][0].on_route = none
-  sketches.expect_met(sketch, find(sketch, seed, 100_000).file)
-  tune = Sketch { width: 7, height: 7, key: sketch.key, bars: sketch.bars }
-  expect outcome(tune, seed, 100_000) == plain_outcome(tune, seed, 100_000)
+test "it does just what the plain search does with a sketch" (seed: u64) {
+  set_time_limit(120s)
+  var rng = random.new(seed)
+  small = Sketch { width: 8, height: 7 }
+  whole = polyglot.check(find(small, seed, 100_000).file).whole_sketch()
+  for sketch in [
+    sketches.monogram(),
+    Sketch { ..small, bars: whole.bars },
+    sketches.faded(whole, edit rng),
+    sketches.clues(7, edit rng),
+    sketches.patch(sketches.random_maze(8, edit rng), 4, edit rng),
+  ] {
+    expect outcome(sketch, seed, 300) == plain_outcome(sketch, seed, 300)
+  }
 }
 
 test "bars that ask for nothing leave a seed's file as it was" (seed: u64) {

@@ -17,6 +17,14 @@ pub fn Board.crossing(columns: Lines, rows: Lines) -> Board {
   board
 }
 
+pub fn Board.of(cells: [Cell]) -> Board {
+  var board = Board {}
+  for cell in cells { board.add(cell) }
+  board
+}
+
+pub fn Board.has(self, cell: Cell) -> Bool { (@rows[cell.row] >> cell.column) & 1 == 1 }
+
 pub fn Board.add(edit self, cell: Cell) { @rows[cell.row] |= u16(1) << cell.column }
 
 pub fn Board.size(self) -> Int { @rows.sum(columns => columns.count_ones()) }

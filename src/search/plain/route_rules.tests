@@ -11,10 +11,10 @@ import ./shape { Shape, doors }
 
 // places has the cells where each waypoint may be. It's scratch space, worked out anew on each
 // call.
-pub type RouteRules { shape: Shape, places: List<Board> }
+pub type RouteRules { shape: Shape, avoided: Board, places: List<Board> }
 
-pub fn RouteRules.new(shape: Shape, steps: Size) -> RouteRules {
-  RouteRules { shape, places: List.filled(steps + 1, Board {}) }
+pub fn RouteRules.new(shape: Shape, steps: Size, avoided: [Cell] = []) -> RouteRules {
+  RouteRules { shape, avoided: Board.of(avoided), places: List.filled(steps + 1, Board {}) }
 }
 
 // Returns the byte for a waypoint's column. The one before it is for the row.
@@ -54,6 +54,10 @@ pub fn RouteRules.narrow(edit self, edit domains: Domains) {
   }
 }
 
+pub fn RouteRules.hold(self, edit domains: Domains, waypoint: Size, cell: Cell) {
+  @write_place(edit domains, waypoint, u16(1) << cell.column, u16(1) << cell.row)
+}
+
 // Returns the cells of the waypoints that are settled.
 pub fn RouteRules.cells(self, domains: Domains) -> List<Cell> {
   var cells = List<Cell>()
@@ -73,6 +77,7 @@ fn RouteRules.read_places(edit self, domains: Domains) {
   for i in 0..@places.size {
     at = column_byte(@shape, i)
     @places[i] = Board.crossing(domains.sets[at].digits(), domains.sets[at - 1].digits())
+    @places[i].remove_all(@avoided)
     if @settled_cell(domains, i) is none { @places[i].remove_all(taken) }
   }
 }

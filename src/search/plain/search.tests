@@ -3,12 +3,13 @@
 import random { Rng }
 import ./byte_set { ByteSet }
 import ./domains { Contradiction, Domains, Mark }
+import ./drafts { Draft }
 import ./jingle_rules
 import ./maze_rules { MazeRules }
 import ./remainders { Network }
 import ./route_rules { RouteRules }
 import ./shape { Shape, doors, walls }
-import /src/sketch { Sketch }
+import /src/sketch { Sketch, Square }
 import ./trails
 
 // An early choice can doom an attempt without showing it. So after this many contradictions, the
@@ -76,8 +77,9 @@ fn Search.new(sketch: Sketch, seed: u64, budget: Size) -> Search {
 fn Search.attempt(edit self) -> Bool {
   @spend_choice()  // The route's length is the first choice.
   @effort.attempts += 1
-  steps = @choose_route_length()
-  @route = RouteRules.new(@shape, steps)
+  var steps = @route_length(@rng.between(@least_percent(), 50))
+  if @has_marks() { steps = @follow_draft(steps) else return false }
+  @route = RouteRules.new(@shape, steps, drafts.cells_marked(@sketch, false))
   @start() catch _ { return false }
 
   // The route goes first, since it's the hardest to fit in among the others' choices.
@@ -117,10 +119,38 @@ fn Search.spend_choice(edit self) {
 
 // A route that visits 35 to 50 percent of the cells winds, and still leaves room for false trails.
 // Every step away from the exit has to be made up by one toward it, so detours come in pairs.
-fn Search.choose_route_length(edit self) -> Size {
-  shortest = @shape.width + @shape.height - 2
-  wanted = @shape.cell_count() * @rng.between(35, 50) / 100
-  shortest + (wanted - shortest).round_down(2)
+fn Search.route_length(self, percent: Int) -> Size {
+  var steps = @shape.width + @shape.height - 2
+  while steps + 2 <= @shape.cell_count() * percent / 100 { steps += 2 }
+  steps
+}
+
+fn Search.least_percent(self) -> Int {
+  has_tune = @sketch.bars.any(bar => bar.chord is not none or bar.lead.any(n => n is not none))
+  if not (has_tune or @has_marks()) or @effort.choices < 30_000 { return 35 }
+  max(35 - (@effort.choices - 30_000) / 500, 0)
+}
+
+fn Search.has_marks(self) -> Bool { @sketch.squares != [[Square {}; 16]; 16] }
+
+// Returns the length of a draft that's good enough, and holds its waypoints in sketched places.
+fn Search.follow_draft(edit self, wanted_steps: Size) -> Size? {
+  var draft = Draft.new(@sketch, wanted_steps)
+  while not draft.has_arrived() {
+    if 2 * draft.path.size > @shape.cell_count() { return none }
+    @spend_choice()
+    if not draft.advance(edit @rng) { return none }
+  }
+
+  steps = draft.path.size - 1
+  if steps < @route_length(@least_percent()) and not draft.is_forced { return none }
+  for waypoint, cell in draft.path {
+    if draft.is_sketched(cell) {
+      @route.hold(edit @domains, waypoint, cell) catch _ { return none }
+    }
+  }
+
+  steps
 }
 
 fn route_questions(shape: Shape, steps: Size) -> List<Question> {

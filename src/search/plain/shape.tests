@@ -15,6 +15,11 @@ pub data Shape { width: Side, height: Side }
 
 pub fn Shape.cell_count(self) -> Size { @width * @height }
 
+// Returns the cells in reading order.
+pub fn Shape.cells(self) -> List<Cell> {
+  List.filled_by(@cell_count(), i => Cell { column: i % @width, row: i / @width })
+}
+
 pub fn Shape.file_size(self) -> Size { header_size + 2 * @cell_count() - @width - @height }
 
 // Returns the byte for the boundary between a cell and the one to its right.

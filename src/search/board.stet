@@ -173,6 +173,16 @@ pub inline fn Board.neighbors(self, passages: Passages) -> Board {
   next
 }
 
+// Returns the cell, and all that the passages join to it.
+pub fn Passages.reach(self, spot: Spot) -> Board {
+  var reached = Board.only(spot)
+  loop {
+    before = reached
+    reached.add_all(reached.neighbors(self))
+    if reached == before { return reached }
+  }
+}
+
 // Returns the ways that lead from a cell, through the passages, to a cell that isn't avoided.
 pub inline fn Passages.ways_from(self, spot: Spot, avoiding: Board) -> Ways {
   claim if @stay_inside() {

@@ -53,14 +53,7 @@ pub fn Terrain.new(sketch: Sketch) -> Terrain {
 }
 
 // Returns the cells that the sketch's doors join to this one.
-fn Terrain.room(self, spot: Spot) -> Board {
-  var room = Board.only(spot)
-  loop {
-    size = room.size()
-    room.add_all(room.neighbors(@doors))
-    if room.size() == size { return room }
-  }
-}
+fn Terrain.room(self, spot: Spot) -> Board { @doors.reach(spot) }
 
 // A route from the entrance, which grows a step at a time and never backs up.
 pub type Draft {

@@ -10,6 +10,7 @@ import ./maze
 import ./polyglot { Polyglot }
 import ./route
 import ./score
+import ./search/obstacles { Obstacle }
 import ./search/search
 import ./sketch { Sketch }
 import ./sketch_text
@@ -57,11 +58,15 @@ type Command =
   | sketch(file: cli.File)      // check a file in all three readers, and print its whole sketch
 
 data Make {
-  width: Side = 12,        // the maze's columns
-  height: Side = 12,       // the maze's rows
+  // the walls, doors, cells, key, chords and notes that the file must have
+  sketch: cli.File? = none,
+  width: Side? = none,     // the maze's columns: 12, unless the sketch has a grid
+  height: Side? = none,    // the maze's rows: 12, unless the sketch has a grid
   seed: u64?,              // repeat an earlier search
   budget: Size = 100_000,  // the most choices that the search may make
 }
+
+const default_side = 12
 
 Command is cli.Cli
 Make is cli.Cli
@@ -75,6 +80,9 @@ table Output      | stream: unix.Stream | device: Str | descriptor: Str {
 data Clash { output: Output }
 data GaveUp { seed: u64, budget: Size }
 data TooLarge { path: Text }
+
+// The command line is at odds with its sketch.
+type Misuse = file_is_sketch | report_is_sketch | other_size(width: Side, height: Side)
 
 Clash is Shown {
   fn text(self) -> Text {
@@ -90,6 +98,17 @@ GaveUp is Shown {
     // The budget is shown as it's typed, without the commas that `with_noun` would add.
     noun = if @budget == 1 { "choice" } else { "choices" }
     "seed {@seed} used up its budget of {@budget} {noun}, so nothing was written"
+  }
+}
+
+Misuse is Shown {
+  fn text(self) -> Text {
+    match self {
+      :file_is_sketch => "the file can't be the sketch, since it would replace it"
+      :report_is_sketch =>
+        "standard output can't go to the sketch, since the report would change it"
+      :other_size(width, height) => "the sketch's grid sets the size, which is {width} by {height}"
+    }
   }
 }
 
@@ -137,8 +156,8 @@ fn make(path: Path, options: Make, edit out: Text) {
 
   // It searches for the size and with the seed that were asked for.
   claim before search.find(wanted, tried, _) {
-    wanted.width == options.width
-      and wanted.height == options.height
+    (options.width is none or options.width == wanted.width)
+      and (options.height is none or options.height == wanted.height)
       and (options.seed is none or options.seed == tried)
   }
 
@@ -152,20 +171,45 @@ fn make(path: Path, options: Make, edit out: Text) {
   if clashes(path, :standard_output) { fail Clash { output: :standard_output } }
   if clashes(path, :standard_error) { fail Clash { output: :standard_error } }
 
+  sketch = sketch_for(path, options)
+  obstacles.check(sketch)
+
   seed = options.seed else u64(Random.below(1_000_000_000))
-  sketch = Sketch { width: options.width, height: options.height }
   found = search.find(sketch, seed, options.budget) catch _ {
     fail GaveUp { seed, budget: options.budget }
   }
 
   // The readers have the last word. If they refuse, the search has a bug.
-  checked = polyglot.check(found.file) catch e { panic("seed {seed} gave a bad file: {e}") }
+  checked = polyglot.check_against(found.file, sketch) catch e {
+    panic("seed {seed} gave a bad file: {e}")
+  }
+
   io.save(path, found.file)
 
   choices = found.effort.choices.with_noun("choice", "choices")
   contradictions = found.effort.contradictions.with_noun("contradiction", "contradictions")
   describe(checked, edit out)
   out.add("Seed {seed} took {choices}, and met {contradictions}.\n")
+}
+
+// Returns what's asked of the file at this path. With no sketch, that's just its size.
+fn sketch_for(path: Path, options: Make) -> Sketch {
+  (width, height) = (options.width else default_side, options.height else default_side)
+  file = options.sketch else return Sketch { width, height }
+  if io.is_same_file(path, file.path()) { fail Misuse.file_is_sketch }
+
+  // A terminal keeps nothing, so a sketch may be typed where the report is shown.
+  if not Terminal.is_terminal(:output) and Output.standard_output.goes_to(file.path()) {
+    fail Misuse.report_is_sketch
+  }
+
+  sketch = sketch_text.read(load(file), width, height)
+  if (options.width else sketch.width) != sketch.width
+      or (options.height else sketch.height) != sketch.height {
+    fail Misuse.other_size(sketch.width, sketch.height)
+  }
+
+  sketch
 }
 
 fn describe(found: Polyglot, edit out: Text) {
@@ -181,8 +225,11 @@ fn describe(found: Polyglot, edit out: Text) {
 // Returns true if `make` mustn't write to this path, since the output goes there. /dev/null keeps
 // nothing, so it's let off unless it's called by the output's own name.
 fn clashes(path: Path, output: Output) -> Bool {
-  output.is_named(path.display())
-    or (is_known_same(path, output.path()) and not is_known_same(path, "/dev/null"))
+  output.is_named(path.display()) or output.goes_to(path)
+}
+
+fn Output.goes_to(self, path: Path) -> Bool {
+  is_known_same(path, @path()) and not is_known_same(path, "/dev/null")
 }
 
 fn Output.path(self) -> Path {
@@ -221,6 +268,9 @@ fn main() -> u8 {
     return match e {
       Clash(clash) => report(2, "{clash}")
       GaveUp(spent) => report(1, "{spent}")
+      Misuse(misuse) => report(2, "{misuse}")
+      sketch_text.Fault(fault) => report(2, "{fault}")
+      Obstacle(obstacle) => report(1, "no file can meet the sketch: {obstacle}")
       maze.Flaw(flaw) => report(1, "not a maze: {flaw}")
       route.Flaw(flaw) => report(1, "not a route: {flaw}")
       jingle.Flaw(flaw) => report(1, "not a jingle: {flaw}")

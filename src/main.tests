@@ -5,6 +5,7 @@ import server/scenarios {
 }
 import system { FakeDisk }
 import ./samples
+import ./sketches
 
 fn with_tool(scene: fn()) {
   scenarios.run(main, autostart: false, files: [("empty", "")], scene)
@@ -319,5 +320,123 @@ test "sketch refuses what show refuses, in the same way" with scenarios {
     file = each("missing", "empty", "no_route", "no_jingle", "moved")
     refused = run_command("show {file}")
     expect refused.exit_code != 0 and run_command("sketch {file}") == refused
+  })
+}
+
+test "make forges a file that has all that the sketch asks for, and again the same" with scenarios {
+  with_tool(() => {
+    write_file("plan", samples.monogram)
+    made = run_command("make prize --sketch plan --seed 1")
+    expect made.stdout.starts_with("{run_command("show prize").stdout}Seed 1 took ")
+    sketches.expect_met(sketches.monogram(), read_file_bytes("prize") else [])
+
+    expect run_command("make again --sketch plan --seed 1 --width 7 --height 7") == made
+    expect read_file_bytes("again") == read_file_bytes("prize")
+    expect read_file("plan") == samples.monogram
+  })
+}
+
+test "a file's sketch forges a file with the same sketch" with scenarios {
+  with_tool(() => {
+    write_file("first", samples.forged())
+    printed = run_command("sketch first")
+    write_file("plan", printed.stdout)
+    expect run_command("make second --sketch plan").exit_code == 0
+    expect run_command("sketch second") == printed
+  })
+}
+
+test "a sketch that asks for nothing gives the same file and report as none" with scenarios {
+  with_tool(() => {
+    grid_of_8_by_7 = sketches.text_of(Sketch { width: 8, height: 7 }).trim_prefix("key ?\n")
+    write_file("plan", "key ?\r\n\r\nbar  ? ? ? ? ? ? ? ? ? \r\n{grid_of_8_by_7}")
+    plain = run_command("make plain --width 8 --height 7 --seed 3")
+    expect plain.stdout.ends_with("Seed 3 took 78 choices, and met 0 contradictions.\n")
+
+    options = each("--sketch plan", "--sketch empty --width 8 --height 7")
+    expect run_command("make prize {options} --seed 3") == plain
+    expect read_file_bytes("prize") == read_file_bytes("plain")
+  })
+}
+
+// Expects make to refuse the sketch before it searches, and to leave both files as they were.
+fn expect_sketch_refused(sketch: Str, options: Str, exit_code: u8, message: Str) {
+  write_file("plan", sketch)
+  write_file("prize", "keep me")
+  for budget in [0, 100_000] {
+    expect run_command("make prize --sketch plan --seed 1 --budget {budget} {options}".trim())
+      == refusal(exit_code, message)
+  }
+
+  expect read_file("prize") == "keep me" and read_file("plan") == sketch
+}
+
+test "a sketch that's malformed, too large or of another size exits with 2" with scenarios {
+  with_tool(() => {
+    expect_sketch_refused(
+      "key C\n\nbar I ? ? ? ? ? ? ? ?\nbar ? ? ? ? ? ? ? ? ?\nbar V ? ? ? ? ? ? ? ?\n",
+      "--width 7 --height 7",
+      2,
+      "line 5 of the sketch: that's more bars than this maze's file has",
+    )
+
+    too_large = "\"plan\": it has more than 1,048,576 bytes, which is the most that's read"
+    expect_sketch_refused("\n".repeat((1 << 20) + 1), "", 2, too_large)
+
+    // These come first, even if the sketch can't be met.
+    for sketch in [samples.monogram, samples.monogram.replace("bar I", "bar V")] {
+      for options in ["--width 12", "--height 12", "--width 7 --height 8"] {
+        expect_sketch_refused(
+          sketch,
+          options,
+          2,
+          "the sketch's grid sets the size, which is 7 by 7",
+        )
+      }
+    }
+
+    expect run_command("make out --sketch x") == refusal(2, "\"x\": no such file or folder")
+  })
+}
+
+// Returns a sketch of 7 by 7 with these marks in its grid, and ? wherever else it may.
+fn grid_with(x: Int, y: Int, marks: [Str]) -> Text {
+  var lines = sketches.text_of(Sketch { width: 7, height: 7 }).lines()[1..].map(line => "{line}")
+  for i, part in marks {
+    lines[y + i] = "{lines[y + i][..x]}{part}{lines[y + i][x + part.size..]}"
+  }
+
+  lines.join("\n")
+}
+
+test "a sketch that plainly has no file exits with 1" with scenarios {
+  with_tool(() => {
+    for (sketch, reason) in [
+      (grid_with(5, 5, ["?.?", ".#.", "?.?"]), "its doors form a loop through column 2, row 3"),
+      (grid_with(4, 4, ["#####", "#???#", "#####"]), "its walls cut off column 2, row 2"),
+      (grid_with(1, 1, ["."]), "it keeps the route off the entrance"),
+      (grid_with(13, 13, ["."]), "it keeps the route off the exit"),
+      ("key D\nbar I 1 2 3 - 5 7 8 -\nbar V 6 ? ? ? ? ? ? ?\n", "bar 2 breaks a rule of the music"),
+    ] {
+      expect_sketch_refused(sketch, "", 1, "no file can meet the sketch: {reason}")
+    }
+  })
+}
+
+test "any other sketch that has no file runs out of budget" with scenarios {
+  with_tool(() => {
+    write_file("plan", grid_with(1, 1, ["??.", "?#?", ".??"]))
+    expect run_command("make prize --sketch plan --seed 1 --budget 500")
+      == refusal(1, "seed 1 used up its budget of 500 choices, so nothing was written")
+    expect read_file("prize") is none
+  })
+}
+
+test "make won't write its file over the sketch" with scenarios {
+  with_tool(() => {
+    write_file("plan", samples.monogram)
+    expect run_command("make {each("plan", "./plan")} --sketch plan --seed 3")
+      == refusal(2, "the file can't be the sketch, since it would replace it")
+    expect read_file("plan") == samples.monogram
   })
 }

@@ -10,13 +10,14 @@ import ./sketch { Sketch, Square }
 // reader_counts has, for each byte, how many of the readers it matters to.
 pub data Polyglot { maze: Maze, route: Route, jingle: Jingle, reader_counts: List<u8> }
 
-pub type Flaw = crosses_wall(step: Int) | too_little_shared
+pub type Flaw = crosses_wall(step: Int) | too_little_shared | misses_sketch
 
 Flaw is Shown {
   fn text(self) -> Text {
     match self {
       :crosses_wall(step) => "step {step} of the route crosses a wall"
       :too_little_shared => "half of the bytes or more matter to only one reader"
+      :misses_sketch => "it lacks something that the sketch gives"
     }
   }
 }
@@ -79,6 +80,13 @@ pub fn check(file: [u8]) -> Polyglot {
   proof starts_shared(reader_counts, file.size - 32)
   check_sharing(reader_counts)
   Polyglot { maze: the_maze, route: the_route, jingle: the_jingle, reader_counts }
+}
+
+// Checks the file as `check` does, and that it has all that the sketch gives.
+pub fn check_against(file: [u8], wanted: Sketch) -> Polyglot {
+  found = check(file)
+  if not found.whole_sketch().includes(wanted) { fail Flaw.misses_sketch }
+  found
 }
 
 // With today's formats this can't fail. It keeps a change to one of them from breaking the rule.

@@ -80,3 +80,25 @@ test "the bytes that a reader reads are those that matter" (width: Side, height:
   file = search.find(Sketch { width, height }, seed, 100_000).file
   expect check(file).reader_counts == counts_by_flipping(file)
 }
+
+test "a file is refused if it lacks any one thing that a sketch gives" {
+  var wanted = check(forged()).whole_sketch()
+  expect check_against(forged(), wanted) == check(forged())
+  expect check_against(forged(), Sketch { width: 7, height: 7 }) succeeds
+
+  match each(0..9) {
+    0 => wanted.width = 8
+    1 => wanted.height = 8
+    2 => wanted.key = wanted.key.map(key => (key + 1) % 7)
+    3 => wanted.bars.push(sketch.Bar {})
+    4 => wanted.bars[1].chord = 0
+    5 => wanted.bars[1].lead[each(0..8)] = 0
+    6 => flip(edit wanted.squares[each(0..7)][each(0..7)].on_route)
+    7 => flip(edit wanted.squares[each(0..7)][each(0..6)].door_right)
+    else => flip(edit wanted.squares[each(0..6)][each(0..7)].door_below)
+  }
+
+  expect check_against(forged(), wanted) fails Flaw.misses_sketch
+}
+
+fn flip(edit mark: Bool?) { mark = mark == false }

@@ -39,3 +39,37 @@ pub fn Sketch.has_tune(self) -> Bool { @bars.any(bar => bar != Bar {}) }
 pub fn Sketch.has_marks(self) -> Bool {
   @squares.any(row => row.any(square => square != Square {}))
 }
+
+// Whether it gives all that the other sketch does.
+pub fn Sketch.includes(self, other: Sketch) -> Bool {
+  if @width != other.width or @height != other.height { return false }
+  if not grants(@key, other.key) or @bars.size < other.bars.size { return false }
+  for number, bar in other.bars {
+    if not @bars[number].includes(bar) { return false }
+  }
+
+  for row in 0..@height {
+    for column in 0..@width {
+      if not @squares[row][column].includes(other.squares[row][column]) { return false }
+    }
+  }
+
+  true
+}
+
+fn Bar.includes(self, other: Bar) -> Bool {
+  if not grants(@chord, other.chord) { return false }
+  for eighth in 0..eighths {
+    if not grants(@lead[eighth], other.lead[eighth]) { return false }
+  }
+
+  true
+}
+
+fn Square.includes(self, other: Square) -> Bool {
+  grants(@on_route, other.on_route)
+    and grants(@door_right, other.door_right)
+    and grants(@door_below, other.door_below)
+}
+
+fn grants<T: Equal>(given: T?, wish: T?) -> Bool { wish is none or wish == given }

@@ -1,8 +1,6 @@
 import random { Rng }
-import /src/grid { Cell }
 import /src/maze
 import /src/polyglot
-import /src/samples
 import ./search
 import /src/sketch { hold }
 import /src/sketch_text

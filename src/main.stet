@@ -161,6 +161,35 @@ fn make(path: Path, options: Make, edit out: Text) {
       and (options.seed is none or options.seed == tried)
   }
 
+  // It searches for what the sketch's file says, and with no sketch, for nothing but a size.
+  claim before search.find(wanted, _, _) {
+    (width, height) = (options.width else 12, options.height else 12)
+    if options.sketch is some(file) {
+      any io.read(source, _) returned text {
+        source == file.path() and wanted == sketch_text.read(text, width, height)
+      }
+    } else {
+      wanted == Sketch { width, height }
+    }
+  }
+
+  // What it writes has passed the check against that very sketch.
+  claim before io.save(_, bytes, _) {
+    any search.find(wanted, _, _) returned _ { polyglot.check_against(bytes, wanted) returned _ }
+  }
+
+  // It never writes until the system has said that the file isn't the sketch.
+  claim before io.save(destination, _, _) {
+    if options.sketch is some(file) { io.is_same_file(destination, file.path()) returned false }
+  }
+
+  // A sketch is looked over before any search, and one that's refused is neither searched for nor
+  // written.
+  claim before search.find(wanted, _, _) { obstacles.check(wanted) returned _ }
+  claim if fails Misuse(_) or fails sketch_text.Fault(_) or fails Obstacle(_) {
+    search.find never called and io.save never called
+  }
+
   // It writes only where it was told to, and doesn't succeed without having written.
   claim before io.save(destination, _, _) { destination == path }
   claim if succeeds { io.save returned _ }

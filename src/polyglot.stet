@@ -1,6 +1,7 @@
 // Opens one file in all three readers, and checks what none of them can check alone.
 import ./formats/jingle as jingle_format
 import ./formats/maze as maze_format
+import ./formats/sketch as sketch_format
 import ./grid { Cell }
 import ./jingle { Jingle }
 import ./maze { Maze }
@@ -84,8 +85,28 @@ pub fn check(file: [u8]) -> Polyglot {
 
 // Checks the file as `check` does, and that it has all that the sketch gives.
 pub fn check_against(file: [u8], wanted: Sketch) -> Polyglot {
+  claim if succeeds { result == check(file) }
+  claim if succeeds { sketch_format.meets(file, result.route.cells, wanted) }
+
   found = check(file)
-  if not found.whole_sketch().includes(wanted) { fail Flaw.misses_sketch }
+  whole = found.whole_sketch()
+  if not whole.includes(wanted) { fail Flaw.misses_sketch }
+
+  prove every number, bar in wanted.bars { sketch_format.has_bar(file, number, bar) } by {
+    has_bar(found.jingle, file, number, bar)
+  }
+
+  prove every row in 0..wanted.height {
+    every column in 0..wanted.width {
+      sketch_format.has_square(
+        file,
+        found.route.cells,
+        Cell { column, row },
+        wanted.squares[row][column],
+      )
+    }
+  }
+
   found
 }
 
@@ -104,6 +125,13 @@ pub fn Polyglot.bytes_shared_by(self, readers: Int) -> Int {
 
 // Returns the sketch that leaves nothing to the forge.
 pub fn Polyglot.whole_sketch(self) -> Sketch {
+  claim result.width == @maze.width and result.height == @maze.height
+  claim result.key == Int(@jingle.key) and result.bars.size == @jingle.bars.size
+  claim every number, bar in @jingle.bars { result.bars[number] == sketch_of(bar) }
+  claim every row in 0..result.height {
+    every column in 0..result.width { result.squares[row][column] == @square(Cell { column, row }) }
+  }
+
   var whole = Sketch { width: @maze.width, height: @maze.height, key: Int(@jingle.key) }
   for bar in @jingle.bars { whole.bars.push(sketch_of(bar)) }
   for row in 0..whole.height {
@@ -149,6 +177,12 @@ spec fn dependents(
   Int(the_maze.depends_on(file, at))
     + Int(the_route.depends_on(file, at))
     + Int(the_jingle.depends_on(file, at))
+}
+
+proof fn has_bar(the_jingle: Jingle, file: [u8], number: Size, wanted: sketch.Bar) {
+  require the_jingle.is_spelled_by(file), number < the_jingle.bars.size
+  require sketch_of(the_jingle.bars[number]).includes(wanted)
+  claim sketch_format.has_bar(file, number, wanted)
 }
 
 proof fn starts_shared(reader_counts: [u8], end: Int) {

@@ -42,6 +42,17 @@ pub fn Sketch.has_marks(self) -> Bool {
 
 // Whether it gives all that the other sketch does.
 pub fn Sketch.includes(self, other: Sketch) -> Bool {
+  claim if result {
+    @width == other.width
+      and @height == other.height
+      and grants(@key, other.key)
+      and @bars.size >= other.bars.size
+      and (every number, bar in other.bars { @bars[number].includes(bar) })
+      and every row in 0..@height {
+        every column in 0..@width { @squares[row][column].includes(other.squares[row][column]) }
+      }
+  }
+
   if @width != other.width or @height != other.height { return false }
   if not grants(@key, other.key) or @bars.size < other.bars.size { return false }
   for number, bar in other.bars {
@@ -57,7 +68,7 @@ pub fn Sketch.includes(self, other: Sketch) -> Bool {
   true
 }
 
-fn Bar.includes(self, other: Bar) -> Bool {
+pub fn Bar.includes(self, other: Bar) -> Bool {
   if not grants(@chord, other.chord) { return false }
   for eighth in 0..eighths {
     if not grants(@lead[eighth], other.lead[eighth]) { return false }
@@ -66,7 +77,7 @@ fn Bar.includes(self, other: Bar) -> Bool {
   true
 }
 
-fn Square.includes(self, other: Square) -> Bool {
+pub fn Square.includes(self, other: Square) -> Bool {
   grants(@on_route, other.on_route)
     and grants(@door_right, other.door_right)
     and grants(@door_below, other.door_below)

@@ -212,7 +212,7 @@ test "a route is of the usual length if the sketch leaves room" (seed: u64) {
 
 test "patches of mazes are found, and so are three cells on the route and three off" {
   set_time_limit(120s)
-  seed = u64(each(0..10))
+  seed = u64(each(0..40))
   var rng = random.new(seed)
   maze_sketch = sketches.random_maze(12, edit rng)
   _ = route_steps(sketches.patch(maze_sketch, 5, edit rng), seed)

@@ -1,0 +1,68 @@
+#!/bin/sh
+# Forges from sketches with the built program, $PROGRAM: at every size and at the promised speed, with
+# the largest sketch, and with other names for it.
+set -eu
+
+forge() { timeout 10 "$PROGRAM" make "$@"; }
+
+expect_refusal() {
+  expected_code=$1 words=$2
+  shift 2
+  code=0
+  forge "$@" 2> err || code=$?
+  if [ "$code" != "$expected_code" ] || [ "$(wc -l < err)" != 1 ] || ! grep -qF "$words" err; then
+    echo "make $*: expected exit code $expected_code and '$words', but got $code: $(cat err)" >&2
+    exit 1
+  fi
+}
+
+# A file's own sketch is found whole, without its bars and without its grid.
+for width in $(seq 7 16); do
+  for height in $(seq 7 16); do
+    forge first --width "$width" --height "$height" --seed "$width$height" > made
+    "$PROGRAM" sketch first > whole
+    for left_out in '^$' '^bar' '^#'; do
+      grep -v "$left_out" whole > plan
+      forge prize --sketch plan --width "$width" --height "$height" --seed 1 > made
+      "$PROGRAM" sketch prize | grep -v "$left_out" | cmp - plan
+    done
+  done
+done
+
+# This route has 150 steps, which is more than is ever tried, so the whole budget is spent on it.
+{
+  echo '#################################'
+  for row in $(seq 1 16); do
+    echo '#???????????????????????????????#'
+    case $row in
+      1 | 3 | 5 | 7) echo '###############################?#' ;;
+      2 | 4 | 6 | 8) echo '#?###############################' ;;
+      16) echo '#################################' ;;
+      *) echo '#?#?#?#?#?#?#?#?#?#?#?#?#?#?#?#?#' ;;
+    esac
+  done
+} > winding
+expect_refusal 1 'budget of 100000' unmade --sketch winding
+
+# A sketch may have 1 MiB, and may come through a pipe.
+{ cat whole; yes ''; } | head -c 1048576 > padded
+forge prize --sketch whole --seed 1 > made
+cat padded | forge prize --sketch /dev/stdin --seed 1 | cmp - made
+echo >> padded
+expect_refusal 2 'more than 1,048,576 bytes' unmade --sketch padded
+yes '#' | head -c 1048576 > padded
+expect_refusal 2 'line 1 ' unmade --sketch padded
+test ! -e unmade
+
+# Neither the file nor the report goes to the sketch, by any name.
+cp whole plan
+ln plan hard_link
+ln -s plan soft_link
+mkdir folder
+for name in plan hard_link soft_link folder/../plan "$PWD/plan" /dev/stdin; do
+  expect_refusal 2 "can't be the sketch" "$name" --sketch plan < plan
+  expect_refusal 2 "can't be the sketch" plan --sketch "$name" < plan
+  expect_refusal 2 "can't go to the sketch" unmade --sketch "$name" < plan >> plan
+done
+cmp plan whole
+test ! -e unmade

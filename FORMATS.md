@@ -64,9 +64,9 @@ optional. `?` leaves a thing to the forge. Blank lines, extra spaces around word
 returns at line ends are ignored.
 
 - **One `key` line,** such as `key Eb`.
-- **`bar` lines,** from the first bar on, up to as many as the size has. Each gives the chord and the
-  lead's eight eighths, from `1` for the low tonic to `8` for the high one, or `-` to hold, as in
-  `bar I 1 2 3 - 5 7 8 -`. The final chord isn't sketched.
+- **`bar` lines,** from the first bar on, up to as many as the size has. Each gives the chord and
+  the lead's eight eighths, from `1` for the low tonic to `8` for the high one, or `-` to hold, as
+  in `bar I 1 2 3 - 5 7 8 -`. The final chord isn't sketched.
 - **A grid** of 2×height+1 lines of 2×width+1 marks. The border and the corners between cells are
   `#`. A boundary is `#` for a wall or `.` for a door. A cell is `o` if the route must pass through
   it, or `.` if it mustn't.

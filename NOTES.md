@@ -1,5 +1,10 @@
 # Notes
 
+## Open questions
+- Should `make` keep quiet when standard error goes to the sketch? With `--sketch plan 2>> plan`,
+  any complaint is added to the sketch, though rule 12 says that it's never changed. For now it
+  complains, as it does when standard error goes to the file.
+
 ## What must always hold
 1. Every file that the forge writes opens, unchanged, as a maze, as a route and as a jingle.
 2. The route leads from the maze's entrance to its exit, a cell at a time, and never crosses a wall.
@@ -31,17 +36,27 @@
 
 ## Other rules
 - A forged route takes about 35 to 50 percent as many steps as the maze has cells. Where a sketch
-  needs it, the route may be shorter, down to the shortest. It needn't ever have more steps than half
-  the cells. The route reader accepts any length.
+  needs it, the route may be shorter, down to the shortest. It needn't ever have more steps than
+  half the cells. The route reader accepts any length.
 - A sketch is taken to need a shorter route if it leaves only one, or once 30,000 choices have found
   no file. The least length then falls by a percent of the cells for every 500 choices.
 - A choice, which the budget counts, is a guess at what one byte means to one format, at the
-  route's length, or at one step of a route that's drafted for a sketch's grid. Trying the other values after a contradiction costs nothing more.
+  route's length, or at one step of a route that's drafted for a sketch's grid. Trying the other
+  values after a contradiction costs nothing more.
 - 1 MiB is the most that's read, though FORMATS.md allows a route or a jingle of any size. A larger
   file or sketch exits with 2.
 - `make` writes its file whole or not at all, and before it prints anything.
 - `make` may ask the system whether two names are one file. For that, package.stet lets it read
   standard output, standard error and /dev/null, and no more.
+- `make` exits with 2 if standard output goes to the sketch, unless that's a terminal or /dev/null.
+  It also exits with 2 if the system can't tell whether the file is the sketch.
+- Of a sketch's faults, those that exit with 2 come first. Then come a loop, a cell that's cut off,
+  the route's ends and the music, in that order. Columns and rows are counted from 0.
+- A broken rule that ties several bars names the first and the last, as in "from bar 1 to bar 3".
+  Chords and notes that leave no way to fill in a `?` are mostly refused as breaking a rule. Where
+  that takes a search to see, they run out of budget.
+- A grid with the wrong number of lines is at fault on its last line, or where it passes 33. A tab
+  isn't a space.
 - If the file's place is both outputs, the refusal names standard output.
 - Another name for /dev/null, such as a link, is let off as /dev/null is. But /dev/stdout,
   /dev/stderr, /dev/fd/1 and /dev/fd/2 are refused even when they lead there, and a link to one of

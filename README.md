@@ -8,13 +8,15 @@ Build it with `stet build`, which writes tmp/main.
     tmp/main make prize.bin --seed 7    # forge a file, draw its maze and route, and print its tune
     tmp/main maze prize.bin             # open it in one reader: maze, route or jingle
     tmp/main show prize.bin             # check it in all three, and show it again
+    tmp/main sketch prize.bin           # check it in all three, and print its whole sketch
 
 `make` replaces the file if there is one. It takes these options.
 
 | Option | Default | |
 |-|-|-|
-| `--width N`, `--height N` | 12 | The maze's size in cells, from 7 to 16. The file has 86 to 482 bytes. |
-| `--seed N` | random | The same seed and size give the same file. |
+| `--sketch SKETCH` | none | What the file must have. See "Forging from a sketch". |
+| `--width N`, `--height N` | 12 | The maze's size in cells, from 7 to 16, unless a sketch's grid sets it. The file has 86 to 482 bytes. |
+| `--seed N` | random | The same sketch, size and seed give the same file. |
 | `--budget N` | 100000 | The most choices that the search may make. A 12 by 12 maze usually needs a few hundred, and 16 by 16 a few thousand. |
 
 It exits with 1 if the budget runs out or a reader refuses the file, and with 2 for a bad option or
@@ -57,6 +59,59 @@ Here's the maze of a 7 by 7 file, with its route, and the first bars of its jing
        bass | A3  A3  A3  A3  A4  A4  A3  A3  | E4  -   E4  -   B3  B3  B3  B3  |
        drum | K   K   S   x   K   K   S   x   | K   K   S   K   K   K   S   x   |
 
+## Forging from a sketch
+A sketch gives a key, the first bars' chords and lead, and walls, doors and cells, with `?` for all
+that's left to the forge. FORMATS.md has its rules. This one has a T in the walls, a route through
+the top right cell and not the bottom left one, and an opening tune. Save it as `plan`.
+
+    key G
+    bar I 1 2 3 - 5 7 8 -
+    bar ? 7 - ? ? ? ? ? ?
+    ###############
+    #????????????o#
+    #?#######?#?#?#
+    #?#?.?.?#?????#
+    #?###.###?#?#?#
+    #???#?#???????#
+    #?#?#.#?#?#?#?#
+    #???#?#???????#
+    #?#?#?#?#?#?#?#
+    #?????????????#
+    #?#?#?#?#?#?#?#
+    #?????????????#
+    #?#?#?#?#?#?#?#
+    #.????????????#
+    ###############
+
+Then forge it, and if you like, keep that maze and change its jingle.
+
+    tmp/main make prize.bin --sketch plan
+    tmp/main sketch prize.bin | grep '^#' > same_maze
+    tmp/main make other.bin --sketch same_maze
+
+**A whole maze or a long route that's drawn freely will rarely have a file,** since the same bytes
+have to spell the walls, the route and the tune. So sketch a little, or start from a forged file's
+own sketch. That's found in milliseconds at any size, whole or without its bars or its grid. At 12
+by 12, so are most patches of 5 by 5 cells, and most sets of three cells on the route and three off.
+Where a sketch needs it, the route is shorter than usual. It never has more steps than half the
+cells.
+
+These are refused before any search, with one line on standard error.
+
+| Exit code | The sketch |
+|-|-|
+| 2 | can't be read, or has more than 1 MiB |
+| 2 | is malformed or has too many bars, and the line of the first fault is named |
+| 2 | has a grid that disagrees with `--width` or `--height` |
+| 2 | is the file to forge or is where standard output goes, by any name |
+| 1 | has doors that form a loop, or walls that cut off a cell |
+| 1 | keeps the route off the entrance or the exit |
+| 1 | has chords or notes that break a rule of the music, and the bar is named |
+
+Any other sketch that has no file runs out of budget, in a few seconds at most. That doesn't show
+that it's impossible: one that has a file can run out too, above all if it's large and crowded with
+marks, and another seed may find it.
+
 ## How it searches
 Each byte has a set of the values that it may still take, kept as the digits, parities and
 remainders that are left. The search settles what one byte means to one format, and then narrows all
@@ -68,6 +123,10 @@ putting the sets back costs only what changed. The rules follow that trail too:
 - The maze's keep the rooms that doors make and the fences that walls make, and look only at two
   that have just met.
 - The route's sweep bitboards of the cells where each unsettled waypoint may be.
+
+A sketch's notes, walls and doors just narrow their bytes. If its grid has marks, each attempt also
+begins by drafting a route through them, with no thought for the bytes. The search keeps the draft's
+length and its waypoints in the sketched places, and finds the rest of the route as usual.
 
 The search is in src/search/, and package.stet bars it and the readers from calling each other.
 
@@ -94,14 +153,20 @@ them. That folder uses nothing of the readers' or the search's.
   from today's formats, so no file can reach the refusal for it, which a test calls directly.
 - Nothing is written unless the search returned it, and those very bytes then passed the check. So
   a search that gives up writes nothing.
-- `make` asks the search for the size and the seed that it was given. It writes only to the file
-  that it was given, and doesn't succeed without writing it.
+- `make` asks the search for the size and the seed that it was given, and for the sketch that it
+  read from `--sketch`, or else for nothing more. It writes only to the file that it was given, and
+  doesn't succeed without writing it.
+- Nothing is written unless those very bytes have every wall, door, cell, key, chord and note of
+  that sketch. Reading the sketch's text is only tested.
+- Nothing is written until the system has said that the file isn't the sketch. A sketch is looked
+  over before any search, and if it's refused, `make` has neither searched nor written.
 - Nothing is written to a place until the system has been asked whether each output goes there, and
   has said no or failed to answer, unless it says that the place is /dev/null. A `make` that
   refuses a place because it prints there has neither searched nor written.
 
-That a written file is good is therefore **checked on every run**. The search isn't proved to find
-only good files, and if it found a bad one, `make` would panic without writing it.
+That a written file is good and meets its sketch is therefore **checked on every run**. The search
+isn't proved to find only good files, and if it found a bad one, `make` would panic without writing
+it.
 
 **Proved of the search,** unless it panics or never ends
 - It makes no more choices than its budget, and gives up only when it has made just that many. It
@@ -119,6 +184,11 @@ only good files, and if it found a bad one, `make` would panic without writing i
 
 **Only tested**
 - That the search ends without a panic, and finds a file at every size, quickly.
+- That it finds the sketches named above, and keeps to the usual length of route where there's room.
+- That the right sketches are refused, and that none is called impossible if a file meets it. The
+  refusals are compared with the maze reader and with a plain account of the music, and tried on
+  parts of forged files' sketches.
+- That a sketch's text is read as it should be, and that `sketch` prints a file's own.
 - That its rules narrow the sets as they should, and rule out no good file. They're compared with
   the readers.
 - That the rooms, fences, passages and digits keep up with the bytes between one undo and the next.
@@ -127,10 +197,10 @@ only good files, and if it found a bad one, `make` would panic without writing i
 - That undo is cheap. A test sees that the trail holds only what changed, and a script times whole
   searches. Nothing measures what the rules' own undo costs.
 - That it gives each seed the same file, after the same choices, as the plain search in
-  src/search/plain/.
+  src/search/plain/. With a sketch, they're compared on small mazes, for the first 300 choices.
 - The reason that a refusal gives, the other messages and the exit codes.
 - That `make` writes its file whole or not at all.
 - That the system's answers, and the names that `make` knows, keep all that it prints out of its
-  file, and that other places aren't refused.
+  file and its report out of the sketch, and that other places aren't refused.
 - The drawings and the score, which are compared with the plain code in src/plain/, and the totals
   that are printed with them.

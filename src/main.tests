@@ -440,3 +440,9 @@ test "make won't write its file over the sketch" with scenarios {
     expect read_file("plan") == samples.monogram
   })
 }
+
+const readme: [u8] = embed "../README.md"
+
+test "the README's sketch is the one that's tested" {
+  expect readme.contains(samples.monogram.lines().map(line => "    {line}\n").join(""))
+}

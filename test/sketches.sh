@@ -1,6 +1,6 @@
 #!/bin/sh
-# Forges from sketches with the built program, $PROGRAM: at every size and at the promised speed, with
-# the largest sketch, and with other names for it.
+# Forges from sketches with the built program, $PROGRAM: at every size and at the promised speed,
+# with the largest sketch, and with other names for it.
 set -eu
 
 forge() { timeout 10 "$PROGRAM" make "$@"; }

@@ -1,9 +1,10 @@
 # Notes
 
 ## Open questions
-- Should `make` keep quiet when standard error goes to the sketch? With `--sketch plan 2>> plan`,
-  any complaint is added to the sketch, though rule 12 says that it's never changed. For now it
-  complains, as it does when standard error goes to the file.
+- What should `--tempo` do with a tempo that the maze's height rules out? The ticket allows 120 to
+  183, but byte 1 holds both the tempo and the height, so each height has only 16 of those 64, and
+  no height has a multiple of 4, such as 120. The rest would take another format, another maze or
+  an inexact tempo, and the ticket forbids all three. For now `make` refuses them (rule 18).
 
 ## What must always hold
 1. Every file that the forge writes opens, unchanged, as a maze, as a route and as a jingle.
@@ -19,11 +20,12 @@
 7. A maze of 12 by 12 cells is forged within seconds.
 8. Nothing that `make` prints ever ends up in a file with the bytes that it forged.
 9. A `make` that's refused writes none of the file.
-10. With no sketch, or one that asks for nothing, each seed and size keeps its file and its report,
-    with its counts of choices and contradictions.
+10. Without `--tempo`, each sketch, size and seed keeps its file and its report, with its counts of
+    choices and contradictions. A sketch that asks for nothing gives the same as none.
 11. Every file that's written from a sketch has every wall, door, cell, key, chord and note that the
-    sketch gives. The same sketch, size and seed give the same file.
-12. `make` never changes the sketch, and keeps to its budget.
+    sketch gives. The same sketch, size, seed and tempo give the same file.
+12. `make` keeps to its budget, and never changes the sketch. The one exception is that a complaint
+    goes to standard error even if that's the sketch, as with `2>> plan`.
 13. A sketch is never called impossible if some file meets it.
 14. A malformed sketch is refused before any search, even with a budget of 0. So is one whose doors
     form a loop, whose walls cut off a cell, that keeps the route off the entrance or the exit, or
@@ -33,6 +35,11 @@
     - at 12 by 12, doors along the top and down the right side
     - at 12 by 12, nine times in ten, a random 5 by 5 patch of any maze, or three random cells on
       the route and three off
+16. A file that's written with `--tempo N` has exactly that tempo when `jingle` reads it.
+17. `--tempo` changes only the tempo. The maze, route, key, chords, notes and drums, and the counts
+    of choices and contradictions, are those that the seed gives without it.
+18. A tempo is refused just if it isn't a whole number from 120 to 183, or no file of the maze's
+    height has it. `make` then exits with 2 before any search, and says "tempo" on standard error.
 
 ## Other rules
 - A forged route takes about 35 to 50 percent as many steps as the maze has cells. Where a sketch
@@ -52,6 +59,8 @@
   It also exits with 2 if the system can't tell whether the file is the sketch.
 - Of a sketch's faults, those that exit with 2 come first. Then come a loop, a cell that's cut off,
   the route's ends and the music, in that order. Columns and rows are counted from 0.
+- A tempo that the height rules out is reported after a sketch's faults that exit with 2, and before
+  those that exit with 1.
 - A broken rule that ties several bars names the first and the last, as in "from bar 1 to bar 3".
   Chords and notes that leave no way to fill in a `?` are mostly refused as breaking a rule. Where
   that takes a search to see, they run out of budget.

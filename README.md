@@ -112,6 +112,9 @@ Any other sketch that has no file runs out of budget, in a few seconds at most. 
 that it's impossible: one that has a file can run out too, above all if it's large and crowded with
 marks, and another seed may find it.
 
+`make` never changes the sketch, with one exception. A complaint goes to standard error even if
+you've sent that to the sketch, as with `2>> plan`, since a silent failure would be worse.
+
 ## How it searches
 Each byte has a set of the values that it may still take, kept as the digits, parities and
 remainders that are left. The search settles what one byte means to one format, and then narrows all

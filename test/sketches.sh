@@ -66,3 +66,11 @@ for name in plan hard_link soft_link folder/../plan "$PWD/plan" /dev/stdin; do
 done
 cmp plan whole
 test ! -e unmade
+
+# If standard error goes to the sketch, a complaint is added to it, and nothing else is.
+forge prize --sketch plan --seed 1 > made 2>> plan
+cmp plan whole
+code=0
+forge unmade --sketch plan --seed 1 --budget 0 2>> plan || code=$?
+test "$code" = 1
+echo 'forge: seed 1 used up its budget of 0 choices, so nothing was written' | cat whole - | cmp - plan

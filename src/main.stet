@@ -20,7 +20,7 @@ import ./sketch_text
 claim before io.save(_, bytes, _) { polyglot.check(bytes) returned _ }
 
 claim before io.save(_, bytes, _) {
-  any search.find(_, _, _) returned found { found.file == bytes }
+  any search.find(_, _, _, _) returned found { found.file == bytes }
 }
 
 // Nothing is written where either output goes, as far as the system can tell, unless it's all
@@ -151,18 +151,18 @@ fn load(file: cli.File) -> List<u8> {
 fn make(path: Path, options: Make, edit out: Text) {
   // It searches once, on the budget that it was given, and says so just when that ran out.
   claim search.find.calls.size <= 1
-  claim before search.find(_, _, budget) { budget == options.budget }
+  claim before search.find(_, _, budget, _) { budget == options.budget }
   claim (fails GaveUp) == (search.find failed _)
 
   // It searches for the size and with the seed that were asked for.
-  claim before search.find(wanted, tried, _) {
+  claim before search.find(wanted, tried, _, _) {
     (options.width is none or options.width == wanted.width)
       and (options.height is none or options.height == wanted.height)
       and (options.seed is none or options.seed == tried)
   }
 
   // It searches for what the sketch's file says, and with no sketch, for nothing but a size.
-  claim before search.find(wanted, _, _) {
+  claim before search.find(wanted, _, _, _) {
     (width, height) = (options.width else 12, options.height else 12)
     if options.sketch is some(file) {
       any io.read(source, _) returned text {
@@ -175,7 +175,7 @@ fn make(path: Path, options: Make, edit out: Text) {
 
   // What it writes has passed the check against that very sketch.
   claim before io.save(_, bytes, _) {
-    any search.find(wanted, _, _) returned _ { polyglot.check_against(bytes, wanted) returned _ }
+    any search.find(wanted, _, _, _) returned _ { polyglot.check_against(bytes, wanted) returned _ }
   }
 
   // It never writes until the system has said that the file isn't the sketch.
@@ -185,7 +185,7 @@ fn make(path: Path, options: Make, edit out: Text) {
 
   // A sketch is looked over before any search, and one that's refused is neither searched for nor
   // written.
-  claim before search.find(wanted, _, _) { obstacles.check(wanted) returned _ }
+  claim before search.find(wanted, _, _, _) { obstacles.check(wanted) returned _ }
   claim if fails Misuse(_) or fails sketch_text.Fault(_) or fails Obstacle(_) {
     search.find never called and io.save never called
   }

@@ -11,6 +11,7 @@ import ./maze_rules { Groups, MazeRules }
 import ./route_rules { Footprint, RouteRules, Steps }
 import ./shape { Shape, doors, walls }
 import /src/sketch { Sketch }
+import ./tempos { Tempo }
 import ./trails
 
 // An early choice can doom an attempt without showing it. So after this many contradictions, the
@@ -62,7 +63,9 @@ type Search {
   claim @dead_ends.are_true(@jingle)
 
 // The budget is the most choices that it may make. The same arguments always give the same answer.
-pub fn find(sketch: Sketch, seed: u64, budget: Size) -> Found fails OutOfBudget {
+// A tempo has to be one that the sketch's height allows.
+pub fn find(sketch: Sketch, seed: u64, budget: Size, tempo: Tempo? = none) -> Found
+    fails OutOfBudget {
   // It keeps to its budget, and gives up only once that's spent.
   claim if succeeds { result.effort.choices <= budget }
   claim if fails spent { spent.effort.choices == budget }
@@ -92,11 +95,11 @@ pub fn find(sketch: Sketch, seed: u64, budget: Size) -> Found fails OutOfBudget 
     search.maze.restart()
   }
 
-  Found { file: search.pick_values(), effort: search.effort }
+  Found { file: search.pick_values(tempo), effort: search.effort }
 }
 
 // The values that are left for a byte differ only in what no rule cares about, such as the tempo.
-fn Search.pick_values(edit self) -> List<u8> {
+fn Search.pick_values(edit self, tempo: Tempo?) -> List<u8> {
   var file = List.filled_by(@shape.file_size(), at => {
     values = @domains.set(at).values()
     values.nth(@rng.below(values.size()))
@@ -107,6 +110,11 @@ fn Search.pick_values(edit self) -> List<u8> {
     values = List.filled_by(256, value => u8(value))
     in_key = values.filter(value => value % 7 == key and @domains.set(0).has(value))
     file[0] = in_key[@rng.below(in_key.size)]
+  }
+
+  // This comes after every draw, so that the seed's other bytes are the same with any tempo.
+  if tempo is some(wanted) {
+    file[1] = tempos.byte_for(wanted, @shape.height) else panic("the height rules out that tempo")
   }
 
   file

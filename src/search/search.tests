@@ -22,16 +22,21 @@ test "what it finds opens in all three readers" (width: Side, height: Side, seed
 }
 
 // Returns the file, if there is one, and the choices, contradictions and attempts that it took.
-fn outcome(sketch: Sketch, seed: u64, budget: Size) -> (List<u8>?, [Int; 3]) {
-  found = find(sketch, seed, budget) catch e {
+fn outcome(sketch: Sketch, seed: u64, budget: Size, tempo: Tempo? = none) -> (List<u8>?, [Int; 3]) {
+  found = find(sketch, seed, budget, tempo) catch e {
     return (none, [e.effort.choices, e.effort.contradictions, e.effort.attempts])
   }
 
   (found.file, [found.effort.choices, found.effort.contradictions, found.effort.attempts])
 }
 
-fn plain_outcome(sketch: Sketch, seed: u64, budget: Size) -> (List<u8>?, [Int; 3]) {
-  found = plain.find(sketch, seed, budget) catch e {
+fn plain_outcome(
+  sketch: Sketch,
+  seed: u64,
+  budget: Size,
+  tempo: Tempo? = none,
+) -> (List<u8>?, [Int; 3]) {
+  found = plain.find(sketch, seed, budget, tempo) catch e {
     return (none, [e.effort.choices, e.effort.contradictions, e.effort.attempts])
   }
 
@@ -142,6 +147,23 @@ test "false trails are long, so there are few dead ends" {
 test "a file has the key that's asked for, at every width" {
   sketch = Sketch { width: each(7..=16), height: 7, key: each(0..7) }
   sketches.expect_met(sketch, find(sketch, 1, 100_000).file)
+}
+
+test "a file has the tempo that's asked for, and is otherwise the seed's own" (
+  shape: Shape,
+  seed: u64,
+) {
+  for sketch in [Sketch { width: shape.width, height: shape.height }, sketches.monogram()] {
+    var expected = find(sketch, seed, 100_000)
+    expected.file[1] ^= u8(seed % 16) << 4  // The high digit is the tempo's alone.
+    tempo = polyglot.check(expected.file).jingle.tempo
+    expect find(sketch, seed, 100_000, tempo) == expected
+  }
+}
+
+test "it does just what the plain search does with a tempo" {
+  (sketch, tempo) = each((dozen, 122), (sketches.monogram(), 181))
+  expect outcome(sketch, 1, 100_000, tempo) == plain_outcome(sketch, 1, 100_000, tempo)
 }
 
 test "a file has all that the monogram asks for" (seed: u64) {

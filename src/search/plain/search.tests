@@ -41,7 +41,7 @@ type Search {
 }
 
 // The budget is the most choices that it may make. The same arguments always give the same answer.
-pub fn find(sketch: Sketch, seed: u64, budget: Size) -> Found fails OutOfBudget {
+pub fn find(sketch: Sketch, seed: u64, budget: Size, tempo: Int?) -> Found fails OutOfBudget {
   var search = Search.new(sketch, seed, budget)
   while not search.attempt() { search.domains.undo(0) }
 
@@ -54,6 +54,14 @@ pub fn find(sketch: Sketch, seed: u64, budget: Size) -> Found fails OutOfBudget 
     }
 
     file[0] = search.any_value(0)
+  }
+
+  if tempo is some(wanted) {
+    search.domains.narrow(1, byte_set.matching(value => 120 + value / 4 == wanted)) catch _ {
+      panic("the height rules out that tempo")
+    }
+
+    file[1] = search.any_value(1)
   }
 
   Found { file, effort: search.effort }

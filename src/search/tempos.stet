@@ -1,0 +1,15 @@
+// Byte 1 of a file is both the jingle's tempo and the maze's height. The tempo is its top six bits
+// and the height is its low four, so the two have to agree on the two bits that they share.
+import /src/grid { Side }
+
+const slowest = 120
+const fastest = 183
+
+pub type Tempo = Int where slowest <= it <= fastest
+
+// Returns the one byte that spells both, or none if they don't agree.
+pub fn byte_for(tempo: Tempo, height: Side) -> u8? {
+  last_row = height - 1
+  byte = 4 * (tempo - slowest) + last_row % 4
+  if byte % 16 == last_row { u8(byte) } else { none }
+}

@@ -12,6 +12,7 @@ import ./route
 import ./score
 import ./search/obstacles { Obstacle }
 import ./search/search
+import ./search/tempos { Tempo }
 import ./sketch { Sketch }
 import ./sketch_text
 
@@ -62,6 +63,7 @@ data Make {
   sketch: cli.File? = none,
   width: Side? = none,     // the maze's columns: 12, unless the sketch has a grid
   height: Side? = none,    // the maze's rows: 12, unless the sketch has a grid
+  tempo: Tempo? = none,    // the jingle's beats a minute: each height allows every fourth one
   seed: u64?,              // repeat an earlier search
   budget: Size = 100_000,  // the most choices that the search may make
 }
@@ -79,6 +81,7 @@ table Output      | stream: unix.Stream | device: Str | descriptor: Str {
 
 data Clash { output: Output }
 data GaveUp { seed: u64, budget: Size }
+data TempoMisfit { tempo: Tempo, height: Side }
 data TooLarge { path: Text }
 
 // The command line is at odds with its sketch.
@@ -109,6 +112,14 @@ Misuse is Shown {
         "standard output can't go to the sketch, since the report would change it"
       :other_size(width, height) => "the sketch's grid sets the size, which is {width} by {height}"
     }
+  }
+}
+
+TempoMisfit is Shown {
+  fn text(self) -> Text {
+    allowed = tempos.allowed_by(@height)
+    "a maze of {@height} rows can't have a tempo of {@tempo}, since one byte holds both: "
+      + "choose from {allowed[0]} to {allowed[allowed.size - 1]}, in steps of 4"
   }
 }
 
@@ -201,16 +212,24 @@ fn make(path: Path, options: Make, edit out: Text) {
   if clashes(path, :standard_error) { fail Clash { output: :standard_error } }
 
   sketch = sketch_for(path, options)
+  if options.tempo is some(tempo) and tempos.byte_for(tempo, sketch.height) is none {
+    fail TempoMisfit { tempo, height: sketch.height }
+  }
+
   obstacles.check(sketch)
 
   seed = options.seed else u64(Random.below(1_000_000_000))
-  found = search.find(sketch, seed, options.budget) catch _ {
+  found = search.find(sketch, seed, options.budget, options.tempo) catch _ {
     fail GaveUp { seed, budget: options.budget }
   }
 
   // The readers have the last word. If they refuse, the search has a bug.
   checked = polyglot.check_against(found.file, sketch) catch e {
     panic("seed {seed} gave a bad file: {e}")
+  }
+
+  if options.tempo is some(tempo) and checked.jingle.tempo != tempo {
+    panic("seed {seed} gave a tempo of {checked.jingle.tempo}, and not {tempo}")
   }
 
   io.save(path, found.file)
@@ -298,6 +317,7 @@ fn main() -> u8 {
       Clash(clash) => report(2, "{clash}")
       GaveUp(spent) => report(1, "{spent}")
       Misuse(misuse) => report(2, "{misuse}")
+      TempoMisfit(misfit) => report(2, "{misfit}")
       sketch_text.Fault(fault) => report(2, "{fault}")
       Obstacle(obstacle) => report(1, "no file can meet the sketch: {obstacle}")
       maze.Flaw(flaw) => report(1, "not a maze: {flaw}")

@@ -13,3 +13,10 @@ pub fn byte_for(tempo: Tempo, height: Side) -> u8? {
   byte = 4 * (tempo - slowest) + last_row % 4
   if byte % 16 == last_row { u8(byte) } else { none }
 }
+
+// Returns the tempos that a maze of this height can have, from the slowest. That's every fourth
+// one.
+pub fn allowed_by(height: Side) -> List<Int> {
+  every_tempo = List.filled_by(fastest - slowest + 1, i => slowest + i)
+  every_tempo.filter(tempo => byte_for(tempo, height) is not none)
+}

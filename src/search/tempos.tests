@@ -18,6 +18,6 @@ fn tempos_by_reading(height: Side) -> Map<Int, u8> {
 test "a tempo has a byte just if a file of that height can have it" {
   height = each(7..=16)
   possible = tempos_by_reading(height)
-  expect possible.size == 16
+  expect possible.size == 16 and allowed_by(height) == possible.keys()
   for tempo in 120..=183 { expect byte_for(tempo, height) == possible.get(tempo) }
 }

@@ -189,6 +189,26 @@ fn make(path: Path, options: Make, edit out: Text) {
     any search.find(wanted, _, _, _) returned _ { polyglot.check_against(bytes, wanted) returned _ }
   }
 
+  // What it writes has just the tempo that was asked for, when the jingle reader opens it.
+  claim before io.save(_, bytes, _) {
+    if options.tempo is some(tempo) { jingle.read(bytes) returns tune and tune.tempo == tempo }
+  }
+
+  // It refuses a tempo only if no byte spells both that and the height, as FORMATS.md has them.
+  claim if fails TempoMisfit(misfit) {
+    options.tempo == misfit.tempo
+      and (any sketch_for(_, _) returned wanted { wanted.height == misfit.height })
+      and not tempos.can_share_byte(misfit.tempo, misfit.height)
+  }
+
+  // It refuses every such tempo, before it has searched or written.
+  claim before search.find(wanted, _, _, tempo) {
+    tempo == options.tempo
+      and if tempo is some(beats) { tempos.can_share_byte(beats, wanted.height) }
+  }
+
+  claim if fails TempoMisfit(_) { search.find never called and io.save never called }
+
   // It never writes until the system has said that the file isn't the sketch.
   claim before io.save(destination, _, _) {
     if options.sketch is some(file) { io.is_same_file(destination, file.path()) returned false }

@@ -16,7 +16,8 @@ Build it with `stet build`, which writes tmp/main.
 |-|-|-|
 | `--sketch SKETCH` | none | What the file must have. See "Forging from a sketch". |
 | `--width N`, `--height N` | 12 | The maze's size in cells, from 7 to 16, unless a sketch's grid sets it. The file has 86 to 482 bytes. |
-| `--seed N` | random | The same sketch, size and seed give the same file. |
+| `--tempo N` | left to the seed | The jingle's beats a minute, from 120 to 183. Each height allows only every fourth one. See "Choosing the tempo". |
+| `--seed N` | random | The same sketch, size, seed and tempo give the same file. |
 | `--budget N` | 100000 | The most choices that the search may make. A 12 by 12 maze usually needs a few hundred, and 16 by 16 a few thousand. |
 
 It exits with 1 if the budget runs out or a reader refuses the file, and with 2 for a bad option or
@@ -58,6 +59,24 @@ Here's the maze of a 7 by 7 file, with its route, and the first bars of its jing
     harmony | E5  E5  C#5 C#5 A4  -   C#5 C#5 | E5  E5  B4  B4  E5  -   G#5 G#5 |
        bass | A3  A3  A3  A3  A4  A4  A3  A3  | E4  -   E4  -   B3  B3  B3  B3  |
        drum | K   K   S   x   K   K   S   x   | K   K   S   K   K   K   S   x   |
+
+## Choosing the tempo
+`--tempo` goes with any other option, and changes only the tempo. A seed keeps its maze, route, key,
+chords, notes and drums, and takes the same choices and contradictions. A sketch has no tempo.
+
+    tmp/main make prize.bin --seed 7 --tempo 150
+
+**A maze's height allows only every fourth tempo,** since one byte of the file holds both.
+
+| Height | Tempos |
+|-|-|
+| 7 or 8 | 121, 125, 129 and so on, to 181 |
+| 9 to 12 | 122, 126, 130 and so on, to 182 |
+| 13 to 16 | 123, 127, 131 and so on, to 183 |
+
+So prizes that play at one speed need heights from one row of the table, and none can have a
+multiple of 4, such as 120. `make` refuses a tempo that the height rules out before it searches. It
+says which ones the height allows, writes nothing and exits with 2.
 
 ## Forging from a sketch
 A sketch gives a key, the first bars' chords and lead, and walls, doors and cells, with `?` for all
@@ -161,15 +180,18 @@ them. That folder uses nothing of the readers' or the search's.
   doesn't succeed without writing it.
 - Nothing is written unless those very bytes have every wall, door, cell, key, chord and note of
   that sketch. Reading the sketch's text is only tested.
+- With `--tempo`, nothing is written unless the jingle reader finds just that tempo in those very
+  bytes. A tempo from 120 to 183 is refused only if no byte spells both it and the maze's height,
+  and `make` neither searches nor writes with such a one.
 - Nothing is written until the system has said that the file isn't the sketch. A sketch is looked
   over before any search, and if it's refused, `make` has neither searched nor written.
 - Nothing is written to a place until the system has been asked whether each output goes there, and
   has said no or failed to answer, unless it says that the place is /dev/null. A `make` that
   refuses a place because it prints there has neither searched nor written.
 
-That a written file is good and meets its sketch is therefore **checked on every run**. The search
-isn't proved to find only good files, and if it found a bad one, `make` would panic without writing
-it.
+That a written file is good, meets its sketch and has its tempo is therefore **checked on every
+run**. The search isn't proved to find only good files, and if it found a bad one, `make` would
+panic without writing it.
 
 **Proved of the search,** unless it panics or never ends
 - It makes no more choices than its budget, and gives up only when it has made just that many. It
@@ -191,6 +213,7 @@ it.
 - That the right sketches are refused, and that none is called impossible if a file meets it. The
   refusals are compared with the maze reader and with a plain account of the music, and tried on
   parts of forged files' sketches.
+- That `--tempo` changes nothing but the tempo. Every tempo is tried at every height.
 - That a sketch's text is read as it should be, and that `sketch` prints a file's own.
 - That its rules narrow the sets as they should, and rule out no good file. They're compared with
   the readers.

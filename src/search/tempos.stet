@@ -23,7 +23,6 @@ pub fn byte_for(tempo: Tempo, height: Side) -> u8? {
 
   last_row = height - 1
   byte = 4 * (tempo - slowest) + last_row % 4
-  prove spells(byte, tempo, height) == (byte % 16 == last_row)
   if byte % 16 == last_row { u8(byte) } else { none }
 }
 

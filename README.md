@@ -156,6 +156,9 @@ The search is in src/search/, and package.stet bars it and the readers from call
 The claims on the readers are about the raw bytes, by the rules of FORMATS.md as src/formats/ states
 them. That folder uses nothing of the readers' or the search's.
 
+The proofs begin once the command line has been read. Reading the options, with ranges such as the
+tempo's 120 to 183, is only tested. So is calling the right reader or check for each command.
+
 **Proved of the readers,** for any file
 - The maze reader accepts just the files that have the size in their header, and exactly one way
   between any two cells. Its doors and walls are those that the bytes spell.
@@ -166,46 +169,47 @@ them. That folder uses nothing of the readers' or the search's.
 - No file can make a reader panic or run forever, if there's enough memory. The commands read files
   with a limit of 1 MiB. That the largest fits in memory is only tested.
 
-**Proved of the check** that `make` and `show` put a file through
+**Proved of the check** that `make`, `show` and `sketch` put a file through
 - It passes just the files that all three readers accept, and whose route leads from the entrance to
   the exit, visits no cell twice and crosses no wall.
 - It counts a byte for a reader just if flipping one of its bits makes that reader refuse the file,
   or read something else.
-- In a file that it passes, more than half of the bytes matter to more than one reader. That follows
-  from today's formats, so no file can reach the refusal for it, which a test calls directly.
-- Nothing is written unless the search returned it, and those very bytes then passed the check. So
-  a search that gives up writes nothing.
-- `make` asks the search for the size and the seed that it was given, and for the sketch that it
-  read from `--sketch`, or else for nothing more. It writes only to the file that it was given, and
-  doesn't succeed without writing it.
-- Nothing is written unless those very bytes have every wall, door, cell, key, chord and note of
-  that sketch. Reading the sketch's text is only tested.
-- With `--tempo`, nothing is written unless the jingle reader finds just that tempo in those very
-  bytes. A tempo from 120 to 183 is refused only if no byte spells both it and the maze's height,
-  and `make` neither searches nor writes with such a one.
-- Nothing is written until the system has said that the file isn't the sketch. A sketch is looked
-  over before any search, and if it's refused, `make` has neither searched nor written.
-- Nothing is written to a place until the system has been asked whether each output goes there, and
-  has said no or failed to answer, unless it says that the place is /dev/null. A `make` that
-  refuses a place because it prints there has neither searched nor written.
+- In a file that it passes, more than half of the bytes matter to more than one reader. Today's
+  formats always give that, so no file is refused for it.
+
+**Proved of `make`**
+- It searches for the size, the seed and the sketch that it was given. Reading the sketch's text is
+  only tested.
+- It writes only bytes that the search returned, and that then passed the check. So a search that
+  gives up writes nothing.
+- What it writes has every wall, door, cell, key, chord and note of the sketch.
+- With `--tempo`, what it writes has just that tempo in the jingle reader.
+- It says that a height can't have a tempo only if no byte spells both, and it never searches or
+  writes with such a pair.
+- It looks a sketch over first, and neither searches nor writes if it refuses it.
+- It writes only to the file that it was given, and doesn't succeed without writing it.
+- It writes only once the system has said that the file isn't the sketch.
+- It asks the system whether standard output or standard error goes to the file. On a yes it writes
+  nothing, unless the file is /dev/null. If the system can't tell, it may still write.
 
 That a written file is good, meets its sketch and has its tempo is therefore **checked on every
 run**. The search isn't proved to find only good files, and if it found a bad one, `make` would
 panic without writing it.
 
-**Proved of the search,** unless it panics or never ends
+**Proved of the search,** unless it panics or never ends. A byte's *set* is the values that it may
+still take. A *room* is cells that doors join, and a *fence* is walls that meet.
 - It makes no more choices than its budget, and gives up only when it has made just that many. It
   backs out of no more contradictions than that. `make` searches once, on the budget it was given.
 - Narrowing a set by digits, parity or remainders keeps just its values that are allowed.
-- Backing out of a choice leaves each byte's set, the maze's rooms and fences, and the route's path
-  exactly as they were when it was made. Unless the route is complete, its passages and digits are
-  then those that the bytes allow. This relies on each answer narrowing its byte, which is checked
+- Backing out of a choice leaves the sets, the rooms, the fences and the route so far exactly as
+  they were when it was made. This relies on each choice narrowing its byte's set, which is checked
   on every call.
-- Every attempt begins with the sets, rooms and fences that the first did. Starting its route leaves
-  a path of just the entrance, and the passages and digits that the bytes allow.
-- Whatever is undone or restarted, each contradiction that it remembers or foresees is real: the
-  search's tables for the jingle allow nothing there. That those tables are the music's rules is
-  only tested.
+- When the search starts over, it has the sets, rooms and fences that it first had, and its route
+  begins again at the entrance.
+- After either of those, an unfinished route may use just the doors, rows and columns that the sets
+  allow.
+- Each contradiction that it remembers or foresees in the jingle is real, by the search's own tables
+  of the music. That those tables match the music's rules is only tested.
 
 **Only tested**
 - That the search ends without a panic, and finds a file at every size, quickly.
@@ -217,9 +221,9 @@ panic without writing it.
 - That a sketch's text is read as it should be, and that `sketch` prints a file's own.
 - That its rules narrow the sets as they should, and rule out no good file. They're compared with
   the readers.
-- That the rooms, fences, passages and digits keep up with the bytes between one undo and the next.
-  The maze's and the route's rules are each compared with plain ones, through random choices and
-  undos, and the route's through restarts too.
+- That the rooms, the fences and what the route may use keep up with the sets between one undo and
+  the next. The maze's and the route's rules are each compared with plain ones, through random
+  choices and undos, and the route's through restarts too.
 - That undo is cheap. A test sees that the trail holds only what changed, and a script times whole
   searches. Nothing measures what the rules' own undo costs.
 - That it gives each seed the same file, after the same choices, as the plain search in

@@ -1,10 +1,7 @@
 # Notes
 
 ## Open questions
-- What should `--tempo` do with a tempo that the maze's height rules out? The ticket allows 120 to
-  183, but byte 1 holds both the tempo and the height, so each height has only 16 of those 64, and
-  no height has a multiple of 4, such as 120. The rest would take another format, another maze or
-  an inexact tempo, and the ticket forbids all three. For now `make` refuses them (rule 18).
+None.
 
 ## What must always hold
 1. Every file that the forge writes opens, unchanged, as a maze, as a route and as a jingle.

@@ -102,6 +102,12 @@ test "a grid that's too short, too tall or unfinished is at fault where it ends"
   expect fault_in("#".repeat(35)) == (1, :bad_width)
 }
 
+test "a blank grid of 12 by 17 is at fault for its height" {
+  (border, cells, corners) = ("#".repeat(25), "#{"?".repeat(23)}#", "{"#?".repeat(12)}#")
+  tall = "{border}\n{"{cells}\n{corners}\n".repeat(16)}{cells}\n{border}\n"
+  expect fault_in(tall) == (34, :bad_height)
+}
+
 test "the first bar that the size has no room for is at fault" {
   (side, room) = each((7, 2), (12, 7), (16, 14))
   grid = blank_grid(side, side)

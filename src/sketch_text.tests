@@ -1,3 +1,4 @@
+import random { Rng }
 import ./polyglot
 import ./samples { monogram }
 import ./search/search
@@ -106,6 +107,44 @@ test "a blank grid of 12 by 17 is at fault for its height" {
   (border, cells, corners) = ("#".repeat(25), "#{"?".repeat(23)}#", "{"#?".repeat(12)}#")
   tall = "{border}\n{"{cells}\n{corners}\n".repeat(16)}{cells}\n{border}\n"
   expect fault_in(tall) == (34, :bad_height)
+}
+
+// Returns the marks that may stand at a place in a grid, and what's wrong with any other.
+fn rule_at(x: Int, y: Int, right: Int, bottom: Int) -> (Str, Problem) {
+  if x == 0 or x == right or y == 0 or y == bottom { return ("#", :bad_frame) }
+  match x % 2 + y % 2 {
+    0 => ("#", :bad_frame)
+    1 => ("#.?", :bad_boundary)
+    else => ("o.?", :bad_cell)
+  }
+}
+
+// Returns the lines of a grid that has a border all around, and no mark out of place.
+fn random_grid(right: Int, bottom: Int, edit rng: Rng) -> List<List<u8>> {
+  List.filled_by(bottom + 1, y => {
+    List.filled_by(right + 1, x => rng.choice(rule_at(x, y, right, bottom).0.bytes) else never)
+  })
+}
+
+test "a grid of any height is blamed for just its first real fault" (width: Side, seed: u64) {
+  var rng = random.new(seed)
+  for line_count in 2..=44 {
+    (right, bottom) = (2 * width, line_count - 1)
+    var lines = random_grid(right, bottom, edit rng)
+    last_read = min(line_count, 34)
+    if line_count % 2 == 1 and 15 <= line_count <= 33 {
+      expect fault_in(lines.join("\n".bytes)) is none
+    } else {
+      expect fault_in(lines.join("\n".bytes)) == (last_read, :bad_height)
+    }
+
+    // A stray mark on any earlier line comes first.
+    for y in reverse 0..last_read - 1 {
+      x = rng.between(1, right)
+      lines[y][x] = 'x'
+      expect fault_in(lines.join("\n".bytes)) == (y + 1, rule_at(x, y, right, bottom).1)
+    }
+  }
 }
 
 test "the first bar that the size has no room for is at fault" {

@@ -37,6 +37,7 @@ None.
     of choices and contradictions, are those that the seed gives without it.
 18. A tempo is refused just if it isn't a whole number from 120 to 183, or no file of the maze's
     height has it. `make` then exits with 2 before any search, and says "tempo" on standard error.
+19. A complaint names only a fault that the sketch really has.
 
 ## Other rules
 - A forged route takes about 35 to 50 percent as many steps as the maze has cells. Where a sketch
@@ -61,8 +62,9 @@ None.
 - A broken rule that ties several bars names the first and the last, as in "from bar 1 to bar 3".
   Chords and notes that leave no way to fill in a `?` are mostly refused as breaking a rule. Where
   that takes a search to see, they run out of budget.
-- A grid with the wrong number of lines is at fault on its last line, or where it passes 33. A tab
-  isn't a space.
+- A grid with the wrong number of lines is at fault on its last line, or on its 34th if it's too
+  tall, unless an earlier line has a fault. A bar is too many for such a grid only if no height from
+  7 to 16 has room for it. A tab isn't a space.
 - If the file's place is both outputs, the refusal names standard output.
 - Another name for /dev/null, such as a link, is let off as /dev/null is. But /dev/stdout,
   /dev/stderr, /dev/fd/1 and /dev/fd/2 are refused even when they lead there, and a link to one of

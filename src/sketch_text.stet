@@ -40,9 +40,10 @@ pub fn read(text: [u8], width: Side, height: Side) -> Sketch fails Fault {
   // The size comes first, since it says how many bars there may be. Where a grid fails to give a
   // side, the largest stands in until that fault is reached, so that no bar is blamed for it.
   var sketch = Sketch { width, height }
+  line_count = rows.count(line => not line.is_music())
   if rows.first() is some(top) {
     sketch.width = side_with(top.text.size) else max_side
-    sketch.height = side_with(rows.count(line => not line.is_music())) else max_side
+    sketch.height = side_with(line_count) else max_side
   }
 
   for i, line in music {
@@ -50,7 +51,8 @@ pub fn read(text: [u8], width: Side, height: Side) -> Sketch fails Fault {
   }
 
   for y, line in rows {
-    read_row(line, y, edit sketch) catch problem { fail line.fault(problem) }
+    is_last = y + 1 == line_count
+    read_row(line, y, is_last, edit sketch) catch problem { fail line.fault(problem) }
   }
 
   if rows.last() is some(last) and side_with(rows.size) is none { fail last.fault(:bad_height) }
@@ -103,7 +105,7 @@ fn number_of(word: [u8], names: [Str], problem: Problem) -> Int? fails Problem {
 }
 
 // Reads the line of the grid that has y lines above it.
-fn read_row(line: Line, y: Size, edit sketch: Sketch) fails Problem {
+fn read_row(line: Line, y: Size, is_last: Bool, edit sketch: Sketch) fails Problem {
   (right, bottom) = (2 * sketch.width, 2 * sketch.height)
   if line.is_music() { fail :out_of_order }
   if y > bottom { fail :bad_height }
@@ -111,8 +113,11 @@ fn read_row(line: Line, y: Size, edit sketch: Sketch) fails Problem {
     fail if y == 0 { :bad_width } else { :uneven }
   }
 
+  // The height may be a stand-in, so it alone doesn't say where the bottom border is.
+  if is_last and y % 2 == 1 and line.text.all(mark => mark == '#') { fail :bad_height }
+  is_border = y == 0 or (is_last and y == bottom)
   for x, mark in line.text {
-    if x == 0 or x == right or y == 0 or y == bottom or (x % 2 == 0 and y % 2 == 0) {
+    if is_border or x == 0 or x == right or (x % 2 == 0 and y % 2 == 0) {
       if mark != '#' { fail :bad_frame }
       continue
     }

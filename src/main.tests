@@ -359,6 +359,18 @@ test "a sketch that asks for nothing gives the same file and report as none" wit
   })
 }
 
+test "a sketch may start with a byte order mark" with scenarios {
+  with_tool(() => {
+    write_file("plain", "key G\r\n")
+    write_file("marked", "\u{feff}key G\r\n")
+    options = "--seed 1 --width 7 --height 7"
+    made = run_command("make prize --sketch marked {options}")
+    expect made == run_command("make other --sketch plain {options}")
+    expect made.stdout.contains("G major, 137 beats a minute")
+    expect read_file_bytes("prize") == read_file_bytes("other")
+  })
+}
+
 // Expects make to refuse the sketch before it searches, and to leave both files as they were.
 fn expect_sketch_refused(sketch: Str, options: Str, exit_code: u8, message: Str) {
   write_file("plan", sketch)

@@ -50,6 +50,29 @@ test "blank lines, extra spaces and carriage returns at line ends are ignored" {
   expect read("\n {loose} \r", 12, 12) == read(monogram, 12, 12)
 }
 
+fn outcome(text: [u8]) -> (Sketch?, Fault?) {
+  sketch = read(text, 12, 12) catch fault { return (none, fault) }
+  (sketch, none)
+}
+
+test "a byte order mark at the start changes nothing, whatever follows" (tail: List<u8>) {
+  for start in ["", "\r\n", "  key G\n", blank_bar, blank_grid(7, 9), monogram] {
+    for text in [copy start.bytes, concat([start, tail])] {
+      if not text.starts_with("\u{feff}") {
+        expect outcome(concat(["\u{feff}", text])) == outcome(text)
+      }
+    }
+  }
+}
+
+test "a byte order mark anywhere else is a fault on its line" {
+  text = "{each("\u{feff}", " ", "\n")}{monogram}\n".bytes
+  for at in 1..=text.size {
+    marked = concat([text[..at], "\u{feff}", text[at..]])
+    expect fault_in(marked)?.0 == text[..at].count(byte => byte == '\n') + 1
+  }
+}
+
 test "a file's whole sketch reads back the same" (width: Side, height: Side, seed: u64) {
   whole = polyglot.check(search.find(Sketch { width, height }, seed, 100_000).file).whole_sketch()
   expect whole.bars.size == whole.bar_count()

@@ -61,7 +61,7 @@ The music has to follow these rules.
 # The sketch
 A sketch is text that says what a maker wants of a file. It has three parts, in this order, each
 optional. `?` leaves a thing to the forge. Blank lines, extra spaces around words and carriage
-returns at line ends are ignored.
+returns at line ends are ignored. So is one UTF-8 byte order mark at the very start.
 
 - **One `key` line,** such as `key Eb`.
 - **`bar` lines,** from the first bar on, up to as many as the size has. Each gives the chord and

@@ -49,7 +49,7 @@ None.
   route's length, or at one step of a route that's drafted for a sketch's grid. Trying the other
   values after a contradiction costs nothing more.
 - 1 MiB is the most that's read, though FORMATS.md allows a route or a jingle of any size. A larger
-  file or sketch exits with 2.
+  file or sketch exits with 2. A sketch's byte order mark counts toward that.
 - `make` writes its file whole or not at all, and before it prints anything.
 - `make` may ask the system whether two names are one file. For that, package.stet lets it read
   standard output, standard error and /dev/null, and no more.

@@ -29,11 +29,14 @@ Fault is Shown {
   fn text(self) -> Text { "line {@line} of the sketch: {@problem.complaint}" }
 }
 
+// Some Windows editors start a file with this.
+const byte_order_mark = "\u{feff}"
+
 data Line { number: Int, text: [u8] }
 
 // Reads a sketch, or fails with its first fault. The width and the height are for one with no grid.
 pub fn read(text: [u8], width: Side, height: Side) -> Sketch fails Fault {
-  lines = filled_lines(text)
+  lines = filled_lines(text.strip_prefix(byte_order_mark) else text)
   grid_start = lines.find_where(line => line.text.starts_with("#")) else lines.size
   (music, rows) = (lines[..grid_start], lines[grid_start..])
 

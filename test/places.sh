@@ -8,8 +8,9 @@ set -u
 echo "forge: the file can't go to standard output, since the report is printed there" > to_output
 echo "forge: the file can't go to standard error, since complaints are printed there" > to_error
 echo "forge: \"/dev/fd/3\": it's a pipe, a socket or a device that can't be used here" > to_pipe
-echo 'forge: output was lost: "standard output": the disk is full' > lost_full
-echo 'forge: output was lost: "standard output": the system reported an error' > lost_closed
+lost='forge: output was lost: "standard output"' written='but the file was written, with seed 1'
+echo "$lost: the disk is full, $written" > lost_full
+echo "$lost: the system reported an error, $written" > lost_closed
 ln -s prize soft_link
 ln -s /dev/null null_link
 
@@ -67,6 +68,15 @@ try() {
   for kept in prize other pipe; do
     cmp -s "$kept" "expected_$kept" || complain "$kept has the wrong $(wc -c < "$kept") bytes"
   done
+
+  # However it ends, it says that it wrote the file just if it did, wherever that can be heard.
+  case $(cat code):$place:$error in
+    0:* | *:null:* | *:null | *:full | *:closed) return ;;
+  esac
+
+  cmp -s good "$place" && is_written=yes || is_written=no
+  grep -q 'was written, with seed 1$' "$error" && says_so=yes || says_so=no
+  [ $is_written = $says_so ] || complain "written: $is_written, and says so: $says_so"
 }
 
 complain() {

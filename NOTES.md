@@ -1,7 +1,9 @@
 # Notes
 
 ## Open questions
-None.
+- Should a failed save say that the file may have been replaced? If the disk fails at the very last
+  step, as the folder is synced, the new file is already in place. `make` then exits with 2 and
+  gives only the disk's error, with no seed, since the owner asked that other complaints stay.
 
 ## What must always hold
 1. Every file that the forge writes opens, unchanged, as a maze, as a route and as a jingle.
@@ -38,6 +40,8 @@ None.
 18. A tempo is refused just if it isn't a whole number from 120 to 183, or no file of the maze's
     height has it. `make` then exits with 2 before any search, and says "tempo" on standard error.
 19. A complaint names only a fault that the sketch really has.
+20. If `make` has written its file and then loses its report, it exits with 2, and its one line says
+    that the file was written, and with which seed. A closed pipe ends it quietly.
 
 ## Other rules
 - A forged route takes about 35 to 50 percent as many steps as the maze has cells. Where a sketch

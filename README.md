@@ -24,6 +24,10 @@ It exits with 1 if the budget runs out or a reader refuses the file, and with 2 
 a file that can't be read or written. A file of more than 1 MiB isn't read. A 12 by 12 maze takes
 about 1 ms, and 16 by 16 about 2 ms, plus the wait for the disk.
 
+`make` writes its file before it prints. If the report is then lost, as on a full disk, it exits
+with 2, and the complaint says that the file was written, and with which seed. A closed pipe ends it
+quietly.
+
 `make` won't write its file to where its standard output or its standard error goes, whatever that
 place is called. It refuses before it searches, and exits with 2. The exception is `make /dev/null`,
 which shows a seed without keeping it.

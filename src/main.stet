@@ -137,12 +137,17 @@ const report_bytes = 10_000
 // This is over 2,000 times the largest file that `make` writes.
 const max_file_bytes = 1 << 20
 
-// Returns what to print.
-fn run(command: Command) -> Text {
-  var out = ""
+// What to print, and the seed of the file that was written, if one was.
+data Outcome { report: Text, written_seed: u64? }
+
+fn run(command: Command) -> Outcome {
+  // It has a seed just if a file was written.
+  claim if succeeds { (result.written_seed is not none) == (io.save returned _) }
+
+  var out = "", written_seed: u64? = none
   out.reserve(report_bytes)
   match command {
-    :make(file, options) => make(file.path(), options, edit out)
+    :make(file, options) => written_seed = make(file.path(), options, edit out)
     :show(file) => describe(polyglot.check(load(file)), edit out)
     :maze(file) => drawing.draw_maze(maze.read(load(file)), edit out)
     :route(file) => drawing.draw_route(route.read(load(file)), edit out)
@@ -150,7 +155,7 @@ fn run(command: Command) -> Text {
     :sketch(file) => sketch_text.write(polyglot.check(load(file)).whole_sketch(), edit out)
   }
 
-  out
+  Outcome { report: out, written_seed }
 }
 
 fn load(file: cli.File) -> List<u8> {
@@ -159,7 +164,8 @@ fn load(file: cli.File) -> List<u8> {
   }
 }
 
-fn make(path: Path, options: Make, edit out: Text) {
+// Returns the seed of the file that it wrote.
+fn make(path: Path, options: Make, edit out: Text) -> u64 {
   // It searches once, on the budget that it was given, and says so just when that ran out.
   claim search.find.calls.size <= 1
   claim before search.find(_, _, budget, _) { budget == options.budget }
@@ -225,6 +231,12 @@ fn make(path: Path, options: Make, edit out: Text) {
   claim before io.save(destination, _, _) { destination == path }
   claim if succeeds { io.save returned _ }
 
+  // Once it has written, it succeeds, and returns the seed that it searched with.
+  claim if io.save returned _ { succeeds }
+  claim if succeeds {
+    any search.find(_, tried, _, _) returned _ { tried == result }
+  }
+
   // If it refuses the place, it hasn't searched or written.
   claim if fails Clash(_) { search.find never called and io.save never called }
 
@@ -258,6 +270,7 @@ fn make(path: Path, options: Make, edit out: Text) {
   contradictions = found.effort.contradictions.with_noun("contradiction", "contradictions")
   describe(checked, edit out)
   out.add("Seed {seed} took {choices}, and met {contradictions}.\n")
+  seed
 }
 
 // Returns what's asked of the file at this path. With no sketch, that's just its size.
@@ -332,7 +345,7 @@ fn report(exit_code: u8, message: Str) -> u8 {
 
 fn main() -> u8 {
   command = cli.read<Command>("forge") catch e { return cli.report(e) }
-  output = run(command) catch e {
+  outcome = run(command) catch e {
     return match e {
       Clash(clash) => report(2, "{clash}")
       GaveUp(spent) => report(1, "{spent}")
@@ -349,6 +362,10 @@ fn main() -> u8 {
     }
   }
 
-  io.with_stdout(add => add(output)) catch e { return report(2, "output was lost: {e}") }
+  io.with_stdout(add => add(outcome.report)) catch e {
+    seed = outcome.written_seed else return report(2, "output was lost: {e}")
+    return report(2, "output was lost: {e}, but the file was written, with seed {seed}")
+  }
+
   0
 }

@@ -5,6 +5,7 @@ import server/scenarios {
 }
 import system { FakeDisk }
 import ./samples
+import ./sketch { Square }
 import ./sketches
 
 fn with_tool(scene: fn()) {
@@ -441,6 +442,25 @@ test "any other sketch that has no file runs out of budget" with scenarios {
     expect run_command("make prize --sketch plan --seed 1 --budget 500")
       == refusal(1, "seed 1 used up its budget of 500 choices, so nothing was written")
     expect read_file("prize") is none
+  })
+}
+
+fn gave_up_on_sketch(budget: Int) -> CommandResult {
+  doubt = "the sketch may have no file, or may be too hard for the search"
+  refusal(1, "seed 1 used up its budget of {budget} choices, so nothing was written: {doubt}")
+}
+
+test "a kept route that isn't found may be too hard for the search" with scenarios {
+  with_tool(() => {
+    var kept = sketches.forged(12, 12, seed: 1)
+    for edit row in kept.squares {
+      for edit square in row {
+        square = Square { on_route: if square.on_route == true { true } else { none } }
+      }
+    }
+
+    write_file("plan", sketches.text_of(Sketch { ..kept, key: none, bars: [] }))
+    expect run_command("make prize --sketch plan --seed 1 --budget 100") == gave_up_on_sketch(100)
   })
 }
 

@@ -3,10 +3,16 @@ import random { Rng }
 import ./grid { Cell, Side }
 import ./polyglot
 import ./samples
+import ./search/search
 import ./sketch { Sketch, Square }
 import ./sketch_text
 
 pub fn monogram() -> Sketch { sketch_text.read(samples.monogram, 7, 7) }
+
+// Returns the whole sketch of the file that a seed gives.
+pub fn forged(width: Side, height: Side, seed: u64) -> Sketch {
+  polyglot.check(search.find(Sketch { width, height }, seed, 100_000).file).whole_sketch()
+}
 
 // Has doors along the top and down the right side.
 pub fn along_the_edge(side: Side) -> Sketch {

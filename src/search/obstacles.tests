@@ -1,7 +1,5 @@
 import random { Rng }
 import /src/maze
-import /src/polyglot
-import ./search
 import /src/sketch { hold }
 import /src/sketch_text
 import /src/sketches
@@ -13,13 +11,8 @@ fn obstacle_in(sketch: Sketch) -> Obstacle? {
   none
 }
 
-fn forged_sketch(shape: Shape, seed: u64) -> Sketch {
-  size = Sketch { width: shape.width, height: shape.height }
-  polyglot.check(search.find(size, seed, 100_000).file).whole_sketch()
-}
-
 test "no part of a file's own sketch is called impossible" (shape: Shape, seed: u64) {
-  var part = forged_sketch(shape, seed), rng = random.new(seed)
+  var part = sketches.forged(shape.width, shape.height, seed), rng = random.new(seed)
   for _ in 0..4 {
     expect check(part) succeeds
     part = sketches.faded(part, edit rng)
@@ -158,7 +151,7 @@ fn is_good_tune(bars: [Bar]) -> Bool {
 }
 
 test "a changed chord or note is refused just if it breaks a rule" (shape: Shape, seed: u64) {
-  var sketch = forged_sketch(shape, seed), rng = random.new(seed)
+  var sketch = sketches.forged(shape.width, shape.height, seed), rng = random.new(seed)
   for _ in 0..20 {
     var changed = copy sketch
     number = rng.below(sketch.bars.size)

@@ -464,6 +464,30 @@ test "a kept route that isn't found may be too hard for the search" with scenari
   })
 }
 
+test "running out of budget is put down to the sketch just if it asks for anything" with scenarios {
+  with_tool(() => {
+    blank = "key ?\nbar ? ? ? ? ? ? ? ? ?\nbar ? ? ? ? ? ? ? ? ?\n{grid_with(1, 1, [])}"
+    command = "make prize --sketch plan --seed 1 --budget 0"
+    for sketch in ["", "key ?", blank] {
+      write_file("plan", sketch)
+      expect run_command(command) == run_command("make prize --seed 1 --budget 0")
+    }
+
+    for sketch in [
+      "key C",
+      "bar I ? ? ? ? ? ? ? ?",
+      "bar ? ? ? ? ? ? ? ? ?\nbar ? ? ? ? ? ? ? ? -",
+      grid_with(2, 1, ["#"]),
+      grid_with(13, 12, ["."]),
+      grid_with(13, 13, ["o"]),
+      grid_with(5, 5, ["."]),
+    ] {
+      write_file("plan", sketch)
+      expect run_command(command) == gave_up_on_sketch(0)
+    }
+  })
+}
+
 test "make won't write its file over the sketch" with scenarios {
   with_tool(() => {
     write_file("plan", samples.monogram)

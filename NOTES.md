@@ -13,7 +13,9 @@
    than half.
 4. A reader judges a file by its bytes alone, and shares nothing with the search. It refuses random
    or damaged data with a reason, and never crashes.
-5. A search that runs out of budget says so, and writes nothing.
+5. A search that runs out of budget says so, and writes nothing. If its sketch asks for anything,
+   even just a key, the line adds that the sketch may have no file, or may be too hard for the
+   search.
 6. Undoing a choice puts back exactly what was possible before it, at the cost of only what changed,
    plus a small, bounded amount.
 7. A maze of 12 by 12 cells is forged within seconds.

@@ -133,7 +133,8 @@ These are refused before any search, with one line on standard error.
 
 Any other sketch that has no file runs out of budget, in a few seconds at most. That doesn't show
 that it's impossible: one that has a file can run out too, above all if it's large and crowded with
-marks, and another seed may find it.
+marks, and another seed may find it. So the complaint adds that the sketch may have no file, or may
+be too hard for the search.
 
 `make` never changes the sketch, with one exception. A complaint goes to standard error even if
 you've sent that to the sketch, as with `2>> plan`, since a silent failure would be worse.

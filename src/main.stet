@@ -80,7 +80,7 @@ table Output      | stream: unix.Stream | device: Str | descriptor: Str {
 }
 
 data Clash { output: Output }
-data GaveUp { seed: u64, budget: Size }
+data GaveUp { seed: u64, budget: Size, is_sketched: Bool }
 data TempoMisfit { tempo: Tempo, height: Side }
 data TooLarge { path: Text }
 
@@ -100,7 +100,9 @@ GaveUp is Shown {
   fn text(self) -> Text {
     // The budget is shown as it's typed, without the commas that `with_noun` would add.
     noun = if @budget == 1 { "choice" } else { "choices" }
-    "seed {@seed} used up its budget of {@budget} {noun}, so nothing was written"
+    spent = "seed {@seed} used up its budget of {@budget} {noun}, so nothing was written"
+    if not @is_sketched { return spent }
+    "{spent}: the sketch may have no file, or may be too hard for the search"
   }
 }
 
@@ -252,7 +254,7 @@ fn make(path: Path, options: Make, edit out: Text) -> u64 {
 
   seed = options.seed else u64(Random.below(1_000_000_000))
   found = search.find(sketch, seed, options.budget, options.tempo) catch _ {
-    fail GaveUp { seed, budget: options.budget }
+    fail GaveUp { seed, budget: options.budget, is_sketched: sketch.asks_for_anything() }
   }
 
   // The readers have the last word. If they refuse, the search has a bug.

@@ -439,8 +439,7 @@ test "a sketch that plainly has no file exits with 1" with scenarios {
 test "any other sketch that has no file runs out of budget" with scenarios {
   with_tool(() => {
     write_file("plan", grid_with(1, 1, ["??.", "?#?", ".??"]))
-    expect run_command("make prize --sketch plan --seed 1 --budget 500")
-      == refusal(1, "seed 1 used up its budget of 500 choices, so nothing was written")
+    expect run_command("make prize --sketch plan --seed 1 --budget 500") == gave_up_on_sketch(500)
     expect read_file("prize") is none
   })
 }

@@ -40,6 +40,8 @@ pub fn Sketch.has_marks(self) -> Bool {
   @squares.any(row => row.any(square => square != Square {}))
 }
 
+pub fn Sketch.asks_for_anything(self) -> Bool { @key is not none or @has_tune() or @has_marks() }
+
 // Whether it gives all that the other sketch does.
 pub fn Sketch.includes(self, other: Sketch) -> Bool {
   claim if result {

@@ -73,4 +73,5 @@ cmp plan whole
 code=0
 forge unmade --sketch plan --seed 1 --budget 0 2>> plan || code=$?
 test "$code" = 1
-echo 'forge: seed 1 used up its budget of 0 choices, so nothing was written' | cat whole - | cmp - plan
+echo 'forge: seed 1 used up its budget of 0 choices, so nothing was written:' \
+  'the sketch may have no file, or may be too hard for the search' | cat whole - | cmp - plan

@@ -36,6 +36,7 @@
     - at 12 by 12, doors along the top and down the right side
     - at 12 by 12, nine times in ten, a random 5 by 5 patch of any maze, or three random cells on
       the route and three off
+    - at 12 by 12, nine times in ten, all of a forged file's cells, with its walls and doors free
 16. A file that's written with `--tempo N` has exactly that tempo when `jingle` reads it.
 17. `--tempo` changes only the tempo. The maze, route, key, chords, notes and drums, and the counts
     of choices and contradictions, are those that the seed gives without it.

@@ -119,6 +119,14 @@ by 12, so are most patches of 5 by 5 cells, and most sets of three cells on the 
 Where a sketch needs it, the route is shorter than usual. It never has more steps than half the
 cells.
 
+**A route that's kept by its `o`s alone is often too hard for the search,** though the file that it
+came from meets it. At 12 by 12, about three in ten run out of budget. So keep the cells that are
+`.` too, which at that size is found at least nine times in ten. This keeps all of a file's cells,
+and frees its walls and doors.
+
+    tmp/main sketch prize.bin | grep '^#' | sed '1n;s/.\(.\)/?\1/g;s/^?/#/;n;$!s/#./#?/g' > cells
+    tmp/main make other.bin --sketch cells
+
 These are refused before any search, with one line on standard error.
 
 | Exit code | The sketch |

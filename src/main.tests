@@ -436,6 +436,109 @@ test "a sketch that plainly has no file exits with 1" with scenarios {
   })
 }
 
+const opening = "bar I 1 2 3 - 5 7 8 -"
+
+test "a kept maze that can't take the tune is refused for its tune" with scenarios {
+  with_tool(() => {
+    kept = sketches.text_of(Sketch { ..sketches.forged(12, 12, seed: 2), key: none, bars: [] })
+    reason = "its tune doesn't fit the bytes that spell its maze and route"
+    expect_sketch_refused(
+      kept.replace("key ?", opening),
+      "",
+      1,
+      "no file can meet the sketch: {reason}",
+    )
+  })
+}
+
+// No file has this maze.
+const tuneless_maze = """
+  ###############
+  #?#?#?.?#?.?.?#
+  #.#.###.#.#.###
+  #?.?.?#?.?#?.?#
+  #.#.#.#.#.###.#
+  #?#?#?.?#?.?#?#
+  ###.#####.#.#.#
+  #?.?#?#?.?#?#?#
+  #.###.#####.#.#
+  #?.?.?.?#?.?#?#
+  #.#.###########
+  #?#?#?.?#?.?.?#
+  #.###.###.#.###
+  #?.?.?.?.?#?.?#
+  ###############
+  """
+
+test "a whole maze that has no file is refused for its grid, with or without bars" with scenarios {
+  with_tool(() => {
+    reason = "no jingle fits the bytes that spell its grid's maze and route"
+    for sketch in [tuneless_maze, "{opening}\n{tuneless_maze}"] {
+      expect_sketch_refused(sketch, "", 1, "no file can meet the sketch: {reason}")
+    }
+  })
+}
+
+// A file has this maze, but its route is longer than any that the search tries.
+const winding_maze = """
+  ###############
+  #?#?.?.?#?.?.?#
+  #.#.###.#.###.#
+  #?.?#?#?#?.?#?#
+  #####.#.#####.#
+  #?.?.?#?.?.?#?#
+  #.#########.#.#
+  #?.?#?.?#?.?#?#
+  ###.#.#.#.###.#
+  #?.?#?#?.?#?.?#
+  #.###.#####.#.#
+  #?#?.?#?.?.?#?#
+  #.#.###.#####.#
+  #?.?.?.?#?.?.?#
+  ###############
+  """
+
+test "a whole maze that has a file is searched for, even if that's in vain" with scenarios {
+  with_tool(() => {
+    write_file("plan", winding_maze)
+    for budget in [0, 500] {
+      expect run_command("make prize --sketch plan --seed 1 --budget {budget}")
+        == gave_up_on_sketch(budget)
+    }
+  })
+}
+
+// This forged maze is one of the few that take the tune above it.
+const tuneful_maze = """
+  bar I 1 2 3 - 5 7 8 -
+  #################
+  #o.o.o#.........#
+  #####.###.#.###.#
+  #....o.o#.#...#.#
+  #.#####.#.###.#.#
+  #.....#o#.#...#.#
+  #.#####.#.#.###.#
+  #.#o.o.o#.#.#...#
+  #.#.#####.#.#.###
+  #.#o#.....#.#...#
+  ###.#.#.###.###.#
+  #o.o#.#.#.#...#.#
+  #.#######.###.###
+  #o.o..#.#o.o#o.o#
+  #.#.###.#.#.#.#.#
+  #.#o.o.o.o#o.o#o#
+  #################
+  """
+
+test "a kept maze that takes the tune is forged" with scenarios {
+  with_tool(() => {
+    write_file("plan", tuneful_maze)
+    made = run_command("make prize --sketch plan --seed 1")
+    expect made.stdout.ends_with("Seed 1 took 66 choices, and met 0 contradictions.\n")
+    sketches.expect_met(sketch_text.read(tuneful_maze, 8, 8), read_file_bytes("prize") else [])
+  })
+}
+
 test "any other sketch that has no file runs out of budget" with scenarios {
   with_tool(() => {
     write_file("plan", grid_with(1, 1, ["??.", "?#?", ".??"]))

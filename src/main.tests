@@ -5,6 +5,7 @@ import server/scenarios {
 }
 import system { FakeDisk }
 import ./samples
+import ./search/plain/whole_maze as plain
 import ./sketch { Square }
 import ./sketches
 
@@ -500,6 +501,8 @@ const winding_maze = """
 
 test "a whole maze that has a file is searched for, even if that's in vain" with scenarios {
   with_tool(() => {
+    winding = sketch_text.read(winding_maze, 7, 7)
+    sketches.expect_met(winding, plain.file_for(winding) else [])
     write_file("plan", winding_maze)
     for budget in [0, 500] {
       expect run_command("make prize --sketch plan --seed 1 --budget {budget}")

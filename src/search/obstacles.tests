@@ -1,5 +1,6 @@
 import random { Rng }
 import /src/maze
+import ./plain/whole_maze as plain
 import /src/sketch { hold }
 import /src/sketch_text
 import /src/sketches
@@ -164,5 +165,67 @@ test "a changed chord or note is refused just if it breaks a rule" (shape: Shape
     } else {
       expect obstacle_in(changed) is some(:bad_music(first, last)) and first <= number <= last
     }
+  }
+}
+
+// Expects a sketch that gives a whole maze to be refused just if no file meets it, and for the part
+// that's to blame. Where there's a file, the readers confirm it.
+fn expect_judged_exactly(sketch: Sketch) {
+  if plain.file_for(sketch) is some(file) {
+    sketches.expect_met(sketch, file)
+    expect obstacle_in(sketch) is none
+    return
+  }
+
+  obstacle = obstacle_in(sketch)
+  expect obstacle is not none
+  if obstacle is some(reason) and reason is not :bad_music(_, _) | :avoids_entrance | :avoids_exit {
+    is_grid_alone = plain.file_for(Sketch { ..sketch, bars: [] }) is none
+    expect "{reason}".contains("grid") == is_grid_alone
+    expect "{reason}".contains("tune") == not is_grid_alone
+  }
+}
+
+// Returns the bars with most of their chords and notes left to the forge.
+fn thinned(take bars: List<Bar>, edit rng: Rng) -> List<Bar> {
+  share = rng.float() / 3
+  for edit bar in bars {
+    if not rng.chance(share) { bar.chord = none }
+    for edit note in bar.lead {
+      if not rng.chance(share) { note = none }
+    }
+  }
+
+  bars
+}
+
+test "a kept maze with another tune is refused just if it has no file" (shape: Shape, seed: u64) {
+  set_time_limit(120s)
+  var rng = random.new(seed)
+  kept = Sketch { ..sketches.forged(shape.width, shape.height, seed), key: none }
+  other = sketches.forged(shape.width, shape.height, seed ^ 1)
+  expect_judged_exactly(kept)
+  expect_judged_exactly(Sketch { ..kept, bars: thinned(other.bars, edit rng) })
+}
+
+test "a freely drawn maze is refused just if it has no file, whatever its cells say" (seed: u64) {
+  set_time_limit(120s)
+  var rng = random.new(seed)
+  for side in [7, 7, 8, 9] {
+    var sketch = sketches.random_maze(side, edit rng)
+    if rng.chance(0.5) {
+      sketch.bars = thinned(sketches.forged(side, side, seed).bars, edit rng)
+    }
+
+    expect_judged_exactly(sketch)
+
+    for edit row in sketch.squares {
+      for edit square in row {
+        if rng.chance(0.9) { square.on_route = none }
+      }
+    }
+
+    sketch.squares[rng.below(side)][rng.below(side)].on_route = rng.chance(0.5)
+    expect_judged_exactly(sketch)
   }
 }

@@ -1,4 +1,6 @@
 // The jingle's rules, as a network over the bytes. Each add_ function is a rule in FORMATS.md.
+part jingle_fit
+
 import ./byte_set { is_within }
 import ./domains { Change, Domains, Mark, Position, capacity }
 import ./remainders { Draft, Networks, Sets, Slot }
@@ -102,9 +104,8 @@ pub fn narrow_to(bars: [Bar], edit domains: Domains) {
 }
 
 fn add_rules(edit rules: Draft, bar_count: Size) {
-  ending = voices_at(first_bar + bar_count * bar_size)
   add_chords(edit rules, bar_count)
-  add_victory(edit rules, ending)
+  add_victory(edit rules, final_chord(bar_count))
   for bar in 0..bar_count {
     for count in 0..4 {
       beat = voices(bar, 2 * count)
@@ -114,7 +115,7 @@ fn add_rules(edit rules: Draft, bar_count: Size) {
       } else if bar + 1 < bar_count {
         voices(bar + 1, 0)
       } else {
-        ending
+        final_chord(bar_count)
       }
 
       add_beat(edit rules, chord(bar), beat, is_downbeat: count == 0)
@@ -133,6 +134,8 @@ fn chord(bar: Size) -> Slot { Slot { at: first_bar + bar * bar_size, modulus: 5 
 
 fn voices(bar: Size, eighth: Size) -> Voices { voices_at(chord(bar).at + 1 + 4 * eighth) }
 
+fn final_chord(bar_count: Size) -> Voices { voices_at(first_bar + bar_count * bar_size) }
+
 fn voices_at(at: Size) -> Voices {
   Voices {
     lead: Slot { at, modulus: 9 },
@@ -145,31 +148,28 @@ fn voices_at(at: Size) -> Voices {
 fn add_chords(edit rules: Draft, bar_count: Size) {
   rules.restrict(chord(0), c => Chord.all[c] == :one)
   rules.restrict(chord(bar_count - 1), c => Chord.all[c] == :five)
-  for bar in 1..bar_count {
-    rules.link(
-      chord(bar - 1),
-      chord(bar),
-      (a, b) => Chord.all[a].leads_to.words().has(Chord.all[b].name),
-    )
-  }
+  for bar in 1..bar_count { rules.link(chord(bar - 1), chord(bar), may_follow) }
+}
+
+fn may_follow(chord_number: Int, next: Int) -> Bool {
+  Chord.all[chord_number].leads_to.words().has(Chord.all[next].name)
 }
 
 fn add_beat(edit rules: Draft, chord_slot: Slot, beat: Voices, is_downbeat: Bool) {
-  for voice in [beat.lead, beat.harmony] {
-    rules.link(
-      chord_slot,
-      voice,
-      (c, note) => [0, 2, 4].any(interval => is_tone(c, interval, note)),
-    )
-  }
-
+  for voice in [beat.lead, beat.harmony] { rules.link(chord_slot, voice, is_in_chord) }
   rules.link(
     chord_slot,
     beat.bass,
     (c, note) => is_tone(c, 0, note) or (not is_downbeat and is_tone(c, 4, note)),
   )
-  rules.link(beat.lead, beat.harmony, (a, b) => a % 7 != b % 7)
+  rules.link(beat.lead, beat.harmony, (a, b) => not doubles(a, b))
 }
+
+fn is_in_chord(chord_number: Int, note: Int) -> Bool {
+  [0, 2, 4].any(interval => is_tone(chord_number, interval, note))
+}
+
+fn doubles(lead: Int, harmony: Int) -> Bool { lead % 7 == harmony % 7 }
 
 // Whether the note is the interval above the chord's root, in any octave.
 fn is_tone(chord_number: Int, interval: Int, note: Int) -> Bool {
@@ -177,16 +177,25 @@ fn is_tone(chord_number: Int, interval: Int, note: Int) -> Bool {
 }
 
 fn add_movement(edit rules: Draft, beat: Voices, next: Voices) {
-  rules.link(beat.lead, next.lead, (a, b) => 1 <= (a - b).abs() <= 4)
-  rules.link(beat.harmony, next.harmony, (a, b) => (a - b).abs() <= 3)
+  rules.link(beat.lead, next.lead, is_lead_move)
+  rules.link(beat.harmony, next.harmony, is_harmony_move)
 }
+
+fn is_lead_move(from: Int, to: Int) -> Bool { 1 <= (from - to).abs() <= 4 }
+
+fn is_harmony_move(from: Int, to: Int) -> Bool { (from - to).abs() <= 3 }
 
 fn add_off_beat(edit rules: Draft, beat: Voices, off_beat: Voices, next: Voices) {
   rules.link(off_beat.harmony, beat.harmony, (off, on) => off == hold or off == on)
   rules.link(off_beat.bass, beat.bass, (off, on) => off == hold or off == on)
-  rules.link(off_beat.lead, beat.lead, (off, on) => off == hold or (off - on).abs() <= 2)
-  rules.link(off_beat.lead, next.lead, (off, on) => off == hold or (off - on).abs() <= 1)
+  rules.link(off_beat.lead, beat.lead, may_leave)
+  rules.link(off_beat.lead, next.lead, may_approach)
 }
+
+// These two say whether the lead may have an off-beat, after one beat and before the next.
+fn may_leave(off: Int, last: Int) -> Bool { off == hold or (off - last).abs() <= 2 }
+
+fn may_approach(off: Int, next: Int) -> Bool { off == hold or (off - next).abs() <= 1 }
 
 fn add_rhythm(edit rules: Draft, earlier: Voices, off_beat: Voices) {
   rules.link(earlier.lead, off_beat.lead, (a, b) => (a == hold) == (b == hold))

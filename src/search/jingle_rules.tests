@@ -1,6 +1,8 @@
+import random
 import ./domains { Domains }
 import /src/jingle
 import ./pinning { allows, has_just, partly_pinned, pin, pinned, succeeds_at }
+import ./plain/whole_maze as plain
 import /src/samples { fanfare }
 import ./search
 import /src/sketch { Sketch }
@@ -49,4 +51,39 @@ test "the links allow a jingle of each length, and not one with a wrong note" {
   var sets = copy domains.remainders
   sets[voices(0, 0).bass.at] = 1 << 1  // The first chord has no second degree.
   expect not rules.allows(sets)
+}
+
+fn plain_jingle(domains: Domains, size: Size) -> List<u8>? {
+  var options = plain.any_bytes(size)
+  for at in 0..size { options[at].retain(value => domains.set(at).has(value)) }
+  plain.jingle_among(options)
+}
+
+// It takes notes away, and puts one back if no jingle is said to be left. So each no is
+// checked as it comes, and if any yes was wrong, there's no jingle at the end.
+test "it has a jingle just if the plain solver finds one" (seed: u64) {
+  set_time_limit(120s)
+  var rng = random.new(seed)
+  bar_count = rng.between(2, 5)
+  size = first_bar + bar_count * bar_size + ending_size
+  rules = JingleRules.new(size)
+  var domains = Domains.new()
+  rules.narrow_all(edit domains)
+  for _ in 0..60 * bar_count {
+    (bar, eighth) = (rng.below(bar_count), rng.below(8))
+    slot = if rng.chance(0.6) { voices(bar, eighth).lead } else { voices(bar, eighth).harmony }
+    unwanted = rng.choice(slot.remainders_in(domains)) else never
+    mark = domains.mark()
+    if not succeeds_at(() => {
+      domains.keep_remainders(slot.at, ~(u16(1) << unwanted))
+      rules.narrow_since(edit domains, mark)
+    }) {
+      domains.undo(mark)
+    } else if not rules.has_jingle(domains) {
+      expect plain_jingle(domains, size) is none
+      domains.undo(mark)
+    }
+  }
+
+  expect jingle.read(plain_jingle(domains, size) else []) succeeds
 }

@@ -16,6 +16,13 @@ pub fn Slot.narrow_to(self, remainder: Int, edit domains: Domains) {
   domains.keep_remainders(@at, select(@modulus, other => other == remainder))
 }
 
+// Returns the remainders that the byte may still have.
+pub fn Slot.remainders_in(self, domains: Domains) -> List<Int> {
+  List.filled_by(Int(@modulus), remainder => remainder).filter(remainder => {
+    domains.remainders[@at] & select(@modulus, other => other == remainder) != 0
+  })
+}
+
 // For each remainder of one byte, the remainders of another that go with it.
 type Relation = [Remainders; 9]
 

@@ -45,6 +45,9 @@
 19. A complaint names only a fault that the sketch really has.
 20. If `make` has written its file and then loses its report, it exits with 2, and its one line says
     that the file was written, and with which seed. A closed pipe ends it quietly.
+21. A sketch whose grid gives every wall and door is refused before any search just if no file meets
+    it, even with a budget of 0. After rule 14's refusals, the reason has the word "grid" if the
+    grid has no file even without the bars, and else the word "tune".
 
 ## Other rules
 - A forged route takes about 35 to 50 percent as many steps as the maze has cells. Where a sketch
@@ -63,12 +66,15 @@
 - `make` exits with 2 if standard output goes to the sketch, unless that's a terminal or /dev/null.
   It also exits with 2 if the system can't tell whether the file is the sketch.
 - Of a sketch's faults, those that exit with 2 come first. Then come a loop, a cell that's cut off,
-  the route's ends and the music, in that order. Columns and rows are counted from 0.
+  the route's ends and the music, in that order. Then, for a whole maze, come the first cell that's
+  at odds with its route, a route that's too long for the file, no jingle at all, and the tune.
+  Columns and rows are counted from 0.
+- A grid with a `?` for any boundary isn't a whole maze, even if the others leave it no choice.
 - A tempo that the height rules out is reported after a sketch's faults that exit with 2, and before
   those that exit with 1.
 - A broken rule that ties several bars names the first and the last, as in "from bar 1 to bar 3".
   Chords and notes that leave no way to fill in a `?` are mostly refused as breaking a rule. Where
-  that takes a search to see, they run out of budget.
+  that takes a search to see, they run out of budget, unless the grid is a whole maze.
 - A grid with the wrong number of lines is at fault on its last line, or on its 34th if it's too
   tall, unless an earlier line has a fault. A bar is too many for such a grid only if no height from
   7 to 16 has room for it. A tab isn't a space.

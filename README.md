@@ -112,6 +112,10 @@ Then forge it, and if you like, keep that maze and change its jingle.
     tmp/main sketch prize.bin | grep '^#' > same_maze
     tmp/main make other.bin --sketch same_maze
 
+**A kept maze seldom takes a given tune,** since its walls and route leave the bytes little room.
+About four in five at 12 by 12 can't even open with the first bar above. `make` says so at once, and
+no other seed will help. Leave more of the tune to the forge, or keep less of the maze.
+
 **A whole maze or a long route that's drawn freely will rarely have a file,** since the same bytes
 have to spell the walls, the route and the tune. So sketch a little, or start from a forged file's
 own sketch. That's found in milliseconds at any size, whole or without its bars or its grid. At 12
@@ -138,11 +142,13 @@ These are refused before any search, with one line on standard error.
 | 1 | has doors that form a loop, or walls that cut off a cell |
 | 1 | keeps the route off the entrance or the exit |
 | 1 | has chords or notes that break a rule of the music, and the bar is named |
+| 1 | gives every wall and door, and has no file. The reason names the grid if that has none even without the bars, and else the tune |
 
-Any other sketch that has no file runs out of budget, in a few seconds at most. That doesn't show
-that it's impossible: one that has a file can run out too, above all if it's large and crowded with
-marks, and another seed may find it. So the complaint adds that the sketch may have no file, or may
-be too hard for the search.
+So a whole maze that isn't refused has a file, though the search may not find it, and never will if
+its route is too long. Any other sketch that has no file runs out of budget, in a few seconds at
+most. That doesn't show that it's impossible: one that has a file can run out too, above all if it's
+large and crowded with marks, and another seed may find it. So the complaint adds that the sketch
+may have no file, or may be too hard for the search.
 
 `make` never changes the sketch, with one exception. A complaint goes to standard error even if
 you've sent that to the sketch, as with `2>> plan`, since a silent failure would be worse.
@@ -162,6 +168,10 @@ putting the sets back costs only what changed. The rules follow that trail too:
 A sketch's notes, walls and doors just narrow their bytes. If its grid has marks, each attempt also
 begins by drafting a route through them, with no thought for the bytes. The search keeps the draft's
 length and its waypoints in the sketched places, and finds the rest of the route as usual.
+
+A grid that gives every wall and door needs no search to be judged. It has one route, and the two
+fix each byte's parity and the route's digits. One sweep over the beats then shows if any jingle
+fits.
 
 The search is in src/search/, and package.stet bars it and the readers from calling each other.
 
@@ -201,6 +211,8 @@ tempo's 120 to 183, is only tested. So is calling the right reader or check for 
   writes with such a pair.
 - It looks a sketch over first, and neither searches nor writes if it refuses it.
 - It writes only to the file that it was given, and doesn't succeed without writing it.
+- Once it has saved the file, only the printing can still fail. That the complaint then names the
+  seed is only tested.
 - It writes only once the system has said that the file isn't the sketch.
 - It asks the system whether standard output or standard error goes to the file. On a yes it writes
   nothing, unless the file is /dev/null. If the system can't tell, it may still write.
@@ -230,6 +242,8 @@ still take. A *room* is cells that doors join, and a *fence* is walls that meet.
 - That the right sketches are refused, and that none is called impossible if a file meets it. The
   refusals are compared with the maze reader and with a plain account of the music, and tried on
   parts of forged files' sketches.
+- That a whole maze is refused just if it has no file, and for the right reason. That's compared
+  with a plain solver that tries everything, and whose files the readers confirm.
 - That `--tempo` changes nothing but the tempo. Every tempo is tried at every height.
 - That a sketch's text is read as it should be, and that `sketch` prints a file's own.
 - That its rules narrow the sets as they should, and rule out no good file. They're compared with

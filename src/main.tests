@@ -452,6 +452,25 @@ test "a kept maze that can't take the tune is refused for its tune" with scenari
   })
 }
 
+test "a whole maze whose route can't be the file's is refused for its grid" with scenarios {
+  with_tool(() => {
+    for (sketch, reason) in [
+      (tuneful_maze.replace("#o.o.o#.....", "#o.o.o#o...."), "misses the o at column 3, row 0"),
+      (
+        tuneful_maze.replace("#o.o.o#.....", "#o...o#....."),
+        "goes through the . at column 1, row 0",
+      ),
+    ] {
+      expect_sketch_refused(
+        sketch,
+        "",
+        1,
+        "no file can meet the sketch: its grid's only route {reason}",
+      )
+    }
+  })
+}
+
 // No file has this maze.
 const tuneless_maze = """
   ###############

@@ -40,6 +40,18 @@ pub fn Sketch.has_marks(self) -> Bool {
   @squares.any(row => row.any(square => square != Square {}))
 }
 
+// Whether it gives every wall and door.
+pub fn Sketch.has_whole_maze(self) -> Bool {
+  for row in 0..@height {
+    for column, square in @squares[row][..@width] {
+      if column + 1 < @width and square.door_right is none { return false }
+      if row + 1 < @height and square.door_below is none { return false }
+    }
+  }
+
+  true
+}
+
 pub fn Sketch.asks_for_anything(self) -> Bool { @key is not none or @has_tune() or @has_marks() }
 
 // Whether it gives all that the other sketch does.

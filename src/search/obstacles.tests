@@ -1,5 +1,6 @@
 import random { Rng }
 import /src/maze
+import ./pinning { succeeds_at }
 import ./plain/whole_maze as plain
 import /src/sketch { hold }
 import /src/sketch_text
@@ -87,7 +88,7 @@ fn completed(sketch: Sketch) -> List<u8> {
   file
 }
 
-test "doors and walls are refused just if no maze has them" (seed: u64) {
+test "a loop or a cut-off cell is found just if no maze has the doors and walls" (seed: u64) {
   var rng = random.new(seed)
   var sketch = sketches.random_maze(7, edit rng)
   if rng.chance(0.7) { sketch = sketches.faded(sketch, edit rng) }
@@ -103,7 +104,10 @@ test "doors and walls are refused just if no maze has them" (seed: u64) {
       none => expect maze.read(completed(sketch)) succeeds
       some(:cut_off(_)) => expect maze.read(completed(sketch)) fails :cut_off(_)
       some(:has_loop(_)) => expect maze.read(completed(sketch)) fails :has_loop | :cut_off(_)
-      else => panic("the route's marks are a maze's own")
+      some(:avoids_entrance | :avoids_exit | :bad_music(_, _) | :tune_misfits) =>
+        panic("the route's marks are a maze's own, and there's no tune")
+      else =>
+        expect sketch.has_whole_maze() and succeeds_at(() => { _ = maze.read(completed(sketch)) })
     }
   }
 }
@@ -228,4 +232,53 @@ test "a freely drawn maze is refused just if it has no file, whatever its cells 
     sketch.squares[rng.below(side)][rng.below(side)].on_route = rng.chance(0.5)
     expect_judged_exactly(sketch)
   }
+}
+
+test "the cell that's at odds with a whole maze's route is named" {
+  var sketch = sketches.forged(8, 7, seed: 3)
+  (column, row) = (each(0..8), each(0..7))
+  was_on_route = sketch.squares[row][column].on_route == true
+  sketch.squares[row][column].on_route = not was_on_route
+  expected: Obstacle = match (column, row) {
+    (0, 0) => :avoids_entrance
+    (7, 6) => :avoids_exit
+    _ if was_on_route => :route_enters(Spot.at(column, row))
+    else => :route_misses(Spot.at(column, row))
+  }
+
+  expect obstacle_in(sketch) == expected
+}
+
+// Has a corridor that winds along each row in turn, and drops into the last row at this column.
+fn serpentine(width: Int, column: Int) -> Sketch {
+  var sketch = Sketch { width, height: 7 }
+  for row in 0..7 {
+    turn = if row == 5 { column } else if row % 2 == 0 { width - 1 } else { 0 }
+    for x in 0..width {
+      if x + 1 < width { sketch.squares[row][x].door_right = true }
+      if row < 6 { sketch.squares[row][x].door_below = x == turn }
+    }
+  }
+
+  sketch
+}
+
+test "a route is too long just if it would run into the header" {
+  expect obstacle_in(serpentine(7, 3)) == :route_too_long(42, 41)
+  expect obstacle_in(serpentine(7, 4)) == :no_jingle
+  expect obstacle_in(serpentine(8, 3)) == :route_too_long(49, 47)
+  expect obstacle_in(serpentine(8, 4)) == :no_jingle
+  expect_judged_exactly(serpentine(each(7, 8), each(3, 4)))
+}
+
+test "a maze with one boundary left open is left to the search" {
+  var sketch = serpentine(7, 0)
+  expect check(sketch) fails :route_too_long(48, 41)
+  if each(true, false) {
+    sketch.squares[each(0..7)][each(0..6)].door_right = none
+  } else {
+    sketch.squares[each(0..6)][each(0..7)].door_below = none
+  }
+
+  expect check(sketch) succeeds
 }

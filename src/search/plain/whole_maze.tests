@@ -85,6 +85,7 @@ type Composer { options: Options, file: List<u8>, tried: Set<Beat> = Set() }
 
 // Returns a jingle that has one of its options for each byte, or none if there isn't one.
 pub fn jingle_among(options: Options) -> List<u8>? {
+  if options.any(values => values.is_empty()) { return none }
   var composer = Composer { options, file: options.map(values => values[0]) }
   for lead in chord_notes[0] {
     for harmony in chord_notes[0] {

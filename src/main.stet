@@ -143,7 +143,8 @@ const max_file_bytes = 1 << 20
 data Outcome { report: Text, written_seed: u64? }
 
 fn run(command: Command) -> Outcome {
-  // It has a seed just if a file was written.
+  // It doesn't fail once a file is written, and has a seed just if one was.
+  claim if io.save returned _ { succeeds }
   claim if succeeds { (result.written_seed is not none) == (io.save returned _) }
 
   var out = "", written_seed: u64? = none

@@ -164,7 +164,12 @@ test "a changed chord or note is refused just if it breaks a rule" (shape: Shape
     if rng.chance(0.1) { bar.chord = rng.below(5) } else { bar.lead[rng.below(8)] = rng.below(9) }
 
     if is_good_tune(changed.bars) {
-      expect check(changed) succeeds
+      // A good tune is refused only beside a maze that leaves no file for it.
+      expect check(Sketch { ..changed, squares: blank.squares }) succeeds
+      if obstacle_in(changed) is some(obstacle) {
+        expect obstacle == :tune_misfits and plain.file_for(changed) is none
+      }
+
       sketch = changed
     } else {
       expect obstacle_in(changed) is some(:bad_music(first, last)) and first <= number <= last

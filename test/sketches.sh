@@ -44,6 +44,25 @@ done
 } > winding
 expect_refusal 1 'budget of 100000' unmade --sketch winding
 
+# The largest whole mazes are judged with no search: one that winds through nearly every cell, and
+# a forged one whose tune has been swapped for another's.
+{
+  echo '#################################'
+  for row in $(seq 1 16); do
+    echo '#?.?.?.?.?.?.?.?.?.?.?.?.?.?.?.?#'
+    case $row in
+      16) echo '#################################' ;;
+      *[13579]) echo '###############################.#' ;;
+      *) echo '#.###############################' ;;
+    esac
+  done
+} > serpentine
+expect_refusal 1 "grid's only route has 240 steps, and the file has room for 239" \
+  unmade --sketch serpentine --budget 0
+forge other --width 16 --height 16 --seed 1 > made
+{ "$PROGRAM" sketch other | grep -v '^#'; grep '^#' whole; } > swapped
+expect_refusal 1 "no file can meet the sketch: its tune" unmade --sketch swapped --budget 0
+
 # A sketch may have 1 MiB, and may come through a pipe.
 { cat whole; yes ''; } | head -c 1048576 > padded
 forge prize --sketch whole --seed 1 > made

@@ -26,7 +26,8 @@ about 1 ms, and 16 by 16 about 2 ms, plus the wait for the disk.
 
 `make` writes its file before it prints. If the report is then lost, as on a full disk, it exits
 with 2, and the complaint says that the file was written, and with which seed. A closed pipe ends it
-quietly.
+quietly. A disk that fails at the last step of the save may leave the new file in place, though
+`make` exits with 2 and gives only the disk's error.
 
 `make` won't write its file to where its standard output or its standard error goes, whatever that
 place is called. It refuses before it searches, and exits with 2. The exception is `make /dev/null`,

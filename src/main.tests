@@ -65,6 +65,63 @@ test "route draws a route, with no walls" with scenarios {
   })
 }
 
+test "a maze may be typed by hand, and is then no route" with scenarios {
+  with_tool(() => {
+    write_file(
+      "typed",
+      "67.#.#...##..##.#...#.#..##...###..#.#..#.###.."
+        + ".#...##.#...#.##..#.#..#..#.#.##.#.#.#......#..###.#",
+    )
+
+    picture = """
+      ╷   ╶───┬───────┬───────────┐
+      │       │       │           │
+      │   ╶───┼───╴   ╵   ╶───┬───┤
+      │       │               │   │
+      │   ╶───┘   ╷   ┌───┬───┘   │
+      │           │   │   │       │
+      │   ╶───┐   ├───┤   ╵   ╶───┤
+      │       │   │   │           │
+      │   ╶───┤   ╵   ╵   ╶───┬───┤
+      │       │               │   │
+      │   ┌───┴───╴   ╷   ╶───┘   │
+      │   │           │           │
+      ├───┤   ╶───┐   └───┬───╴   │
+      │   │       │       │       │
+      │   ╵   ╷   │   ╷   └───┐   │
+      │       │   │   │       │   │
+      └───────┴───┴───┴───────┘   ╵
+      """
+    expect run_command("maze typed") == CommandResult { stdout: "{picture}\n" }
+    expect run_command("show typed")
+      == refusal(1, "not a route: it doesn't start in the top left cell")
+  })
+}
+
+test "a route may be typed by hand, with bytes that aren't read" with scenarios {
+  with_tool(() => {
+    write_file("typed", "66 not read 665646455554535242434434241413122221201000")
+    picture = """
+
+        ●   ·   ·   ·   ·   ·   ·
+        ●
+        ●   ·   ● ● ● ● ●   ·   ·
+        ●       ●       ●
+        ● ● ● ● ●   ·   ●   ·   ·
+                        ●
+        ·   ·   ·   ·   ●   ·   ·
+                        ●
+        ·   ·   ● ● ● ● ●   ● ● ●
+                ●           ●   ●
+        ·   ·   ● ● ● ● ● ● ●   ●
+                                ●
+        ·   ·   ·   ·   ·   ·   ●
+
+      """
+    expect run_command("route typed") == CommandResult { stdout: "{picture}\n" }
+  })
+}
+
 test "jingle prints a score" with scenarios {
   with_tool(() => {
     write_file("fanfare", samples.fanfare())
@@ -423,6 +480,17 @@ fn grid_with(x: Int, y: Int, marks: [Str]) -> Text {
   lines.join("\n")
 }
 
+test "a grid whose bottom border follows its corners is at fault for its height" with scenarios {
+  with_tool(() => {
+    expect_sketch_refused(
+      "key G\n{grid_with(1, 14, ["?#?#?#?#?#?#?"])}\n###############\n",
+      "",
+      2,
+      "line 17 of the sketch: a grid has an odd number of lines, from 15 to 33",
+    )
+  })
+}
+
 test "a sketch that plainly has no file exits with 1" with scenarios {
   with_tool(() => {
     for (sketch, reason) in [
@@ -431,6 +499,11 @@ test "a sketch that plainly has no file exits with 1" with scenarios {
       (grid_with(1, 1, ["."]), "it keeps the route off the entrance"),
       (grid_with(13, 13, ["."]), "it keeps the route off the exit"),
       ("key D\nbar I 1 2 3 - 5 7 8 -\nbar V 6 ? ? ? ? ? ? ?\n", "bar 2 breaks a rule of the music"),
+      (
+        "bar I ? ? ? ? ? ? ? ?\nbar ? ? - ? ? ? ? ? ?\n"
+          + "bar ? ? ? ? ? ? ? ? ?\nbar ? ? 3 ? ? ? ? ? ?\n",
+        "it breaks a rule of the music from bar 2 to bar 4",
+      ),
     ] {
       expect_sketch_refused(sketch, "", 1, "no file can meet the sketch: {reason}")
     }
@@ -452,6 +525,45 @@ test "a kept maze that can't take the tune is refused for its tune" with scenari
   })
 }
 
+// Its one o is in a side passage.
+const astray_maze = """
+  ###############
+  #?.?#?.?#?.?.?#
+  #.#####.#.#####
+  #?.?#?.?.?.?#?#
+  #.###.#.#####.#
+  #?.?.?#?#?#?.?#
+  #.###.###.#.###
+  #?.?#?#?#?.o.?#
+  #.###.#.#.#####
+  #?.?#?.?.?.?#?#
+  #.#####.#.###.#
+  #?#?.?.?#?.?.?#
+  ###.###.#####.#
+  #?#?.?#?.?#?.?#
+  #.#.#.#.#.###.#
+  #?.?#?#?#?.?#?#
+  ###############
+  """
+
+const serpentine_maze = """
+  ###############
+  #?.?.?.?.?.?.?#
+  #############.#
+  #?.?.?.?.?.?.?#
+  #.#############
+  #?.?.?.?.?.?.?#
+  #############.#
+  #?.?.?.?.?.?.?#
+  #.#############
+  #?.?.?.?.?.?.?#
+  #############.#
+  #?.?.?.?.?.?.?#
+  #.#############
+  #?.?.?.?.?.?.?#
+  ###############
+  """
+
 test "a whole maze whose route can't be the file's is refused for its grid" with scenarios {
   with_tool(() => {
     for (sketch, reason) in [
@@ -460,6 +572,8 @@ test "a whole maze whose route can't be the file's is refused for its grid" with
         tuneful_maze.replace("#o.o.o#.....", "#o...o#....."),
         "goes through the . at column 1, row 0",
       ),
+      (astray_maze, "misses the o at column 5, row 3"),
+      (serpentine_maze, "has 48 steps, and the file has room for 41"),
     ] {
       expect_sketch_refused(
         sketch,
@@ -676,6 +790,7 @@ test "a tempo that the height rules out is refused, with those that it allows" w
   with_tool(() => {
     write_file("plan", samples.monogram)
     write_file("unmet", samples.monogram.replace("bar I", "bar V"))
+    write_file("no_entrance", grid_with(1, 1, ["."]))
     for (options, tempo, height, allowed) in [
       ("--seed 7", 120, 12, "122 to 182"),
       ("--seed 7", 183, 12, "122 to 182"),
@@ -683,6 +798,7 @@ test "a tempo that the height rules out is refused, with those that it allows" w
       ("--height 13", 150, 13, "123 to 183"),
       ("--sketch plan", 150, 7, "121 to 181"),
       ("--sketch unmet", 150, 7, "121 to 181"),
+      ("--sketch no_entrance --seed 1", 150, 7, "121 to 181"),
     ] {
       expect_options_refused(
         "{options} --tempo {tempo}",

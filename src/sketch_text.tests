@@ -126,6 +126,27 @@ test "a grid that's too short, too tall or unfinished is at fault where it ends"
   expect fault_in("#".repeat(35)) == (1, :bad_width)
 }
 
+test "a wrong height comes after the faults of its line and below, unless it's plain there" {
+  (border, cells) = ("###############\n", "#?????????????#\n")
+  (short, tall) = (border + (cells + border).repeat(5), border + (cells + border).repeat(16))
+  faults: List<(Text, Int, Problem)> = [
+    // It's plain at a 34th line of the grid, and at a border where cells belong.
+    (tall + "#x\n", 34, :bad_height),
+    (tall + cells + "key C", 34, :bad_height),
+    (short + border + "key C", 12, :bad_height),
+
+    (tall + "key C\n" + cells, 34, :out_of_order),
+    (short + "key C", 12, :out_of_order),
+    (short + cells + "key C", 13, :out_of_order),
+    (short + "####", 12, :uneven),
+    (short + cells.replace("?#", "x#"), 12, :bad_cell),
+    (short + border + cells, 12, :bad_cell),
+    ("##\n##", 1, :bad_width),
+  ]
+
+  for (text, line, problem) in faults { expect fault_in(text) == (line, problem) }
+}
+
 test "a blank grid of 12 by 17 is at fault for its height" {
   (border, cells, corners) = ("#".repeat(25), "#{"?".repeat(23)}#", "{"#?".repeat(12)}#")
   tall = "{border}\n{"{cells}\n{corners}\n".repeat(16)}{cells}\n{border}\n"

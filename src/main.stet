@@ -1,8 +1,9 @@
 // The command line. This is the only module that touches files or prints.
+part places
+
 import cli
 import io
 import system
-import unix
 import ./drawing
 import ./grid { Side }
 import ./jingle
@@ -73,25 +74,23 @@ const default_side = 12
 Command is cli.Cli
 Make is cli.Cli
 
-// The places where `make` prints.
-table Output      | stream: unix.Stream | device: Str | descriptor: Str {
-  standard_output | :output             | "stdout"    | "1"
-  standard_error  | :error              | "stderr"    | "2"
-}
-
-data Clash { output: Output }
 data GaveUp { seed: u64, budget: Size, is_sketched: Bool }
 data TempoMisfit { tempo: Tempo, height: Side }
 data TooLarge { path: Text }
 
-// The command line is at odds with its sketch.
-type Misuse = file_is_sketch | report_is_sketch | other_size(width: Side, height: Side)
+// The options give another size than the sketch's grid, which has this one.
+data SizeMisfit { width: Side, height: Side }
 
 Clash is Shown {
   fn text(self) -> Text {
-    match @output {
-      :standard_output => "the file can't go to standard output, since the report is printed there"
-      :standard_error => "the file can't go to standard error, since complaints are printed there"
+    match self {
+      :file_is_output(:standard_output) =>
+        "the file can't go to standard output, since the report is printed there"
+      :file_is_output(:standard_error) =>
+        "the file can't go to standard error, since complaints are printed there"
+      :file_is_sketch => "the file can't be the sketch, since it would replace it"
+      :report_is_sketch =>
+        "standard output can't go to the sketch, since the report would change it"
     }
   }
 }
@@ -106,14 +105,9 @@ GaveUp is Shown {
   }
 }
 
-Misuse is Shown {
+SizeMisfit is Shown {
   fn text(self) -> Text {
-    match self {
-      :file_is_sketch => "the file can't be the sketch, since it would replace it"
-      :report_is_sketch =>
-        "standard output can't go to the sketch, since the report would change it"
-      :other_size(width, height) => "the sketch's grid sets the size, which is {width} by {height}"
-    }
+    "the sketch's grid sets the size, which is {@width} by {@height}"
   }
 }
 
@@ -206,7 +200,7 @@ fn make(path: Path, options: Make, edit out: Text) -> u64 {
   // It refuses a tempo only if no byte spells both that and the height, as FORMATS.md has them.
   claim if fails TempoMisfit(misfit) {
     options.tempo == misfit.tempo
-      and (any sketch_for(_, _) returned wanted { wanted.height == misfit.height })
+      and (any sketch_for(_) returned wanted { wanted.height == misfit.height })
       and not tempos.can_share_byte(misfit.tempo, misfit.height)
   }
 
@@ -226,7 +220,7 @@ fn make(path: Path, options: Make, edit out: Text) -> u64 {
   // A sketch is looked over before any search, and one that's refused is neither searched for nor
   // written.
   claim before search.find(wanted, _, _, _) { obstacles.check(wanted) returned _ }
-  claim if fails Misuse(_) or fails sketch_text.Fault(_) or fails Obstacle(_) {
+  claim if fails SizeMisfit(_) or fails sketch_text.Fault(_) or fails Obstacle(_) {
     search.find never called and io.save never called
   }
 
@@ -243,10 +237,8 @@ fn make(path: Path, options: Make, edit out: Text) -> u64 {
   // If it refuses the place, it hasn't searched or written.
   claim if fails Clash(_) { search.find never called and io.save never called }
 
-  if clashes(path, :standard_output) { fail Clash { output: :standard_output } }
-  if clashes(path, :standard_error) { fail Clash { output: :standard_error } }
-
-  sketch = sketch_for(path, options)
+  check_places(path, options.sketch)
+  sketch = sketch_for(options)
   if options.tempo is some(tempo) and tempos.byte_for(tempo, sketch.height) is none {
     fail TempoMisfit { tempo, height: sketch.height }
   }
@@ -276,21 +268,14 @@ fn make(path: Path, options: Make, edit out: Text) -> u64 {
   seed
 }
 
-// Returns what's asked of the file at this path. With no sketch, that's just its size.
-fn sketch_for(path: Path, options: Make) -> Sketch {
+// Returns what's asked of the file. With no sketch, that's just its size.
+fn sketch_for(options: Make) -> Sketch {
   (width, height) = (options.width else default_side, options.height else default_side)
   file = options.sketch else return Sketch { width, height }
-  if io.is_same_file(path, file.path()) { fail Misuse.file_is_sketch }
-
-  // A terminal keeps nothing, so a sketch may be typed where the report is shown.
-  if not Terminal.is_terminal(:output) and Output.standard_output.goes_to(file.path()) {
-    fail Misuse.report_is_sketch
-  }
-
   sketch = sketch_text.read(load(file), width, height)
   if (options.width else sketch.width) != sketch.width
       or (options.height else sketch.height) != sketch.height {
-    fail Misuse.other_size(sketch.width, sketch.height)
+    fail SizeMisfit { width: sketch.width, height: sketch.height }
   }
 
   sketch
@@ -306,42 +291,6 @@ fn describe(found: Polyglot, edit out: Text) {
   out.add("one reader, and {found.bytes_shared_by(3)} to all three.\n")
 }
 
-// Returns true if `make` mustn't write to this path, since the output goes there. /dev/null keeps
-// nothing, so it's let off unless it's called by the output's own name.
-fn clashes(path: Path, output: Output) -> Bool {
-  output.is_named(path.display()) or output.goes_to(path)
-}
-
-fn Output.goes_to(self, path: Path) -> Bool {
-  is_known_same(path, @path()) and not is_known_same(path, "/dev/null")
-}
-
-fn Output.path(self) -> Path {
-  match self {
-    :standard_output => "/dev/stdout"
-    :standard_error => "/dev/stderr"
-  }
-}
-
-fn Output.is_named(self, path: Str) -> Bool {
-  if not path.starts_with("/") { return false }
-  match path.split('/').filter(name => name is not "" | ".") {
-    // The system takes this for a device of its own, and not the terminal that it stands for.
-    ["dev", "tty"] => Terminal.is_terminal(@stream)
-    ["dev", device] => device == @device
-    ["dev", "fd", descriptor] => descriptor == @descriptor
-    else => false
-  }
-}
-
-// Returns false for a place that can't be compared, such as a report's file whose path is too long.
-// Any other failure stops `make`, since the answer might have been yes.
-fn is_known_same(first: Path, second: Path) -> Bool {
-  io.is_same_file(first, second) catch io.Error { reason: :denied | :invalid | :unsupported, .. } {
-    false
-  }
-}
-
 fn report(exit_code: u8, message: Str) -> u8 {
   io.report(exit_code, "forge: {system.unquoted_line(message)}")
 }
@@ -352,7 +301,7 @@ fn main() -> u8 {
     return match e {
       Clash(clash) => report(2, "{clash}")
       GaveUp(spent) => report(1, "{spent}")
-      Misuse(misuse) => report(2, "{misuse}")
+      SizeMisfit(misfit) => report(2, "{misfit}")
       TempoMisfit(misfit) => report(2, "{misfit}")
       sketch_text.Fault(fault) => report(2, "{fault}")
       Obstacle(obstacle) => report(1, "no file can meet the sketch: {obstacle}")

@@ -1,9 +1,8 @@
 // The command line. This is the only module that touches files or prints.
-part places
+part complaints, places
 
 import cli
 import io
-import system
 import ./drawing
 import ./grid { Side }
 import ./jingle
@@ -73,58 +72,6 @@ const default_side = 12
 
 Command is cli.Cli
 Make is cli.Cli
-
-data GaveUp { seed: u64, budget: Size, is_sketched: Bool }
-data TempoMisfit { tempo: Tempo, height: Side }
-data TooLarge { path: Text }
-
-// The options give another size than the sketch's grid, which has this one.
-data SizeMisfit { width: Side, height: Side }
-
-Clash is Shown {
-  fn text(self) -> Text {
-    match self {
-      :file_is_output(:standard_output) =>
-        "the file can't go to standard output, since the report is printed there"
-      :file_is_output(:standard_error) =>
-        "the file can't go to standard error, since complaints are printed there"
-      :file_is_sketch => "the file can't be the sketch, since it would replace it"
-      :report_is_sketch =>
-        "standard output can't go to the sketch, since the report would change it"
-    }
-  }
-}
-
-GaveUp is Shown {
-  fn text(self) -> Text {
-    // The budget is shown as it's typed, without the commas that `with_noun` would add.
-    noun = if @budget == 1 { "choice" } else { "choices" }
-    spent = "seed {@seed} used up its budget of {@budget} {noun}, so nothing was written"
-    if not @is_sketched { return spent }
-    "{spent}: the sketch may have no file, or may be too hard for the search"
-  }
-}
-
-SizeMisfit is Shown {
-  fn text(self) -> Text {
-    "the sketch's grid sets the size, which is {@width} by {@height}"
-  }
-}
-
-TempoMisfit is Shown {
-  fn text(self) -> Text {
-    allowed = tempos.allowed_by(@height)
-    "a maze of {@height} rows can't have a tempo of {@tempo}, since one byte holds both: "
-      + "choose from {allowed[0]} to {allowed[allowed.size - 1]}, in steps of 4"
-  }
-}
-
-TooLarge is Shown {
-  fn text(self) -> Text {
-    limit = max_file_bytes.with_commas()
-    "\"{@path}\": it has more than {limit} bytes, which is the most that's read"
-  }
-}
 
 // This is room for all that `make` prints of the largest file.
 const report_bytes = 10_000
@@ -291,32 +238,28 @@ fn describe(found: Polyglot, edit out: Text) {
   out.add("one reader, and {found.bytes_shared_by(3)} to all three.\n")
 }
 
-fn report(exit_code: u8, message: Str) -> u8 {
-  io.report(exit_code, "forge: {system.unquoted_line(message)}")
-}
-
 fn main() -> u8 {
   command = cli.read<Command>("forge") catch e { return cli.report(e) }
   outcome = run(command) catch e {
     return match e {
-      Clash(clash) => report(2, "{clash}")
-      GaveUp(spent) => report(1, "{spent}")
-      SizeMisfit(misfit) => report(2, "{misfit}")
-      TempoMisfit(misfit) => report(2, "{misfit}")
-      sketch_text.Fault(fault) => report(2, "{fault}")
-      Obstacle(obstacle) => report(1, "no file can meet the sketch: {obstacle}")
-      maze.Flaw(flaw) => report(1, "not a maze: {flaw}")
-      route.Flaw(flaw) => report(1, "not a route: {flaw}")
-      jingle.Flaw(flaw) => report(1, "not a jingle: {flaw}")
-      polyglot.Flaw(flaw) => report(1, "{flaw}")
-      TooLarge(file) => report(2, "{file}")
-      io.Error(error) => report(2, "{error}")
+      Clash(clash) => complain(2, "{clash}")
+      GaveUp(spent) => complain(1, "{spent}")
+      SizeMisfit(misfit) => complain(2, "{misfit}")
+      TempoMisfit(misfit) => complain(2, "{misfit}")
+      sketch_text.Fault(fault) => complain(2, "{fault}")
+      Obstacle(obstacle) => complain(1, "no file can meet the sketch: {obstacle}")
+      maze.Flaw(flaw) => complain(1, "not a maze: {flaw}")
+      route.Flaw(flaw) => complain(1, "not a route: {flaw}")
+      jingle.Flaw(flaw) => complain(1, "not a jingle: {flaw}")
+      polyglot.Flaw(flaw) => complain(1, "{flaw}")
+      TooLarge(file) => complain(2, "{file}")
+      io.Error(error) => complain(2, "{error}")
     }
   }
 
   io.with_stdout(add => add(outcome.report)) catch e {
-    seed = outcome.written_seed else return report(2, "output was lost: {e}")
-    return report(2, "output was lost: {e}, but the file was written, with seed {seed}")
+    seed = outcome.written_seed else return complain(2, "output was lost: {e}")
+    return complain(2, "output was lost: {e}, but the file was written, with seed {seed}")
   }
 
   0

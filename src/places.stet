@@ -13,6 +13,20 @@ table Output      | stream: unix.Stream | path: Path    | descriptor_path: Str {
 // Two things would share a place.
 type Clash = file_is_output(Output) | file_is_sketch | report_is_sketch
 
+Clash is Shown {
+  fn text(self) -> Text {
+    match self {
+      :file_is_output(:standard_output) =>
+        "the file can't go to standard output, since the report is printed there"
+      :file_is_output(:standard_error) =>
+        "the file can't go to standard error, since complaints are printed there"
+      :file_is_sketch => "the file can't be the sketch, since it would replace it"
+      :report_is_sketch =>
+        "standard output can't go to the sketch, since the report would change it"
+    }
+  }
+}
+
 fn check_places(file: Path, sketch: cli.File?) {
   if Output.standard_output.is_at(file) { fail Clash.file_is_output(:standard_output) }
   if Output.standard_error.is_at(file) { fail Clash.file_is_output(:standard_error) }

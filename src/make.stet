@@ -21,18 +21,41 @@ Make is cli.Cli
 
 const default_side = 12
 
-// Returns the seed of the file that it wrote.
+// Returns the seed of the file that it wrote. Its claims follow its three steps: it refuses what
+// can't be done, it searches, and it saves.
 fn make(path: Path, options: Make, edit out: Text) -> u64 {
-  // It searches once, on the budget that it was given, and says so just when that ran out.
-  claim search.find.calls.size <= 1
-  claim before search.find(_, _, budget, _) { budget == options.budget }
-  claim (fails GaveUp) == (search.find failed _)
+  // 1. Refusing. Here are its refusals, in their order. None comes after a search or a save.
+  claim if fails Clash(_)
+      or fails TooLarge(_)
+      or fails sketch_text.Fault(_)
+      or fails SizeMisfit(_)
+      or fails TempoMisfit(_)
+      or fails Obstacle(_) {
+    search.find never called and io.save never called
+  }
 
-  // It searches for the size and with the seed that were asked for.
-  claim before search.find(wanted, tried, _, _) {
+  // It refuses a tempo only if no byte spells both that and the height, as FORMATS.md has them.
+  claim if fails TempoMisfit(misfit) {
+    options.tempo == misfit.tempo
+      and (any sketch_for(_) returned wanted { wanted.height == misfit.height })
+      and not tempos.can_share_byte(misfit.tempo, misfit.height)
+  }
+
+  // It never goes on with such a tempo, or with a sketch that it hasn't looked over.
+  claim before search.find(wanted, _, _, _) { obstacles.check(wanted) returned _ }
+  claim before search.find(wanted, _, _, tempo) {
+    if tempo is some(beats) { tempos.can_share_byte(beats, wanted.height) }
+  }
+
+  // 2. Searching. It searches once, as the options ask, and gives up just when the search does.
+  claim search.find.calls.size <= 1
+  claim (fails GaveUp) == (search.find failed _)
+  claim before search.find(wanted, seed, budget, tempo) {
     (options.width is none or options.width == wanted.width)
       and (options.height is none or options.height == wanted.height)
-      and (options.seed is none or options.seed == tried)
+      and (options.seed is none or options.seed == seed)
+      and options.budget == budget
+      and options.tempo == tempo
   }
 
   // It searches for what the sketch's file says, and with no sketch, for nothing but a size.
@@ -47,7 +70,13 @@ fn make(path: Path, options: Make, edit out: Text) -> u64 {
     }
   }
 
-  // What it writes has passed the check against that very sketch.
+  // 3. Saving. It writes only where it was told to, once the system has said that's not the sketch.
+  claim before io.save(destination, _, _) { destination == path }
+  claim before io.save(destination, _, _) {
+    if options.sketch is some(file) { io.is_same_file(destination, file.path()) returned false }
+  }
+
+  // What it writes has passed the check against the very sketch that it searched for.
   claim before io.save(_, bytes, _) {
     any search.find(wanted, _, _, _) returned _ { polyglot.check_against(bytes, wanted) returned _ }
   }
@@ -57,52 +86,16 @@ fn make(path: Path, options: Make, edit out: Text) -> u64 {
     if options.tempo is some(tempo) { jingle.read(bytes) returns tune and tune.tempo == tempo }
   }
 
-  // It refuses a tempo only if no byte spells both that and the height, as FORMATS.md has them.
-  claim if fails TempoMisfit(misfit) {
-    options.tempo == misfit.tempo
-      and (any sketch_for(_) returned wanted { wanted.height == misfit.height })
-      and not tempos.can_share_byte(misfit.tempo, misfit.height)
-  }
-
-  // It refuses every such tempo, before it has searched or written.
-  claim before search.find(wanted, _, _, tempo) {
-    tempo == options.tempo
-      and if tempo is some(beats) { tempos.can_share_byte(beats, wanted.height) }
-  }
-
-  claim if fails TempoMisfit(_) { search.find never called and io.save never called }
-
-  // It never writes until the system has said that the file isn't the sketch.
-  claim before io.save(destination, _, _) {
-    if options.sketch is some(file) { io.is_same_file(destination, file.path()) returned false }
-  }
-
-  // A sketch is looked over before any search, and one that's refused is neither searched for nor
-  // written.
-  claim before search.find(wanted, _, _, _) { obstacles.check(wanted) returned _ }
-  claim if fails SizeMisfit(_) or fails sketch_text.Fault(_) or fails Obstacle(_) {
-    search.find never called and io.save never called
-  }
-
-  // It writes only where it was told to, and doesn't succeed without having written.
-  claim before io.save(destination, _, _) { destination == path }
-  claim if succeeds { io.save returned _ }
-
-  // Once it has written, it succeeds, and returns the seed that it searched with.
-  claim if io.save returned _ { succeeds }
+  // It succeeds just if it has written, and returns the seed that it searched with.
+  claim succeeds == (io.save returned _)
   claim if succeeds {
     any search.find(_, tried, _, _) returned _ { tried == result }
   }
 
-  // If it refuses the place, it hasn't searched or written.
-  claim if fails Clash(_) { search.find never called and io.save never called }
-
   check_places(path, options.sketch)
   sketch = sketch_for(options)
-  if options.tempo is some(tempo) and tempos.byte_for(tempo, sketch.height) is none {
-    fail TempoMisfit { tempo, height: sketch.height }
-  }
-
+  check_size(options, sketch)
+  check_tempo(options, sketch)
   obstacles.check(sketch)
 
   seed = options.seed else u64(Random.below(1_000_000_000))
@@ -110,21 +103,10 @@ fn make(path: Path, options: Make, edit out: Text) -> u64 {
     fail GaveUp { seed, budget: options.budget, is_sketched: sketch.asks_for_anything() }
   }
 
-  // The readers have the last word. If they refuse, the search has a bug.
-  checked = polyglot.check_against(found.file, sketch) catch e {
-    panic("seed {seed} gave a bad file: {e}")
-  }
-
-  if options.tempo is some(tempo) and checked.jingle.tempo != tempo {
-    panic("seed {seed} gave a tempo of {checked.jingle.tempo}, and not {tempo}")
-  }
-
+  checked = confirm(found.file, sketch, options.tempo, seed)
   io.save(path, found.file)
-
-  choices = found.effort.choices.with_noun("choice", "choices")
-  contradictions = found.effort.contradictions.with_noun("contradiction", "contradictions")
   describe(checked, edit out)
-  out.add("Seed {seed} took {choices}, and met {contradictions}.\n")
+  describe_effort(seed, found.effort, edit out)
   seed
 }
 
@@ -132,11 +114,38 @@ fn make(path: Path, options: Make, edit out: Text) -> u64 {
 fn sketch_for(options: Make) -> Sketch {
   (width, height) = (options.width else default_side, options.height else default_side)
   file = options.sketch else return Sketch { width, height }
-  sketch = sketch_text.read(load(file), width, height)
-  if (options.width else sketch.width) != sketch.width
-      or (options.height else sketch.height) != sketch.height {
-    fail SizeMisfit { width: sketch.width, height: sketch.height }
+  sketch_text.read(load(file), width, height)
+}
+
+fn check_size(options: Make, sketch: Sketch) {
+  (width, height) = (sketch.width, sketch.height)
+  if (options.width else width) != width or (options.height else height) != height {
+    fail SizeMisfit { width, height }
+  }
+}
+
+fn check_tempo(options: Make, sketch: Sketch) {
+  if options.tempo is some(tempo) and tempos.byte_for(tempo, sketch.height) is none {
+    fail TempoMisfit { tempo, height: sketch.height }
+  }
+}
+
+// Returns what the readers make of the search's file. They have the last word, and if they refuse
+// it, the search has a bug.
+fn confirm(file: [u8], sketch: Sketch, tempo: Tempo?, seed: u64) -> Polyglot {
+  checked = polyglot.check_against(file, sketch) catch e {
+    panic("seed {seed} gave a bad file: {e}")
   }
 
-  sketch
+  if tempo is some(wanted) and checked.jingle.tempo != wanted {
+    panic("seed {seed} gave a tempo of {checked.jingle.tempo}, and not {wanted}")
+  }
+
+  checked
+}
+
+fn describe_effort(seed: u64, effort: search.Effort, edit out: Text) {
+  choices = effort.choices.with_noun("choice", "choices")
+  contradictions = effort.contradictions.with_noun("contradiction", "contradictions")
+  out.add("Seed {seed} took {choices}, and met {contradictions}.\n")
 }

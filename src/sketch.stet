@@ -16,14 +16,19 @@ pub data Bar { chord: Chord? = none, lead: [Note?; eighths] = [none; eighths] }
 // A cell, and the boundaries to its right and below it. Where a door is false, there's a wall.
 pub data Square { on_route: Bool? = none, door_right: Bool? = none, door_below: Bool? = none }
 
-// The squares are by row, and then by column. Those outside the maze ask for nothing, and nor does
-// its border. So a sketch that has only a size asks for nothing.
+// These are by row, and then by column. Those outside the maze ask for nothing, and nor does its
+// border.
+pub type Squares = [[Square; max_side]; max_side]
+
+pub const blank_squares: Squares = [[Square {}; max_side]; max_side]
+
+// A sketch that has only a size asks for nothing.
 pub data Sketch {
   width: Side,
   height: Side,
   key: MajorKey? = none,
   bars: List<Bar> = [],
-  squares: [[Square; max_side]; max_side] = [[Square {}; max_side]; max_side],
+  squares: Squares = blank_squares,
 }
 
 // Returns how many bars a file of this size has. Each takes 33 bytes, and 5 aren't in any bar.

@@ -1,6 +1,6 @@
 // A sketch as text. FORMATS.md describes it.
 import ./grid { Side, max_side }
-import ./sketch { Bar, Sketch, eighths }
+import ./sketch { Bar, Sketch, Squares, blank_squares, eighths }
 
 const key_names = ["C", "D", "Eb", "F", "G", "A", "Bb"]
 const chord_names = ["I", "ii", "IV", "V", "vi"]
@@ -37,29 +37,14 @@ data Line { number: Int, text: [u8] }
 // Reads a sketch, or fails with its first fault. The width and the height are for one with no grid.
 pub fn read(text: [u8], width: Side, height: Side) -> Sketch fails Fault {
   lines = filled_lines(text.strip_prefix(byte_order_mark) else text)
-  grid_start = lines.find_where(line => line.text.starts_with("#")) else lines.size
-  (music, rows) = (lines[..grid_start], lines[grid_start..])
+  top = lines.find_where(line => line.text.starts_with("#"))
+    else return read_music(lines, width, height)
 
-  // The size comes first, since it says how many bars there may be. Where a grid fails to give a
-  // side, the largest stands in until that fault is reached, so that no bar is blamed for it.
-  var sketch = Sketch { width, height }
-  line_count = rows.count(line => not line.is_music())
-  if rows.first() is some(top) {
-    sketch.width = side_with(top.text.size) else max_side
-    sketch.height = side_with(line_count) else max_side
-  }
-
-  for i, line in music {
-    read_music(line, is_first: i == 0, edit sketch) catch problem { fail line.fault(problem) }
-  }
-
-  for y, line in rows {
-    is_last = y + 1 == line_count
-    read_row(line, y, is_last, edit sketch) catch problem { fail line.fault(problem) }
-  }
-
-  if rows.last() is some(last) and side_with(rows.size) is none { fail last.fault(:bad_height) }
-  sketch
+  // The grid's size says how many bars there may be. A side that's wrong is the grid's own fault,
+  // so the bars get the room of the largest, and none is blamed for it.
+  grid = Grid.new(lines[top..])
+  music = read_music(lines[..top], grid.width else max_side, grid.height.side() else max_side)
+  Sketch { ..music, squares: grid.read_squares() }
 }
 
 const line_end = ascii_set(" \r")
@@ -80,12 +65,17 @@ fn Line.fault(self, problem: Problem) -> Fault { Fault { line: @number, problem 
 
 fn Line.is_music(self) -> Bool { @text.starts_with("key") or @text.starts_with("bar") }
 
-// Returns the side that takes this many marks to draw.
-fn side_with(marks: Size) -> Side? {
-  if marks % 2 == 1 { Side.of(marks / 2) } else { none }
+// Returns a sketch of this size, with the key and the bars that the lines give.
+fn read_music(lines: [Line], width: Side, height: Side) -> Sketch fails Fault {
+  var sketch = Sketch { width, height }
+  for i, line in lines {
+    read_key_or_bar(line, is_first: i == 0, edit sketch) catch problem { fail line.fault(problem) }
+  }
+
+  sketch
 }
 
-fn read_music(line: Line, is_first: Bool, edit sketch: Sketch) fails Problem {
+fn read_key_or_bar(line: Line, is_first: Bool, edit sketch: Sketch) fails Problem {
   words = line.text.split(' ').filter(word => not word.is_empty())
   if words[0] == "key" {
     if not is_first { fail :out_of_order }
@@ -107,25 +97,82 @@ fn number_of(word: [u8], names: [Str], problem: Problem) -> Int? fails Problem {
   names.find_where(name => word == name) else fail problem
 }
 
-// Reads the line of the grid that has y lines above it.
-fn read_row(line: Line, y: Size, is_last: Bool, edit sketch: Sketch) fails Problem {
-  (right, bottom) = (2 * sketch.width, 2 * sketch.height)
-  if line.is_music() { fail :out_of_order }
-  if y > bottom { fail :bad_height }
-  if line.text.size != right + 1 {
-    fail if y == 0 { :bad_width } else { :uneven }
+// The lines from a grid's top to the end of the sketch, and the size that they draw. The width is
+// none if no maze has it.
+data Grid { lines: [Line], width: Side?, height: Height }
+
+// A wrong height is blamed on one line, once this many have been read and have shown no fault.
+type Height = good(Side) | wrong(blamed_line: Int, lines_to_read: Size)
+
+fn Grid.new(lines: [Line]) -> Grid {
+  Grid { lines, width: side_with(lines[0].text.size), height: judge_height(lines) }
+}
+
+// Returns the side that takes this many marks to draw.
+fn side_with(marks: Size) -> Side? {
+  if marks % 2 == 1 { Side.of(marks / 2) } else { none }
+}
+
+const max_rows = 2 * max_side + 1
+
+// A row is any line but a key or a bar. Those are out of order here, and add nothing to the height.
+fn judge_height(lines: [Line]) -> Height {
+  var row_count = 0, last = 0
+  for i, line in lines {
+    if line.is_music() { continue }
+    if row_count == max_rows { return :wrong(line.number, lines_to_read: i) }
+    row_count += 1
+    last = i
   }
 
-  // The height may be a stand-in, so it alone doesn't say where the bottom border is.
-  if is_last and y % 2 == 1 and line.text.all(mark => mark == '#') { fail :bad_height }
-  is_border = y == 0 or (is_last and y == bottom)
+  if side_with(row_count) is some(side) { return :good(side) }
+
+  // A bottom border where cells belong isn't read, or it would be blamed for its cells.
+  bottom = lines[last]
+  is_border = bottom.text.size == lines[0].text.size and bottom.text.all(mark => mark == '#')
+  :wrong(bottom.number, if is_border and row_count % 2 == 0 { last } else { lines.size })
+}
+
+fn Height.side(self) -> Side? {
+  if self is :good(side) { side } else { none }
+}
+
+// Its faults come in this order: the width, those of each line that's read, and the height.
+fn Grid.read_squares(self) -> Squares fails Fault {
+  width = @width else fail @lines[0].fault(:bad_width)
+  match @height {
+    :good(height) => read_rows(@lines, width, bottom: 2 * height)
+    :wrong(blamed_line, lines_to_read) => {
+      _ = read_rows(@lines[..lines_to_read], width, bottom: none)
+      fail Fault { line: blamed_line, problem: :bad_height }
+    }
+  }
+}
+
+// The bottom border has this many rows above it. Only a grid of a good height is known to have one.
+fn read_rows(lines: [Line], width: Side, bottom: Int?) -> Squares fails Fault {
+  var squares = blank_squares
+  for y, line in lines {
+    is_border = y == 0 or y == bottom
+    read_row(line, y, width, is_border, edit squares) catch problem { fail line.fault(problem) }
+  }
+
+  squares
+}
+
+// Reads the line of the grid that has y lines above it.
+fn read_row(line: Line, y: Size, width: Side, is_border: Bool, edit squares: Squares)
+    fails Problem {
+  right = 2 * width
+  if line.is_music() { fail :out_of_order }
+  if line.text.size != right + 1 { fail :uneven }
   for x, mark in line.text {
     if is_border or x == 0 or x == right or (x % 2 == 0 and y % 2 == 0) {
       if mark != '#' { fail :bad_frame }
       continue
     }
 
-    edit square = sketch.squares[(y - 1) / 2][(x - 1) / 2]
+    edit square = squares[(y - 1) / 2][(x - 1) / 2]
     if x % 2 == 0 {
       square.door_right = read_boundary(mark)
     } else if y % 2 == 0 {

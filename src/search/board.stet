@@ -12,6 +12,8 @@ pub fn Spot.at(column: Coordinate, row: Coordinate) -> Spot {
   Spot { number: u8(16 * row + column) }
 }
 
+pub const entrance = Spot.at(0, 0)
+
 pub fn Spot.column(self) -> Coordinate { Int(@number % 16) }
 
 pub fn Spot.row(self) -> Coordinate { Int(@number / 16) }
@@ -22,6 +24,9 @@ pub fn Spot.distance(self, other: Spot) -> Int {
 
 // The ways out of a cell are left, up, right and down, in that order.
 pub type Way = Int where 0 <= it < 4
+
+pub const rightward: Way = 2
+pub const downward: Way = 3
 
 // A set of ways, with a bit for each.
 pub type Ways = u8 where it < 16

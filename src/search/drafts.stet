@@ -4,61 +4,38 @@
 // should be, or which lengths the sketch leaves room for. A draft settles both. It would seldom fit
 // the bytes as a whole, so the search keeps only its length and its waypoints in sketched places.
 import random { Rng }
-import ./board { Board, Passages, Spot }
-import /src/sketch { Sketch }
+import ./board { Board, Passages, Spot, downward, entrance, rightward }
+import ./sketched_grid { SketchedGrid }
 
 // What a sketch's grid means for a route.
 pub type Terrain {
-  exit: Spot,
-  doors: Passages = Passages {},
-  passages: Passages = Passages {},
-  required: Board = Board {},
-  pub readonly avoided: Board = Board {},
+  pub readonly grid: SketchedGrid,
+
+  // The boundaries that a route may cross.
+  passages: Passages,
 
   // The cells that are required, and those beside a door.
-  pub readonly sketched: Board = Board {},
+  pub readonly sketched: Board,
 }
 
-pub fn Terrain.new(sketch: Sketch) -> Terrain {
-  var terrain = Terrain { exit: Spot.at(sketch.width - 1, sketch.height - 1) }
-  for row in 0..sketch.height {
-    for column in 0..sketch.width {
-      (spot, square) = (Spot.at(column, row), sketch.squares[row][column])
-      if square.on_route == true { terrain.required.add(spot) }
-      if square.on_route == false { terrain.avoided.add(spot) }
-      if square.door_right == true { terrain.doors.right.add(spot) }
-      if square.door_below == true { terrain.doors.down.add(spot) }
-    }
-  }
-
+pub fn Terrain.new(grid: SketchedGrid) -> Terrain {
   // A new door within a room would close a loop.
-  terrain.passages = terrain.doors
-  for row in 0..sketch.height {
-    for column in 0..sketch.width {
-      (spot, square) = (Spot.at(column, row), sketch.squares[row][column])
-      room = terrain.room(spot)
-      if column + 1 < sketch.width and square.door_right is none {
-        if not room.has(Spot.at(column + 1, row)) { terrain.passages.right.add(spot) }
-      }
-
-      if row + 1 < sketch.height and square.door_below is none {
-        if not room.has(Spot.at(column, row + 1)) { terrain.passages.down.add(spot) }
-      }
-    }
+  var passages = grid.doors
+  for spot in grid.cells.spots() {
+    room = grid.room(spot)
+    if grid.free.right.has(spot) and not room.has(spot.step(rightward)) { passages.right.add(spot) }
+    if grid.free.down.has(spot) and not room.has(spot.step(downward)) { passages.down.add(spot) }
   }
 
-  terrain.sketched = Board {}.complement().neighbors(terrain.doors)
-  terrain.sketched.add_all(terrain.required)
-  terrain
+  var sketched = Board {}.complement().neighbors(grid.doors)
+  sketched.add_all(grid.required)
+  Terrain { grid, passages, sketched }
 }
-
-// Returns the cells that the sketch's doors join to this one.
-fn Terrain.room(self, spot: Spot) -> Board { @doors.reach(spot) }
 
 // A route from the entrance, which grows a step at a time and never backs up.
 pub type Draft {
   wanted_steps: Size,
-  pub readonly path: List<Spot> = [Spot.at(0, 0)],
+  pub readonly path: List<Spot> = [entrance],
 
   // The cells that it can't go on to, and those that it still has to.
   closed: Board,
@@ -69,7 +46,7 @@ pub type Draft {
 }
 
 pub fn Draft.new(terrain: Terrain, wanted_steps: Size) -> Draft {
-  var draft = Draft { wanted_steps, closed: terrain.avoided, required: terrain.required }
+  var draft = Draft { wanted_steps, closed: terrain.grid.avoided, required: terrain.grid.required }
   draft.closed.add(draft.tip())
   draft.required.remove(draft.tip())
   draft
@@ -79,7 +56,7 @@ pub fn Draft.steps(self) -> Int { @path.size - 1 }
 
 fn Draft.tip(self) -> Spot { @path[@path.size - 1] }
 
-pub fn Draft.has_arrived(self, terrain: Terrain) -> Bool { @tip() == terrain.exit }
+pub fn Draft.has_arrived(self, terrain: Terrain) -> Bool { @tip() == terrain.grid.exit }
 
 // A step that a draft may take, with the cells that it closes and how many it leaves for the rest.
 data Step { to: Spot, closed: Board, usable_count: Int }
@@ -109,7 +86,7 @@ pub fn Draft.advance(edit self, terrain: Terrain, edit rng: Rng) -> Bool {
 // Returns the steps after which the exit and each required cell are still within reach.
 fn Draft.possible_steps(self, terrain: Terrain) -> List<Step> {
   ways = terrain.passages.ways_from(@tip(), avoiding: @closed)
-  room = terrain.room(@tip())
+  room = terrain.grid.room(@tip())
   var steps = List<Step>()
   for way in 0..4 {
     if (ways >> way) & 1 == 0 { continue }
@@ -131,7 +108,7 @@ fn Draft.possible_steps(self, terrain: Terrain) -> List<Step> {
 // gets to more than three quarters of the cells that it could.
 fn Draft.misfit(self, step: Step, terrain: Terrain) -> Int {
   left = @wanted_steps - @path.size
-  too_long = tour_length(step.to, @required, terrain.exit) - left
+  too_long = tour_length(step.to, @required, terrain.grid.exit) - left
   too_short = left - step.usable_count * 3 / 4
   max(too_long, 0) + max(too_short, 0)
 }
@@ -151,14 +128,14 @@ fn tour_length(start: Spot, cells: Board, exit: Spot) -> Int {
 // Returns the cells of every way from the start to the exit that comes to no cell twice. That
 // leaves out each pocket that has only one cell to go in and out by.
 fn Terrain.usable_cells(self, start: Spot, closed: Board) -> Board {
-  if closed.has(@exit) { return Board {} }
+  if closed.has(@grid.exit) { return Board {} }
   var usable = Board.only(start)
-  if start == @exit { return usable }
+  if start == @grid.exit { return usable }
 
   // This is Tarjan's search for a block, in a graph with one more edge, from the start to the exit.
   var survey = Survey { closed, count: 1 }
   survey.order[start.number] = 1
-  if survey.visit(@passages, @exit) > 1 { return Board {} }
+  if survey.visit(@passages, @grid.exit) > 1 { return Board {} }
   for spot in survey.kept { usable.add(spot) }
   usable
 }

@@ -1,10 +1,11 @@
 // Finds the reasons that no file can meet a sketch, where they can be seen without a search.
-import ./board { Board, Passages, Spot }
+import ./board { Board, Passages, Spot, entrance, rightward }
 import ./domains { Domains }
 import ./jingle_rules { JingleRules }
 import ./route_rules { RouteRules }
 import ./shape { Shape, header_size }
 import /src/sketch { Bar, Sketch }
+import ./sketched_grid { SketchedGrid }
 
 // Bars are counted from 0.
 pub type Obstacle =
@@ -43,41 +44,44 @@ Obstacle is Shown {
 
 // A sketch that passes has a file if it gives every wall and door. Any other may still have none.
 pub fn check(sketch: Sketch) fails Obstacle {
-  if sketch.has_marks() { check_grid(sketch) }
-  if sketch.has_tune() { check_music(sketch) }
-  if sketch.has_whole_maze() { check_whole_maze(sketch) }
+  if not sketch.has_marks() { return check_music(sketch) }
+
+  grid = SketchedGrid.new(sketch)
+  check_loops(grid)
+  check_reach(grid)
+  check_ends(grid)
+  check_music(sketch)
+  if sketch.has_whole_maze() { check_whole_maze(sketch, grid) }
 }
 
-fn check_grid(sketch: Sketch) fails Obstacle {
-  // The doors are opened one by one, and one between two cells that are already joined is in a
-  // loop.
-  var doors = Passages {}, unwalled = Passages {}, cells = Board {}
-  for row in 0..sketch.height {
-    for column in 0..sketch.width {
-      (spot, square) = (Spot.at(column, row), sketch.squares[row][column])
-      cells.add(spot)
-      if square.door_right == true {
-        if doors.reach(spot).has(Spot.at(column + 1, row)) { fail :has_loop(spot) }
-        doors.right.add(spot)
-      }
-
-      // No door has been opened yet to the cell below.
-      if square.door_below == true { doors.down.add(spot) }
-      if column + 1 < sketch.width and square.door_right != false { unwalled.right.add(spot) }
-      if row + 1 < sketch.height and square.door_below != false { unwalled.down.add(spot) }
-    }
+// Doors that lead down make no loop by themselves. The others are opened one by one, in reading
+// order, and one between two cells that are already joined closes a loop.
+fn check_loops(grid: SketchedGrid) fails Obstacle {
+  var opened = Passages { down: grid.doors.down }
+  for spot in grid.doors.right.spots() {
+    if opened.reach(spot).has(spot.step(rightward)) { fail :has_loop(spot) }
+    opened.right.add(spot)
   }
+}
 
-  cells.remove_all(unwalled.reach(Spot.at(0, 0)))
-  if cells.spots().first() is some(spot) { fail :cut_off(spot) }
+// Every cell has to be in reach if all the free boundaries become doors.
+fn check_reach(grid: SketchedGrid) fails Obstacle {
+  var unwalled = copy grid.doors, unreached = copy grid.cells
+  unwalled.right.add_all(grid.free.right)
+  unwalled.down.add_all(grid.free.down)
+  unreached.remove_all(unwalled.reach(entrance))
+  if unreached.spots().first() is some(spot) { fail :cut_off(spot) }
+}
 
-  if sketch.squares[0][0].on_route == false { fail :avoids_entrance }
-  if sketch.squares[sketch.height - 1][sketch.width - 1].on_route == false { fail :avoids_exit }
+fn check_ends(grid: SketchedGrid) fails Obstacle {
+  if grid.avoided.has(entrance) { fail :avoids_entrance }
+  if grid.avoided.has(grid.exit) { fail :avoids_exit }
 }
 
 // A rule may tie several bars, so this blames the shortest run that ends where the trouble first
 // shows.
 fn check_music(sketch: Sketch) fails Obstacle {
+  if not sketch.has_tune() { return }
   for last in 0..sketch.bars.size {
     if not breaks_music(sketch, 0, last) { continue }
     var first = last
@@ -103,14 +107,11 @@ fn breaks_music(sketch: Sketch, first: Size, last: Size) -> Bool {
 
 // A whole maze has only one route, and the two settle all that their readers look at. So there's a
 // file just if the route fits, and then a jingle does. The header has room for any key.
-fn check_whole_maze(sketch: Sketch) fails Obstacle {
-  route = only_route(sketch)
-  for row in 0..sketch.height {
-    for column in 0..sketch.width {
-      (spot, on_route) = (Spot.at(column, row), sketch.squares[row][column].on_route)
-      if on_route == true and not route.has(spot) { fail :route_misses(spot) }
-      if on_route == false and route.has(spot) { fail :route_enters(spot) }
-    }
+fn check_whole_maze(sketch: Sketch, grid: SketchedGrid) fails Obstacle {
+  route = only_route(grid)
+  for spot in grid.cells.spots() {
+    if grid.required.has(spot) and not route.has(spot) { fail :route_misses(spot) }
+    if grid.avoided.has(spot) and route.has(spot) { fail :route_enters(spot) }
   }
 
   shape = Shape { width: sketch.width, height: sketch.height }
@@ -121,24 +122,15 @@ fn check_whole_maze(sketch: Sketch) fails Obstacle {
   fail if leaves_jingle(sketch, route, []) { :tune_misfits } else { :no_jingle }
 }
 
-// Returns the cells from the entrance to the exit. The sketch's doors have to make a maze.
-fn only_route(sketch: Sketch) -> List<Spot> {
-  var doors = Passages {}
-  for row in 0..sketch.height {
-    for column in 0..sketch.width {
-      (spot, square) = (Spot.at(column, row), sketch.squares[row][column])
-      if square.door_right == true { doors.right.add(spot) }
-      if square.door_below == true { doors.down.add(spot) }
-    }
-  }
-
+// Returns the cells from the entrance to the exit. The grid's doors have to make a maze.
+fn only_route(grid: SketchedGrid) -> List<Spot> {
   // It walks on to a new cell wherever it can, and backs out of each dead end.
-  var route: List<Spot> = [Spot.at(0, 0)], seen = Board {}
+  var route: List<Spot> = [entrance], seen = Board {}
   loop {
     tip = route.last() else panic("a maze has a way to its exit")
-    if tip == Spot.at(sketch.width - 1, sketch.height - 1) { return route }
+    if tip == grid.exit { return route }
     seen.add(tip)
-    ways = doors.ways_from(tip, avoiding: seen)
+    ways = grid.doors.ways_from(tip, avoiding: seen)
     if ways == 0 { route.pop() } else { route.push(tip.step(ways.trailing_zeros())) }
   }
 }

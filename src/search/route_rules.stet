@@ -4,7 +4,7 @@
 // This is where two formats pull on each other from afar: a waypoint that's written at one end of
 // the file opens a door that may be written at the other.
 import masks
-import ./board { Board, Passages, Spot }
+import ./board { Board, Passages, Spot, entrance }
 import ./byte_set { Digits }
 import ./domains { Contradiction, Domains, Mark }
 import /src/grid { max_side }
@@ -72,17 +72,17 @@ pub fn column_byte(shape: Shape, waypoint: Int) -> Int { shape.file_size() - 1 -
 pub fn RouteRules.start(edit self, edit domains: Domains, steps: Steps) {
   // Nothing is left of any earlier attempt.
   claim if succeeds {
-    @steps == steps and @path.size == 1 and @path[0].spot == Spot.at(0, 0)
+    @steps == steps and @path.size == 1 and @path[0].spot == entrance
   }
 
   claim if succeeds { @has_read(domains) and @is_at(domains.mark()) }
 
-  if @avoided.has(Spot.at(0, 0)) { fail Contradiction {} }
+  if @avoided.has(entrance) { fail Contradiction {} }
   @steps = steps
   @path.clear()
   @taken = Board {}
   @write_spot(edit domains, steps, Spot.at(@shape.width - 1, @shape.height - 1))
-  @add_to_path(edit domains, Spot.at(0, 0))
+  @add_to_path(edit domains, entrance)
   @read_all(domains)
 }
 

@@ -11,6 +11,7 @@ import ./maze_rules { Groups, MazeRules }
 import ./route_rules { Footprint, RouteRules, Steps }
 import ./shape { Shape, doors, walls }
 import /src/sketch { Sketch }
+import ./sketched_grid { SketchedGrid }
 import ./tempos { Tempo }
 import ./trails
 
@@ -126,14 +127,14 @@ spec fn guesses_made() -> Int {
 
 fn Search.new(sketch: Sketch, seed: u64, budget: Size) -> Search {
   shape = Shape { width: sketch.width, height: sketch.height }
-  terrain = if sketch.has_marks() { Terrain.new(sketch) } else { none }
+  terrain = if sketch.has_marks() { Terrain.new(SketchedGrid.new(sketch)) } else { none }
   Search {
     sketch,
     shape,
     terrain,
     domains: Domains.new(),
     maze: MazeRules.new(shape),
-    route: RouteRules.new(shape, terrain?.avoided else Board {}),
+    route: RouteRules.new(shape, terrain?.grid.avoided else Board {}),
     jingle: JingleRules.new(shape.file_size()),
     rng: random.new(seed),
     budget,

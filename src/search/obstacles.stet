@@ -92,7 +92,7 @@ fn check_music(sketch: Sketch) fails Obstacle {
 
 // Whether the jingle's rules leave no room for this run of the sketch's bars, whatever the others.
 fn breaks_music(sketch: Sketch, first: Size, last: Size) -> Bool {
-  rules = JingleRules.new(Shape { width: sketch.width, height: sketch.height }.file_size())
+  rules = JingleRules.new(Shape.of(sketch).file_size())
   bars = List.filled(first, Bar {}) + sketch.bars[first..last + 1]
   var domains = Domains.new()
   {
@@ -114,7 +114,7 @@ fn check_whole_maze(sketch: Sketch, grid: SketchedGrid) fails Obstacle {
     if grid.avoided.has(spot) and route.has(spot) { fail :route_enters(spot) }
   }
 
-  shape = Shape { width: sketch.width, height: sketch.height }
+  shape = Shape.of(sketch)
   most_waypoints = (shape.file_size() - header_size) / 2
   if route.size > most_waypoints { fail :route_too_long(route.size - 1, most_waypoints - 1) }
 
@@ -137,7 +137,7 @@ fn only_route(grid: SketchedGrid) -> List<Spot> {
 
 // Whether bytes that spell the sketch's maze and this route can spell a jingle with these bars too.
 fn leaves_jingle(sketch: Sketch, route: [Spot], bars: [Bar]) -> Bool {
-  shape = Shape { width: sketch.width, height: sketch.height }
+  shape = Shape.of(sketch)
   rules = RouteRules.new(shape)
   var domains = Domains.new()
   {

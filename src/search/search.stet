@@ -126,7 +126,7 @@ spec fn guesses_made() -> Int {
 }
 
 fn Search.new(sketch: Sketch, seed: u64, budget: Size) -> Search {
-  shape = Shape { width: sketch.width, height: sketch.height }
+  shape = Shape.of(sketch)
   terrain = if sketch.has_marks() { Terrain.new(SketchedGrid.new(sketch)) } else { none }
   Search {
     sketch,

@@ -19,6 +19,8 @@ pub inline fn is_unsettled(faces: Faces) -> Bool { (faces & doors != 0) & (faces
 
 pub data Shape { width: Side, height: Side }
 
+pub fn Shape.of(sketch: Sketch) -> Shape { Shape { width: sketch.width, height: sketch.height } }
+
 pub fn Shape.cell_count(self) -> Size { @width * @height }
 
 pub fn Shape.file_size(self) -> Size { header_size + 2 * @cell_count() - @width - @height }

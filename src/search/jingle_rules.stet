@@ -3,7 +3,7 @@ part jingle_fit
 
 import ./byte_set { is_within }
 import ./domains { Change, Domains, Mark, Position, capacity }
-import ./remainders { Draft, Networks, Sets, Slot }
+import ./remainders { Rulebook, Networks, Sets, Slot }
 import /src/sketch { Bar }
 
 const first_bar = 2
@@ -103,7 +103,7 @@ pub fn narrow_to(bars: [Bar], edit domains: Domains) {
   }
 }
 
-fn add_rules(edit rules: Draft, bar_count: Size) {
+fn add_rules(edit rules: Rulebook, bar_count: Size) {
   add_chords(edit rules, bar_count)
   add_victory(edit rules, final_chord(bar_count))
   for bar in 0..bar_count {
@@ -145,7 +145,7 @@ fn voices_at(at: Size) -> Voices {
   }
 }
 
-fn add_chords(edit rules: Draft, bar_count: Size) {
+fn add_chords(edit rules: Rulebook, bar_count: Size) {
   rules.restrict(chord(0), c => Chord.all[c] == :one)
   rules.restrict(chord(bar_count - 1), c => Chord.all[c] == :five)
   for bar in 1..bar_count { rules.link(chord(bar - 1), chord(bar), may_follow) }
@@ -155,7 +155,7 @@ fn may_follow(chord_number: Int, next: Int) -> Bool {
   Chord.all[chord_number].leads_to.words().has(Chord.all[next].name)
 }
 
-fn add_beat(edit rules: Draft, chord_slot: Slot, beat: Voices, is_downbeat: Bool) {
+fn add_beat(edit rules: Rulebook, chord_slot: Slot, beat: Voices, is_downbeat: Bool) {
   for voice in [beat.lead, beat.harmony] { rules.link(chord_slot, voice, is_in_chord) }
   rules.link(
     chord_slot,
@@ -176,7 +176,7 @@ fn is_tone(chord_number: Int, interval: Int, note: Int) -> Bool {
   note != hold and note % 7 == (Chord.all[chord_number].root + interval) % 7
 }
 
-fn add_movement(edit rules: Draft, beat: Voices, next: Voices) {
+fn add_movement(edit rules: Rulebook, beat: Voices, next: Voices) {
   rules.link(beat.lead, next.lead, is_lead_move)
   rules.link(beat.harmony, next.harmony, is_harmony_move)
 }
@@ -185,7 +185,7 @@ fn is_lead_move(from: Int, to: Int) -> Bool { 1 <= (from - to).abs() <= 4 }
 
 fn is_harmony_move(from: Int, to: Int) -> Bool { (from - to).abs() <= 3 }
 
-fn add_off_beat(edit rules: Draft, beat: Voices, off_beat: Voices, next: Voices) {
+fn add_off_beat(edit rules: Rulebook, beat: Voices, off_beat: Voices, next: Voices) {
   rules.link(off_beat.harmony, beat.harmony, (off, on) => off == hold or off == on)
   rules.link(off_beat.bass, beat.bass, (off, on) => off == hold or off == on)
   rules.link(off_beat.lead, beat.lead, may_leave)
@@ -197,16 +197,16 @@ fn may_leave(off: Int, last: Int) -> Bool { off == hold or (off - last).abs() <=
 
 fn may_approach(off: Int, next: Int) -> Bool { off == hold or (off - next).abs() <= 1 }
 
-fn add_rhythm(edit rules: Draft, earlier: Voices, off_beat: Voices) {
+fn add_rhythm(edit rules: Rulebook, earlier: Voices, off_beat: Voices) {
   rules.link(earlier.lead, off_beat.lead, (a, b) => (a == hold) == (b == hold))
 }
 
-fn add_drums(edit rules: Draft, beat: Voices, off_beat: Voices, count: Int) {
+fn add_drums(edit rules: Rulebook, beat: Voices, off_beat: Voices, count: Int) {
   rules.restrict(beat.drum, drum => drum == [kick, snare, kick, snare][count])
   rules.restrict(off_beat.drum, drum => drum != snare)
 }
 
-fn add_victory(edit rules: Draft, ending: Voices) {
+fn add_victory(edit rules: Rulebook, ending: Voices) {
   rules.restrict(ending.lead, note => note == high_tonic)
   rules.restrict(ending.harmony, note => note is 2 | 4)
   rules.restrict(ending.bass, note => note == low_tonic)

@@ -1,6 +1,6 @@
 // A network of rules about bytes' remainders, each of which ties one byte or two.
 //
-// Rules are written into a Draft, and drafts are packed into Networks while the program is built.
+// Rules are written into a Rulebook, and those are packed into Networks as the program is built.
 part proofs/remainders
 
 import ./byte_set { Remainders, any_remainder, is_within }
@@ -44,20 +44,20 @@ data Node {
   links: [Link; max_links] = [Link {}; max_links],
 }
 
-pub type Draft { nodes: List<Node>, relations: List<Relation> }
+pub type Rulebook { nodes: List<Node>, relations: List<Relation> }
 
-pub fn Draft.restrict(edit self, slot: Slot, is_allowed: fn(Int) -> Bool) {
+pub fn Rulebook.restrict(edit self, slot: Slot, is_allowed: fn(Int) -> Bool) {
   edit node = @nodes[slot.at]
   node.modulus = slot.modulus
   node.allowed &= select(slot.modulus, is_allowed)
 }
 
-pub fn Draft.link(edit self, first: Slot, second: Slot, go_together: fn(Int, Int) -> Bool) {
+pub fn Rulebook.link(edit self, first: Slot, second: Slot, go_together: fn(Int, Int) -> Bool) {
   @link_one_way(first, second, (a, b) => go_together(a, b))
   @link_one_way(second, first, (b, a) => go_together(a, b))
 }
 
-fn Draft.link_one_way(edit self, from: Slot, to: Slot, go_together: fn(Int, Int) -> Bool) {
+fn Rulebook.link_one_way(edit self, from: Slot, to: Slot, go_together: fn(Int, Int) -> Bool) {
   var relation: Relation = [0; 9]
   for a in 0..Int(from.modulus) { relation[a] = select(to.modulus, b => go_together(a, b)) }
   @restrict(from, _ => true)
@@ -114,18 +114,18 @@ fn only_grows(table: [[u16; max_relations]]) -> Bool {
   }
 }
 
-pub fn pack<n>(write_rules: fn(Int, edit Draft)) -> Networks<n> {
-  var draft = Draft { nodes: [], relations: [] }, known = List<Node>()
+pub fn pack<n>(write_rules: fn(Int, edit Rulebook)) -> Networks<n> {
+  var rules = Rulebook { nodes: [], relations: [] }, known = List<Node>()
   var layouts = [Layout {}; n], nodes = [Node {}; max_nodes]
   for number in 0..n {
-    draft.nodes = List.filled(capacity, Node {})
-    write_rules(number, edit draft)
-    for at, node in draft.nodes { layouts[number].nodes[at] = u8(number_of(node, edit known)) }
+    rules.nodes = List.filled(capacity, Node {})
+    write_rules(number, edit rules)
+    for at, node in rules.nodes { layouts[number].nodes[at] = u8(number_of(node, edit known)) }
   }
 
   nodes[..known.size].copy_from(known)
   var low_partners = [[u16(0); max_relations]; 32], high_partners = [[u16(0); max_relations]; 16]
-  for number, relation in draft.relations {
+  for number, relation in rules.relations {
     for bits in 0..32 { low_partners[bits][number] = partners(relation[..5], bits) }
 
     for bits in 0..16 { high_partners[bits][number] = partners(relation[5..], bits) }

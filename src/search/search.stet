@@ -13,7 +13,7 @@ import ./shape { Shape, doors, walls }
 import /src/sketch { Sketch }
 import ./sketched_grid { SketchedGrid }
 import ./tempos { Tempo }
-import ./trails
+import ./false_paths
 
 // An early choice can doom an attempt without showing it. So after this many contradictions, the
 // search undoes everything and starts afresh.
@@ -57,7 +57,7 @@ type Search {
   choices: List<Choice> = [],
   dead_ends: DeadEnds = DeadEnds.new(),
 
-  // The doors of the false trails.
+  // The doors of the false paths.
   wishes: List<Position> = [],
 }
   // Whatever is undone or restarted, each contradiction that it remembers is a real one.
@@ -167,7 +167,7 @@ fn Search.attempt(edit self, opening: ProofOnly<Domains>) -> Bool fails OutOfBud
   @start(steps) catch _ { return false }
   if not @answer(:route, 2 * (steps + 1)) { return false }
 
-  trails.plan(@shape, @route.cells(), @domains, edit @rng, edit @wishes)
+  false_paths.plan(@shape, @route.cells(), @domains, edit @rng, edit @wishes)
   @answer(:rest, @wishes.size + 2 * (@shape.file_size() - shape.header_size))
 }
 
@@ -177,7 +177,7 @@ spec fn Search.starts_from(self, opening: Domains) -> Bool {
     and every byte in 0..domains.capacity { @domains.set(byte) == opening.set(byte) }
 }
 
-// The route is asked about from its entrance on, and then the doors of the false trails. The end of
+// The route is asked about from its entrance on, and then the doors of the false paths. The end of
 // the file has the least room, as the route is written there, so the rest is settled from there.
 inline fn Search.question(self, stage: Stage, number: Int) -> Question {
   last = @shape.file_size() - 1
@@ -320,7 +320,7 @@ fn Search.spend_choice(edit self) {
   @effort.choices += 1
 }
 
-// A route that visits 35 to 50 percent of the cells winds, and still leaves room for false trails.
+// A route that visits 35 to 50 percent of the cells winds, and still leaves room for false paths.
 fn Search.choose_route_length(edit self) -> Size {
   @route_length(@rng.between(@least_percent(), 50))
 }

@@ -130,7 +130,7 @@ test "it makes as many choices as its budget allows, and no more" (seed: u64) {
 }
 
 // Doors that are chosen one by one leave over a quarter of the cells as dead ends.
-test "false trails are long, so there are few dead ends" {
+test "false paths are long, so there are few dead ends" {
   plain_dozen = plain_shape.Shape { width: 12, height: 12 }
   var dead_ends = 0
   for seed in 0..10 {

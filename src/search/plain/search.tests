@@ -10,7 +10,7 @@ import ./remainders { Network }
 import ./route_rules { RouteRules }
 import ./shape { Shape, doors, walls }
 import /src/sketch { Sketch, Square }
-import ./trails
+import ./false_paths
 
 // An early choice can doom an attempt without showing it. So after this many contradictions, the
 // search undoes everything and starts afresh.
@@ -125,7 +125,7 @@ fn Search.spend_choice(edit self) {
   @effort.choices += 1
 }
 
-// A route that visits 35 to 50 percent of the cells winds, and still leaves room for false trails.
+// A route that visits 35 to 50 percent of the cells winds, and still leaves room for false paths.
 // Every step away from the exit has to be made up by one toward it, so detours come in pairs.
 fn Search.route_length(self, percent: Int) -> Size {
   var steps = @shape.width + @shape.height - 2
@@ -173,7 +173,7 @@ fn route_questions(shape: Shape, steps: Size) -> List<Question> {
 
 // The end of the file has the least room, as the route is written there, so it's settled first.
 fn Search.remaining_questions(edit self) -> List<Question> {
-  wishes = trails.plan(@shape, @route.cells(@domains), @domains, edit @rng)
+  wishes = false_paths.plan(@shape, @route.cells(@domains), @domains, edit @rng)
   var questions = wishes.map(at => Question { at, aspect: :door })
   for at in reverse shape.header_size..@shape.file_size() {
     questions.extend([Question { at, aspect: :remainder }, Question { at, aspect: :parity }])

@@ -1,7 +1,7 @@
 // Plans the false trails that branch off the route. It's only a wish: the rules may refuse a door.
 //
 // Doors that are chosen one by one make stubs a cell or two deep, which fool nobody. So this digs
-// each trail as far as it will go before it starts another.
+// each path as far as it will go before it starts another.
 import random { Rng }
 import ./board { Board, Spot }
 import ./domains { Domains, Position }

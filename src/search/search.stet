@@ -3,7 +3,7 @@
 import random { Rng }
 import ./board { Board }
 import ./byte_set
-import ./dead_ends { DeadEnds }
+import ./known_contradictions { KnownContradictions }
 import ./domains { Contradiction, Domains, Mark, Position }
 import ./drafts { Draft, Terrain }
 import ./jingle_rules { JingleRules }
@@ -55,13 +55,13 @@ type Search {
   budget: Size,
   effort: Effort = Effort {},
   choices: List<Choice> = [],
-  dead_ends: DeadEnds = DeadEnds.new(),
+  known_contradictions: KnownContradictions = KnownContradictions.new(),
 
   // The doors of the false paths.
   wishes: List<Position> = [],
 }
   // Whatever is undone or restarted, each contradiction that it remembers is a real one.
-  claim @dead_ends.are_true(@jingle)
+  claim @known_contradictions.are_true(@jingle)
 
 // The budget is the most choices that it may make. The same arguments always give the same answer.
 // A tempo has to be one that the sketch's height allows.
@@ -303,7 +303,7 @@ fn Search.commit(edit self) {
   claim @choices.size == 0 and @remembers_choices() and @is_caught_up()
 
   @choices.clear()
-  @dead_ends.clear()
+  @known_contradictions.clear()
   @domains.commit()
   @maze.commit()
   @route.commit()
@@ -435,12 +435,19 @@ inline fn Search.follow_jingle(edit self, at: Size, mark: Mark) {
   // Whether it foresees a contradiction or finds one, the jingle's links really leave no way on.
   claim if fails { @jingle.rules_out(old @domains) }
 
-  if @dead_ends.foresee(@domains, at) { fail Contradiction {} }
+  if @known_contradictions.foresee(@domains, at) { fail Contradiction {} }
   since = @domains.mark()
   spec before = @domains
   @jingle.narrow_since(edit @domains, mark) catch e {
     if e.emptied is some(emptied) {
-      @dead_ends.learn(edit @domains, @jingle, u16(at), since, emptied, proof_only(before))
+      @known_contradictions.learn(
+        edit @domains,
+        @jingle,
+        u16(at),
+        since,
+        emptied,
+        proof_only(before),
+      )
     }
 
     fail e

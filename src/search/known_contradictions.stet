@@ -2,7 +2,7 @@
 //
 // The search backs out of its choices in order, even those that had no part in a contradiction, so
 // it meets the same one dozens of times. This changes none of its steps, and only saves the work.
-part proofs/dead_ends
+part proofs/known_contradictions
 
 import ./byte_set { Remainders, is_within }
 import ./domains { Change, Domains, Mark, Position, capacity }
@@ -12,21 +12,22 @@ import ./remainders { Sets }
 // A byte has no remainders but these.
 data Premise { at: Position, remainders: Remainders }
 
-// No jingle meets all of a dead end's premises, which run from start to end in their list. It's
-// filed under the byte whose narrowing led to it.
-data DeadEnd { at: Position, start: u16, end: u16 }
+// No jingle meets all of these premises, which run from start to end in their list. It's filed
+// under the byte whose narrowing led to it.
+data KnownContradiction { at: Position, start: u16, end: u16 }
 
-pub type DeadEnds { known: List<DeadEnd> = [], premises: List<Premise> = [] }
-  claim every dead_end in @known { dead_end.start <= dead_end.end <= @premises.size }
+pub type KnownContradictions {
+  entries: List<KnownContradiction> = [],
+  premises: List<Premise> = [],
+}
+  claim every known in @entries { known.start <= known.end <= @premises.size }
 
-// Nothing that the jingle's links allow meets all of any dead end's premises. That says nothing of
-// the search's sets, so no undo or restart can make it false.
-pub spec fn DeadEnds.are_true(self, jingle: JingleRules) -> Bool {
+// Nothing that the jingle's links allow meets all of any entry's premises. That says nothing of the
+// search's sets, so no undo or restart can make it false.
+pub spec fn KnownContradictions.are_true(self, jingle: JingleRules) -> Bool {
   opaque
 
-  every dead_end in @known {
-    is_impossible(@premises[dead_end.start..dead_end.end], jingle)
-  }
+  every known in @entries { is_impossible(@premises[known.start..known.end], jingle) }
 }
 
 spec fn is_impossible(premises: [Premise], jingle: JingleRules) -> Bool {
@@ -45,30 +46,30 @@ spec fn meets(sets: Sets, premises: [Premise]) -> Bool {
 // through.
 const max_premises = 1000
 
-pub fn DeadEnds.new() -> DeadEnds { DeadEnds {} }
+pub fn KnownContradictions.new() -> KnownContradictions { KnownContradictions {} }
 
-pub fn DeadEnds.clear(edit self) {
-  @known.clear()
+pub fn KnownContradictions.clear(edit self) {
+  @entries.clear()
   @premises.clear()
 }
 
 // Whether the byte that was just narrowed is known to lead to a contradiction.
-pub inline fn DeadEnds.foresee(self, domains: Domains, at: Int) -> Bool {
+pub inline fn KnownContradictions.foresee(self, domains: Domains, at: Int) -> Bool {
   claim every jingle: JingleRules {
     if result and @are_true(jingle) { jingle.rules_out(domains) }
   }
 
   prove every jingle: JingleRules {
-    every dead_end in @known {
-      premises = @premises[dead_end.start..dead_end.end]
+    every known in @entries {
+      premises = @premises[known.start..known.end]
       if is_impossible(premises, jingle) and meets(domains.remainders, premises) {
         jingle.rules_out(domains)
       }
     }
   }
 
-  @known.any(dead_end => {
-    dead_end.at == at and @premises[dead_end.start..dead_end.end].all(premise => {
+  @entries.any(known => {
+    known.at == at and @premises[known.start..known.end].all(premise => {
       is_within(domains.remainders[premise.at], premise.remainders)
     })
   })
@@ -76,7 +77,7 @@ pub inline fn DeadEnds.foresee(self, domains: Domains, at: Int) -> Bool {
 
 // Learns from a contradiction, and undoes the changes that led to it. Those have to be the
 // jingle's alone, and to have come of narrowing the one byte that's last on the trail before them.
-pub fn DeadEnds.learn(
+pub fn KnownContradictions.learn(
   edit self,
   edit domains: Domains,
   jingle: JingleRules,
@@ -108,9 +109,9 @@ pub fn DeadEnds.learn(
   spec blank = @premises[start..]
   for edit premise in @premises[start..] { premise.remainders = domains.remainders[premise.at] }
   proof is_learned(blank, @premises[start..], jingle, before, trail, emptied)
-  prove every dead_end in @known {
-    @premises[dead_end.start..dead_end.end] == kept[dead_end.start..dead_end.end]
+  prove every known in @entries {
+    @premises[known.start..known.end] == kept[known.start..known.end]
   }
 
-  @known.push(DeadEnd { at, start: u16(start), end: u16(@premises.size) })
+  @entries.push(KnownContradiction { at, start: u16(start), end: u16(@premises.size) })
 }

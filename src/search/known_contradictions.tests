@@ -1,11 +1,11 @@
 import random
 import ./domains { Contradiction }
 
-// Narrows a new file by the last dead end's premises, and by nothing else.
-fn meet_last_premises(dead_ends: DeadEnds, jingle: JingleRules) {
-  last = dead_ends.known[dead_ends.known.size - 1]
+// Narrows a new file by the last contradiction's premises, and by nothing else.
+fn meet_last_premises(known: KnownContradictions, jingle: JingleRules) {
+  last = known.entries[known.entries.size - 1]
   var domains = Domains.new()
-  for premise in dead_ends.premises[last.start..last.end] {
+  for premise in known.premises[last.start..last.end] {
     domains.keep_remainders(premise.at, premise.remainders)
   }
 
@@ -14,7 +14,7 @@ fn meet_last_premises(dead_ends: DeadEnds, jingle: JingleRules) {
 
 // Expects all that's foreseen to be a contradiction, and returns how many were.
 fn count_foreseen(seed: u64) -> Int {
-  var rng = random.new(seed), dead_ends = DeadEnds.new(), domains = Domains.new()
+  var rng = random.new(seed), known = KnownContradictions.new(), domains = Domains.new()
   jingle = JingleRules.new(170)
   jingle.narrow_all(edit domains)
 
@@ -23,16 +23,16 @@ fn count_foreseen(seed: u64) -> Int {
   for _ in 0..6000 {
     (at, mark) = (rng.between(35, 100), domains.mark())
     domains.keep_remainders(at, u16.wrap(rng.next())) catch _ { continue }
-    is_foreseen = dead_ends.foresee(domains, at)
+    is_foreseen = known.foresee(domains, at)
     foreseen += Int(is_foreseen)
 
     since = domains.mark()
     spec before = domains
     jingle.narrow_since(edit domains, mark) catch e {
       if not is_foreseen and e.emptied is some(emptied) {
-        dead_ends.learn(edit domains, jingle, u16(at), since, emptied, proof_only(before))
-        expect dead_ends.foresee(domains, at)
-        expect meet_last_premises(dead_ends, jingle) fails Contradiction { .. }
+        known.learn(edit domains, jingle, u16(at), since, emptied, proof_only(before))
+        expect known.foresee(domains, at)
+        expect meet_last_premises(known, jingle) fails Contradiction { .. }
       }
 
       domains.undo(mark)

@@ -1,5 +1,5 @@
-// Why a dead end is true when it's learned.
-part of dead_ends
+// Why a known contradiction is true when it's learned.
+part of known_contradictions
 
 spec fn names(premises: [Premise], at: Position) -> Bool {
   premises.any(premise => premise.at == at)

@@ -40,7 +40,7 @@ pub type MazeRules {
   merges: List<Merge> = [],
 
   // The groups as they really were before each merge, and as they are now.
-  history: ProofOnly<List<Snapshot>>,
+  history: ProofOnly<List<RankedGroups>>,
 }
   claim is_history(@history, @merges) and @history[@merges.size].groups == @groups
 
@@ -48,7 +48,7 @@ pub fn MazeRules.new(shape: Shape) -> MazeRules {
   claim result.shape == shape and result.is_fresh()
 
   groups = Groups.apart(shape)
-  spec first = first_snapshot(groups)
+  spec first = ranked_at_start(groups)
   proof starts_well(groups)
   var rules = MazeRules {
     shape,
@@ -67,7 +67,7 @@ pub fn MazeRules.restart(edit self) {
 
   @merges.clear()
   @groups = Groups.apart(@shape)
-  @history = proof_only([first_snapshot(@groups)])
+  @history = proof_only([ranked_at_start(@groups)])
   proof starts_well(@groups)
 }
 
@@ -195,7 +195,7 @@ inline fn MazeRules.merge(edit self, merge: Merge) {
   @groups.next.swap(merge.kept, merge.absorbed)  // This makes one ring of two, or two of one.
   @groups.sizes[merge.kept] += @groups.sizes[merge.absorbed]
   proof merges_well(before, @groups, merge)
-  @history = proof_only(@history + [merged_snapshot(before, @groups, merge)])
+  @history = proof_only(@history + [ranked_after_merge(before, @groups, merge)])
   @merges.push(merge)
 }
 
@@ -226,8 +226,8 @@ inline fn MazeRules.split_last(edit self) {
   @history = proof_only(@history[..@merges.size + 1])
 }
 
-// The ring is that of a leader in the snapshot.
-inline fn Groups.set_leader(edit self, ring: Node, leader: Node, was: ProofOnly<Snapshot>) {
+// The ring is that of a leader in the groups as they were.
+inline fn Groups.set_leader(edit self, ring: Node, leader: Node, was: ProofOnly<RankedGroups>) {
   proved require was.is_sound() and @next == was.groups.next
   proved require ring != outer_wall and was.groups.leaders[ring] == ring
   claim @next == old @next and @sizes == old @sizes

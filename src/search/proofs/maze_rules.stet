@@ -2,11 +2,11 @@
 part of maze_rules
 
 // A node's rank is how far round its ring it is from its leader.
-spec data Snapshot { groups: Groups, ranks: List<Int> }
+spec data RankedGroups { groups: Groups, ranks: List<Int> }
 
-spec fn Snapshot.rank(self, node: Int) -> Int { @ranks.get(node) else 0 }
+spec fn RankedGroups.rank(self, node: Int) -> Int { @ranks.get(node) else 0 }
 
-spec fn Snapshot.is_sound(self) -> Bool {
+spec fn RankedGroups.is_sound(self) -> Bool {
   opaque
 
   @groups.leaders[outer_wall] == outer_wall
@@ -22,7 +22,7 @@ spec fn Snapshot.is_sound(self) -> Bool {
 }
 
 // The outer wall's ring isn't whole, since it starts with many nodes that aren't linked.
-spec fn Snapshot.is_in_ring(self, node: Int) -> Bool {
+spec fn RankedGroups.is_in_ring(self, node: Int) -> Bool {
   require 0 <= node < node_count
 
   (leader, next) = (@groups.leaders[node], @groups.next[node])
@@ -68,10 +68,10 @@ spec fn Groups.is_merge_of(self, before: Groups, merge: Merge) -> Bool {
   }
 }
 
-// Each merge leads from one snapshot to the next, and they're in the order of their marks.
-spec fn is_history(history: [Snapshot], merges: [Merge]) -> Bool {
+// Each merge leads from one entry to the next, and they're in the order of their marks.
+spec fn is_history(history: [RankedGroups], merges: [Merge]) -> Bool {
   history.size == merges.size + 1
-    and (every snapshot in history { snapshot.is_sound() })
+    and (every ranked in history { ranked.is_sound() })
     and (every i, merge in merges {
       history[i].groups.can_merge(merge)
         and history[i + 1].groups.is_merge_of(history[i].groups, merge)
@@ -88,15 +88,15 @@ spec fn count_before(merges: [Merge], mark: Int) -> Int {
   if last.mark < mark { merges.size } else { count_before(merges[..merges.size - 1], mark) }
 }
 
-spec fn first_snapshot(groups: Groups) -> Snapshot { Snapshot { groups, ranks: [] } }
+spec fn ranked_at_start(groups: Groups) -> RankedGroups { RankedGroups { groups, ranks: [] } }
 
 // The new ring goes from the kept leader round all of the absorbed ring, and then round its own.
-spec fn merged_snapshot(before: Snapshot, groups: Groups, merge: Merge) -> Snapshot {
+spec fn ranked_after_merge(before: RankedGroups, groups: Groups, merge: Merge) -> RankedGroups {
   ranks = range_list(0, node_count).map(node => merged_rank(before, merge, node))
-  Snapshot { groups, ranks }
+  RankedGroups { groups, ranks }
 }
 
-spec fn merged_rank(before: Snapshot, merge: Merge, node: Int) -> Int {
+spec fn merged_rank(before: RankedGroups, merge: Merge, node: Int) -> Int {
   is_later = node != merge.kept and before.groups.leaders.get(node) == merge.kept
   before.rank(node)
     + if is_later or node == merge.absorbed { before.groups.sizes[merge.absorbed] } else { 0 }
@@ -104,10 +104,10 @@ spec fn merged_rank(before: Snapshot, merge: Merge, node: Int) -> Int {
 
 proof fn starts_well(groups: Groups) {
   require groups.are_apart()
-  claim first_snapshot(groups).is_sound()
+  claim ranked_at_start(groups).is_sound()
 }
 
-proof fn is_never_the_outer_wall(now: Snapshot, first: Node, second: Node) {
+proof fn is_never_the_outer_wall(now: RankedGroups, first: Node, second: Node) {
   require now.is_sound(), first != second
   require now.groups.leaders[first] == first, now.groups.leaders[second] == second
   claim outer_wall
@@ -130,12 +130,12 @@ proof fn counts_members(before: [Node], after: [Node], merge: Merge, leader: Int
   }
 }
 
-proof fn merges_well(before: Snapshot, groups: Groups, merge: Merge) {
+proof fn merges_well(before: RankedGroups, groups: Groups, merge: Merge) {
   require before.is_sound(),
     before.groups.can_merge(merge),
     groups.is_merge_of(before.groups, merge)
 
-  spec after = merged_snapshot(before, groups, merge)
+  spec after = ranked_after_merge(before, groups, merge)
   claim after.is_sound()
 
   prove every node in 0..node_count { after.rank(node) == merged_rank(before, merge, node) }

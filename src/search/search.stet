@@ -1,5 +1,7 @@
 // The search: it makes a choice, narrows every byte under all three sets of rules, and backtracks
 // on a contradiction.
+part route_length
+
 import random { Rng }
 import ./board { Board }
 import ./byte_set
@@ -18,11 +20,6 @@ import ./false_paths
 // An early choice can doom an attempt without showing it. So after this many contradictions, the
 // search undoes everything and starts afresh.
 const patience = 100
-
-// A search for a sketch insists on a route of the usual length for this many choices, which is over
-// ten times what the largest maze tends to need. Then it lowers its aim a percent at a time.
-const usual_route_choices = 30_000
-const choices_per_percent = 500
 
 pub data Effort { choices: Size = 0, contradictions: Size = 0, attempts: Size = 0 }
 pub data Found { file: List<u8>, effort: Effort }
@@ -162,8 +159,7 @@ fn Search.attempt(edit self, opening: ProofOnly<Domains>) -> Bool fails OutOfBud
 
   @spend_choice()  // The route's length is the first choice.
   @effort.attempts += 1
-  var steps = @choose_route_length()
-  if @terrain is some(terrain) { steps = @follow_draft(terrain, steps) else return false }
+  steps = @choose_route_length() else return false
   @start(steps) catch _ { return false }
   if not @answer(:route, 2 * (steps + 1)) { return false }
 
@@ -318,44 +314,6 @@ fn Search.undo(edit self, mark: Mark) {
 fn Search.spend_choice(edit self) {
   if @effort.choices >= @budget { fail OutOfBudget { effort: @effort } }
   @effort.choices += 1
-}
-
-// A route that visits 35 to 50 percent of the cells winds, and still leaves room for false paths.
-fn Search.choose_route_length(edit self) -> Size {
-  @route_length(@rng.between(@least_percent(), 50))
-}
-
-// Every step away from the exit has to be made up by one toward it, so detours come in pairs.
-fn Search.route_length(self, percent: Int) -> Size {
-  shortest = @shape.width + @shape.height - 2
-  wanted = @shape.cell_count() * percent / 100
-  shortest + max(wanted - shortest, 0).round_down(2)
-}
-
-// A sketch may leave no room for a usual route, so its search settles for less as time goes on.
-// That doesn't depend on the budget, or the budget would change a seed's file.
-fn Search.least_percent(self) -> Int {
-  if @terrain is none and not @sketch.has_tune() { return 35 }
-  max(35 - max(@effort.choices - usual_route_choices, 0) / choices_per_percent, 0)
-}
-
-// Drafts a route, and holds the waypoints that it has in sketched places. Returns its length, or
-// none if the draft came to nothing.
-fn Search.follow_draft(edit self, terrain: Terrain, wanted_steps: Size) -> Size? {
-  var draft = Draft.new(terrain, wanted_steps)
-  while not draft.has_arrived(terrain) {
-    if draft.steps() == @shape.cell_count() / 2 { return none }
-    @spend_choice()
-    if not draft.advance(terrain, edit @rng) { return none }
-  }
-
-  if draft.steps() < @route_length(@least_percent()) and not draft.is_forced { return none }
-  for waypoint, spot in draft.path {
-    if not terrain.sketched.has(spot) { continue }
-    @route.write_spot(edit @domains, waypoint, spot) catch _ { return none }
-  }
-
-  draft.steps()
 }
 
 // Returns what one answer to the question keeps, or none if it has only one answer left. An answer

@@ -12,7 +12,7 @@ import ./jingle_rules { JingleRules }
 import ./maze_rules { Groups, MazeRules }
 import ./route_rules { Footprint, RouteRules, Steps }
 import ./shape { Shape, doors, walls }
-import /src/sketch { Sketch }
+import /src/sketch { MajorKey, Sketch }
 import ./sketched_grid { SketchedGrid }
 import ./tempos { Tempo }
 import ./false_paths
@@ -93,29 +93,32 @@ pub fn find(sketch: Sketch, seed: u64, budget: Size, tempo: Tempo? = none) -> Fo
     search.maze.restart()
   }
 
-  Found { file: search.pick_values(tempo), effort: search.effort }
+  Found { file: search.pick_file(tempo), effort: search.effort }
 }
 
-// The values that are left for a byte differ only in what no rule cares about, such as the tempo.
-fn Search.pick_values(edit self, tempo: Tempo?) -> List<u8> {
-  var file = List.filled_by(@shape.file_size(), at => {
-    values = @domains.set(at).values()
-    values.nth(@rng.below(values.size()))
-  })
-
-  // The key is another such thing. Its byte's digit leaves two or three values for each key.
-  if @sketch.key is some(key) {
-    values = List.filled_by(256, value => u8(value))
-    in_key = values.filter(value => value % 7 == key and @domains.set(0).has(value))
-    file[0] = in_key[@rng.below(in_key.size)]
-  }
-
-  // This comes after every draw, so that the seed's other bytes are the same with any tempo.
+// Any of the values that are left makes a good file, but the header's still differ in the key and
+// the tempo. So those are picked again if they were asked for. That comes after all the other
+// draws, so that it changes no other byte.
+fn Search.pick_file(edit self, tempo: Tempo?) -> List<u8> {
+  var file = List.filled_by(@shape.file_size(), at => @pick_value(at))
+  if @sketch.key is some(key) { file[0] = @pick_key_byte(key) }
   if tempo is some(wanted) {
     file[1] = tempos.byte_for(wanted, @shape.height) else panic("the height rules out that tempo")
   }
 
   file
+}
+
+inline fn Search.pick_value(edit self, at: Int) -> u8 {
+  values = @domains.set(at).values()
+  values.nth(@rng.below(values.size()))
+}
+
+// The width's digit leaves this byte two or three values for each key.
+fn Search.pick_key_byte(edit self, key: MajorKey) -> u8 {
+  values = List.filled_by(256, value => u8(value))
+  in_key = values.filter(value => value % 7 == key and @domains.set(0).has(value))
+  in_key[@rng.below(in_key.size)]
 }
 
 spec fn guesses_made() -> Int {

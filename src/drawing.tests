@@ -1,10 +1,9 @@
 import ./grid { Side }
 import ./plain/drawing as plain
-import ./search/search
-import ./sketch { Sketch }
+import ./samples
 
 test "its pictures are the plain ones" (width: Side, height: Side, seed: u64) {
-  file = search.find(Sketch { width, height }, seed, 100_000).file
+  file = samples.forge(width, height, seed)
   (the_maze, the_route) = (maze.read(file), route.read(file))
   var out = ""
   draw_maze(the_maze, edit out)

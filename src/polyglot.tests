@@ -1,6 +1,5 @@
 import ./grid { Side }
 import ./samples { forged }
-import ./search/search
 
 test "a forged file passes, and each byte is counted for the readers that it matters to" {
   polyglot = check(forged())
@@ -77,7 +76,7 @@ fn counts_by_flipping(file: [u8]) -> List<u8> {
 expect check(forged()).reader_counts == counts_by_flipping(forged())
 
 test "the bytes that a reader reads are those that matter" (width: Side, height: Side, seed: u64) {
-  file = search.find(Sketch { width, height }, seed, 100_000).file
+  file = samples.forge(width, height, seed)
   expect check(file).reader_counts == counts_by_flipping(file)
 }
 

@@ -1,6 +1,8 @@
-// Files for the tests of several modules. All but the last are written by hand.
+// Files for the tests of several modules. All but the last two are written by hand.
 import codec
-import ./grid { Cell }
+import ./grid { Cell, Side }
+import ./search/search
+import ./sketch { Sketch }
 
 // Encodes a maze from a diagram, which has a line for each row of boundaries. A period is a door,
 // and anything else is a wall.
@@ -100,4 +102,9 @@ pub fn forged() -> List<u8> {
     7516f4a6a3351374f38494b5b45535f4d54345a3a67206e295b294a2036262d2a14270613081b1404190f0
     """
   codec.from_hex(hex.replace("\n", "")) else never
+}
+
+// Returns the file that a seed gives, with no sketch and on the default budget.
+pub fn forge(width: Side, height: Side, seed: u64) -> List<u8> {
+  search.find(Sketch { width, height }, seed, 100_000).file
 }

@@ -1,7 +1,5 @@
 import random { Rng }
-import ./polyglot
 import ./samples { monogram }
-import ./search/search
 import ./sketch { Square }
 import ./sketches { text_of }
 
@@ -74,7 +72,7 @@ test "a byte order mark anywhere else is a fault on its line" {
 }
 
 test "a file's whole sketch reads back the same" (width: Side, height: Side, seed: u64) {
-  whole = polyglot.check(search.find(Sketch { width, height }, seed, 100_000).file).whole_sketch()
+  whole = sketches.forged(width, height, seed)
   expect whole.bars.size == whole.bar_count()
   expect read(text_of(whole), 12, 12) == whole
   expect not text_of(whole).has('?')

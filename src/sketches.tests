@@ -3,7 +3,6 @@ import random { Rng }
 import ./grid { Cell, Side }
 import ./polyglot
 import ./samples
-import ./search/search
 import ./sketch { Sketch, Square }
 import ./sketch_text
 
@@ -11,7 +10,7 @@ pub fn monogram() -> Sketch { sketch_text.read(samples.monogram, 7, 7) }
 
 // Returns the whole sketch of the file that a seed gives.
 pub fn forged(width: Side, height: Side, seed: u64) -> Sketch {
-  polyglot.check(search.find(Sketch { width, height }, seed, 100_000).file).whole_sketch()
+  polyglot.check(samples.forge(width, height, seed)).whole_sketch()
 }
 
 // Has doors along the top and down the right side.

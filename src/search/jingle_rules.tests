@@ -4,8 +4,6 @@ import /src/jingle
 import ./pinning { allows, has_just, partly_pinned, pin, pinned, succeeds_at }
 import ./plain/whole_maze as plain
 import /src/samples { fanfare }
-import ./search
-import /src/sketch { Sketch }
 
 test "a choice spreads to the bytes that are linked to it" {
   rules = JingleRules.new(fanfare().size)
@@ -41,8 +39,7 @@ test "with every byte chosen, the rules agree with the reader" {
 // The claims on contradictions are about what the links allow, and would be empty if that's
 // nothing.
 test "the links allow a jingle of each length, and not one with a wrong note" {
-  size = Sketch { width: each(7..=16), height: each(7, 13, 16) }
-  file = search.find(size, 1, 100_000).file
+  file = samples.forge(each(7..=16), each(7, 13, 16), seed: 1)
   rules = JingleRules.new(file.size)
   var domains = pinned(file)
   rules.narrow_all(edit domains)

@@ -7,13 +7,14 @@ import /src/route
 import ./pinning { allows, partly_pinned, pinned, succeeds_at }
 import ./plain/search as plain
 import ./plain/shape as plain_shape
-import /src/sketch { Bar }
+import /src/samples
+import /src/sketch { Bar, blank_squares }
 import /src/sketches
 
 const dozen = Sketch { width: 12, height: 12 }
 
 test "what it finds opens in all three readers" (width: Side, height: Side, seed: u64) {
-  file = find(Sketch { width, height }, seed, 100_000).file
+  file = samples.forge(width, height, seed)
   drawn = maze.read(file)
   expect drawn.width == width and drawn.height == height
   expect route.read(file).goal == drawn.exit()
@@ -74,7 +75,7 @@ fn search_like(file: [u8]) -> Search {
 }
 
 test "the three sets of rules together never rule out a good file" (side: Side, seed: u64) {
-  file = find(Sketch { width: side, height: side }, seed, 100_000).file
+  file = samples.forge(side, side, seed)
   var search = search_like(file)
   search.domains = partly_pinned(file, seed)
   search.open()
@@ -84,7 +85,7 @@ test "the three sets of rules together never rule out a good file" (side: Side, 
 
 test "the rules and the readers agree on which changes to a byte spoil a file" {
   seed = u64(each(0..4))
-  good = find(dozen, seed, 100_000).file
+  good = samples.forge(12, 12, seed)
   steps = route.read(good).steps()
   var search = search_like(good), rng = random.new(seed)
   for at in 2..good.size {
@@ -134,7 +135,7 @@ test "false paths are long, so there are few dead ends" {
   plain_dozen = plain_shape.Shape { width: 12, height: 12 }
   var dead_ends = 0
   for seed in 0..10 {
-    drawn = maze.read(find(dozen, u64(seed), 100_000).file)
+    drawn = maze.read(samples.forge(12, 12, u64(seed)))
     for number in 0..144 {
       cell = grid.Cell { column: number % 12, row: number / 12 }
       dead_ends += Int(plain_dozen.neighbors(cell).count(next => drawn.has_door(cell, next)) == 1)
@@ -173,11 +174,10 @@ test "a file has all that the monogram asks for" (seed: u64) {
 test "it does just what the plain search does with a sketch" (seed: u64) {
   set_time_limit(120s)
   var rng = random.new(seed)
-  small = Sketch { width: 8, height: 7 }
-  whole = polyglot.check(find(small, seed, 100_000).file).whole_sketch()
+  whole = sketches.forged(8, 7, seed)
   for sketch in [
     sketches.monogram(),
-    Sketch { ..small, bars: whole.bars },
+    Sketch { width: 8, height: 7, bars: whole.bars },
     sketches.faded(whole, edit rng),
     sketches.clues(7, edit rng),
     sketches.patch(sketches.random_maze(8, edit rng), 4, edit rng),
@@ -204,11 +204,10 @@ test "a file's own sketch is found, whole or without its bars or its grid" (
   first_seed: u64,
   seed: u64,
 ) {
-  blank = Sketch { width: shape.width, height: shape.height }
-  whole = polyglot.check(find(blank, first_seed, 100_000).file).whole_sketch()
+  whole = sketches.forged(shape.width, shape.height, first_seed)
   _ = route_steps(whole, seed)
   _ = route_steps(Sketch { ..whole, bars: [] }, seed)
-  _ = route_steps(Sketch { ..whole, squares: blank.squares }, seed)
+  _ = route_steps(Sketch { ..whole, squares: blank_squares }, seed)
 }
 
 test "doors along the top and down the right side get the shortest route" (seed: u64) {
@@ -245,7 +244,7 @@ test "a file's own sketch is found with half of its marks left out" {
   set_time_limit(120s)
   seed = u64(each(0..10))
   var rng = random.new(seed)
-  whole = polyglot.check(find(Sketch { width: 10, height: 10 }, seed, 100_000).file).whole_sketch()
+  whole = sketches.forged(10, 10, seed)
   _ = route_steps(sketches.faded(whole, edit rng), seed)
 }
 

@@ -1,11 +1,10 @@
 import /src/jingle
 import /src/maze
-import ./search
-import /src/sketch { Sketch }
+import /src/samples
 
 // Returns each tempo that the readers find at this height, with its byte, by trying every byte.
 fn tempos_by_reading(height: Side) -> Map<Int, u8> {
-  var file = search.find(Sketch { width: 7, height }, 1, 100_000).file, found = Map<Int, u8>()
+  var file = samples.forge(7, height, seed: 1), found = Map<Int, u8>()
   for value in 0..256 {
     file[1] = u8(value)
     _ = maze.read(file) catch _ { continue }

@@ -7,7 +7,7 @@ import system { FakeDisk }
 import ./samples
 import ./search/plain/whole_maze as plain
 import ./sketch { Square }
-import ./sketches
+import ./sketches { blank_grid, grid_with }
 
 fn with_tool(scene: fn()) {
   scenarios.run(main, autostart: false, files: [("empty", "")], scene)
@@ -407,8 +407,7 @@ test "a file's sketch forges a file with the same sketch" with scenarios {
 
 test "a sketch that asks for nothing gives the same file and report as none" with scenarios {
   with_tool(() => {
-    grid_of_8_by_7 = sketches.text_of(Sketch { width: 8, height: 7 }).trim_prefix("key ?\n")
-    write_file("plan", "key ?\r\n\r\nbar  ? ? ? ? ? ? ? ? ? \r\n{grid_of_8_by_7}")
+    write_file("plan", "key ?\r\n\r\nbar  ? ? ? ? ? ? ? ? ? \r\n{blank_grid(8, 7)}")
     plain = run_command("make plain --width 8 --height 7 --seed 3")
     expect plain.stdout.ends_with("Seed 3 took 78 choices, and met 0 contradictions.\n")
 
@@ -468,16 +467,6 @@ test "a sketch that's malformed, too large or of another size exits with 2" with
 
     expect run_command("make out --sketch x") == refusal(2, "\"x\": no such file or folder")
   })
-}
-
-// Returns a sketch of 7 by 7 with these marks in its grid, and ? wherever else it may.
-fn grid_with(x: Int, y: Int, marks: [Str]) -> Text {
-  var lines = sketches.text_of(Sketch { width: 7, height: 7 }).lines()[1..].map(line => "{line}")
-  for i, part in marks {
-    lines[y + i] = "{lines[y + i][..x]}{part}{lines[y + i][x + part.size..]}"
-  }
-
-  lines.join("\n")
 }
 
 test "a grid whose bottom border follows its corners is at fault for its height" with scenarios {
@@ -704,7 +693,7 @@ test "a kept route that isn't found may be too hard for the search" with scenari
 
 test "running out of budget is put down to the sketch just if it asks for anything" with scenarios {
   with_tool(() => {
-    blank = "key ?\nbar ? ? ? ? ? ? ? ? ?\nbar ? ? ? ? ? ? ? ? ?\n{grid_with(1, 1, [])}"
+    blank = "key ?\nbar ? ? ? ? ? ? ? ? ?\nbar ? ? ? ? ? ? ? ? ?\n{blank_grid(7, 7)}"
     command = "make prize --sketch plan --seed 1 --budget 0"
     for sketch in ["", "key ?", blank] {
       write_file("plan", sketch)

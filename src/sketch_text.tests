@@ -1,13 +1,9 @@
 import random { Rng }
 import ./samples { monogram }
 import ./sketch { Square }
-import ./sketches { text_of }
+import ./sketches { blank_grid, text_of }
 
 const blank_bar = "bar ? ? ? ? ? ? ? ? ?\n"
-
-fn blank_grid(width: Side, height: Side) -> Text {
-  text_of(Sketch { width, height }).trim_prefix("key ?\n")
-}
 
 fn fault_in(text: [u8], side: Side = 12) -> (Int, Problem)? {
   _ = read(text, side, side) catch fault { return (fault.line, fault.problem) }

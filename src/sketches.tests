@@ -3,7 +3,7 @@ import random { Rng }
 import ./grid { Cell, Side }
 import ./polyglot
 import ./samples
-import ./sketch { Sketch, Square }
+import ./sketch { Bar, Sketch, Square }
 import ./sketch_text
 
 pub fn monogram() -> Sketch { sketch_text.read(samples.monogram, 7, 7) }
@@ -91,10 +91,37 @@ pub fn faded(take sketch: Sketch, edit rng: Rng) -> Sketch {
   sketch
 }
 
+// Keeps about this share of the bars' chords and notes, and leaves the rest to the forge.
+pub fn thinned(take bars: List<Bar>, share: F64, edit rng: Rng) -> List<Bar> {
+  for edit bar in bars {
+    if not rng.chance(share) { bar.chord = none }
+    for edit note in bar.lead {
+      if not rng.chance(share) { note = none }
+    }
+  }
+
+  bars
+}
+
 pub fn text_of(sketch: Sketch) -> Text {
   var text = ""
   sketch_text.write(sketch, edit text)
   text
+}
+
+// Returns the text of a grid that has a ? wherever it may.
+pub fn blank_grid(width: Side, height: Side) -> Text {
+  text_of(Sketch { width, height }).trim_prefix("key ?\n")
+}
+
+// Returns a blank grid of 7 by 7 with these marks written over it, from this place down.
+pub fn grid_with(x: Int, y: Int, marks: [Str]) -> Text {
+  var lines = blank_grid(7, 7).lines().map(line => "{line}")
+  for i, part in marks {
+    lines[y + i] = "{lines[y + i][..x]}{part}{lines[y + i][x + part.size..]}"
+  }
+
+  lines.join("\n")
 }
 
 // Expects the file to pass all three readers, and to have each word and mark that isn't a ?.

@@ -4,7 +4,7 @@ import ./pinning { succeeds_at }
 import ./plain/whole_maze as plain
 import /src/sketch { hold }
 import /src/sketch_text
-import /src/sketches
+import /src/sketches { thinned }
 
 const blank = Sketch { width: 7, height: 7 }
 
@@ -18,12 +18,7 @@ test "no part of a file's own sketch is called impossible" (shape: Shape, seed: 
   for _ in 0..4 {
     expect check(part) succeeds
     part = sketches.faded(part, edit rng)
-    for edit bar in part.bars {
-      if rng.chance(0.4) { bar.chord = none }
-      for edit note in bar.lead {
-        if rng.chance(0.4) { note = none }
-      }
-    }
+    part.bars = thinned(part.bars, 0.6, edit rng)
   }
 }
 
@@ -195,26 +190,13 @@ fn expect_judged_exactly(sketch: Sketch) {
   }
 }
 
-// Returns the bars with most of their chords and notes left to the forge.
-fn thinned(take bars: List<Bar>, edit rng: Rng) -> List<Bar> {
-  share = rng.float() / 3
-  for edit bar in bars {
-    if not rng.chance(share) { bar.chord = none }
-    for edit note in bar.lead {
-      if not rng.chance(share) { note = none }
-    }
-  }
-
-  bars
-}
-
 test "a kept maze with another tune is refused just if it has no file" (shape: Shape, seed: u64) {
   set_time_limit(120s)
   var rng = random.new(seed)
   kept = Sketch { ..sketches.forged(shape.width, shape.height, seed), key: none }
   other = sketches.forged(shape.width, shape.height, seed ^ 1)
   expect_judged_exactly(kept)
-  expect_judged_exactly(Sketch { ..kept, bars: thinned(other.bars, edit rng) })
+  expect_judged_exactly(Sketch { ..kept, bars: thinned(other.bars, rng.float() / 3, edit rng) })
 }
 
 test "a freely drawn maze is refused just if it has no file, whatever its cells say" (seed: u64) {
@@ -223,7 +205,7 @@ test "a freely drawn maze is refused just if it has no file, whatever its cells 
   for side in [7, 7, 8, 9] {
     var sketch = sketches.random_maze(side, edit rng)
     if rng.chance(0.5) {
-      sketch.bars = thinned(sketches.forged(side, side, seed).bars, edit rng)
+      sketch.bars = thinned(sketches.forged(side, side, seed).bars, rng.float() / 3, edit rng)
     }
 
     expect_judged_exactly(sketch)

@@ -4,17 +4,13 @@ import server/scenarios {
   write_file,
 }
 import system { FakeDisk }
+import ./refusals { expect_sketch_refused, gave_up_on_sketch, refusal }
 import ./samples
-import ./search/plain/whole_maze as plain
 import ./sketch { Square }
 import ./sketches { blank_grid, grid_with }
 
-fn with_tool(scene: fn()) {
+pub fn with_tool(scene: fn()) {
   scenarios.run(main, autostart: false, files: [("empty", "")], scene)
-}
-
-fn refusal(exit_code: u8, message: Str) -> CommandResult {
-  CommandResult { exit_code, stderr: "forge: {message}\n" }
 }
 
 test "maze draws a maze" with scenarios {
@@ -429,18 +425,6 @@ test "a sketch may start with a byte order mark" with scenarios {
   })
 }
 
-// Expects make to refuse the sketch before it searches, and to leave both files as they were.
-fn expect_sketch_refused(sketch: Str, options: Str, exit_code: u8, message: Str) {
-  write_file("plan", sketch)
-  write_file("prize", "keep me")
-  for budget in [0, 100_000] {
-    expect run_command("make prize --sketch plan --seed 1 --budget {budget} {options}".trim())
-      == refusal(exit_code, message)
-  }
-
-  expect read_file("prize") == "keep me" and read_file("plan") == sketch
-}
-
 test "a sketch that's malformed, too large or of another size exits with 2" with scenarios {
   with_tool(() => {
     expect_sketch_refused(
@@ -499,182 +483,12 @@ test "a sketch that plainly has no file exits with 1" with scenarios {
   })
 }
 
-const opening = "bar I 1 2 3 - 5 7 8 -"
-
-test "a kept maze that can't take the tune is refused for its tune" with scenarios {
-  with_tool(() => {
-    kept = sketches.text_of(Sketch { ..sketches.forged(12, 12, seed: 2), key: none, bars: [] })
-    reason = "its tune doesn't fit the bytes that spell its maze and route"
-    expect_sketch_refused(
-      kept.replace("key ?", opening),
-      "",
-      1,
-      "no file can meet the sketch: {reason}",
-    )
-  })
-}
-
-// Its one o is in a side passage.
-const astray_maze = """
-  ###############
-  #?.?#?.?#?.?.?#
-  #.#####.#.#####
-  #?.?#?.?.?.?#?#
-  #.###.#.#####.#
-  #?.?.?#?#?#?.?#
-  #.###.###.#.###
-  #?.?#?#?#?.o.?#
-  #.###.#.#.#####
-  #?.?#?.?.?.?#?#
-  #.#####.#.###.#
-  #?#?.?.?#?.?.?#
-  ###.###.#####.#
-  #?#?.?#?.?#?.?#
-  #.#.#.#.#.###.#
-  #?.?#?#?#?.?#?#
-  ###############
-  """
-
-const serpentine_maze = """
-  ###############
-  #?.?.?.?.?.?.?#
-  #############.#
-  #?.?.?.?.?.?.?#
-  #.#############
-  #?.?.?.?.?.?.?#
-  #############.#
-  #?.?.?.?.?.?.?#
-  #.#############
-  #?.?.?.?.?.?.?#
-  #############.#
-  #?.?.?.?.?.?.?#
-  #.#############
-  #?.?.?.?.?.?.?#
-  ###############
-  """
-
-test "a whole maze whose route can't be the file's is refused for its grid" with scenarios {
-  with_tool(() => {
-    for (sketch, reason) in [
-      (tuneful_maze.replace("#o.o.o#.....", "#o.o.o#o...."), "misses the o at column 3, row 0"),
-      (
-        tuneful_maze.replace("#o.o.o#.....", "#o...o#....."),
-        "goes through the . at column 1, row 0",
-      ),
-      (astray_maze, "misses the o at column 5, row 3"),
-      (serpentine_maze, "has 48 steps, and the file has room for 41"),
-    ] {
-      expect_sketch_refused(
-        sketch,
-        "",
-        1,
-        "no file can meet the sketch: its grid's only route {reason}",
-      )
-    }
-  })
-}
-
-// No file has this maze.
-const tuneless_maze = """
-  ###############
-  #?#?#?.?#?.?.?#
-  #.#.###.#.#.###
-  #?.?.?#?.?#?.?#
-  #.#.#.#.#.###.#
-  #?#?#?.?#?.?#?#
-  ###.#####.#.#.#
-  #?.?#?#?.?#?#?#
-  #.###.#####.#.#
-  #?.?.?.?#?.?#?#
-  #.#.###########
-  #?#?#?.?#?.?.?#
-  #.###.###.#.###
-  #?.?.?.?.?#?.?#
-  ###############
-  """
-
-test "a whole maze that has no file is refused for its grid, with or without bars" with scenarios {
-  with_tool(() => {
-    reason = "no jingle fits the bytes that spell its grid's maze and route"
-    for sketch in [tuneless_maze, "{opening}\n{tuneless_maze}"] {
-      expect_sketch_refused(sketch, "", 1, "no file can meet the sketch: {reason}")
-    }
-  })
-}
-
-// A file has this maze, but its route is longer than any that the search tries.
-const winding_maze = """
-  ###############
-  #?#?.?.?#?.?.?#
-  #.#.###.#.###.#
-  #?.?#?#?#?.?#?#
-  #####.#.#####.#
-  #?.?.?#?.?.?#?#
-  #.#########.#.#
-  #?.?#?.?#?.?#?#
-  ###.#.#.#.###.#
-  #?.?#?#?.?#?.?#
-  #.###.#####.#.#
-  #?#?.?#?.?.?#?#
-  #.#.###.#####.#
-  #?.?.?.?#?.?.?#
-  ###############
-  """
-
-test "a whole maze that has a file is searched for, even if that's in vain" with scenarios {
-  with_tool(() => {
-    winding = sketch_text.read(winding_maze, 7, 7)
-    sketches.expect_met(winding, plain.file_for(winding) else [])
-    write_file("plan", winding_maze)
-    for budget in [0, 500] {
-      expect run_command("make prize --sketch plan --seed 1 --budget {budget}")
-        == gave_up_on_sketch(budget)
-    }
-  })
-}
-
-// This forged maze is one of the few that take the tune above it.
-const tuneful_maze = """
-  bar I 1 2 3 - 5 7 8 -
-  #################
-  #o.o.o#.........#
-  #####.###.#.###.#
-  #....o.o#.#...#.#
-  #.#####.#.###.#.#
-  #.....#o#.#...#.#
-  #.#####.#.#.###.#
-  #.#o.o.o#.#.#...#
-  #.#.#####.#.#.###
-  #.#o#.....#.#...#
-  ###.#.#.###.###.#
-  #o.o#.#.#.#...#.#
-  #.#######.###.###
-  #o.o..#.#o.o#o.o#
-  #.#.###.#.#.#.#.#
-  #.#o.o.o.o#o.o#o#
-  #################
-  """
-
-test "a kept maze that takes the tune is forged" with scenarios {
-  with_tool(() => {
-    write_file("plan", tuneful_maze)
-    made = run_command("make prize --sketch plan --seed 1")
-    expect made.stdout.ends_with("Seed 1 took 66 choices, and met 0 contradictions.\n")
-    sketches.expect_met(sketch_text.read(tuneful_maze, 8, 8), read_file_bytes("prize") else [])
-  })
-}
-
 test "any other sketch that has no file runs out of budget" with scenarios {
   with_tool(() => {
     write_file("plan", grid_with(1, 1, ["??.", "?#?", ".??"]))
     expect run_command("make prize --sketch plan --seed 1 --budget 500") == gave_up_on_sketch(500)
     expect read_file("prize") is none
   })
-}
-
-fn gave_up_on_sketch(budget: Int) -> CommandResult {
-  doubt = "the sketch may have no file, or may be too hard for the search"
-  refusal(1, "seed 1 used up its budget of {budget} choices, so nothing was written: {doubt}")
 }
 
 test "a kept route that isn't found may be too hard for the search" with scenarios {

@@ -1,14 +1,25 @@
-// These tests run the real main on a simulated machine.
-import server/scenarios {
-  CommandResult, check_all_or_nothing, check_concurrent, read_file, read_file_bytes, run_command,
-  write_file,
-}
-import system { FakeDisk }
+// The commands that read a file. The tests of `make` use `with_tool` too.
+import server/scenarios { CommandResult, read_file, read_file_bytes, run_command, write_file }
 import ./refusals { refusal }
 import ./samples
 
+const forged_report: [u8] = embed "../test/forged.out"
+
+// Runs the real main on a simulated machine.
 pub fn with_tool(scene: fn()) {
   scenarios.run(main, autostart: false, files: [("empty", "")], scene)
+}
+
+// Expects the reader's own command to refuse the file, and for this reason.
+fn expect_refused(reader: Str, file: [u8], reason: Str) {
+  write_file("bad", file)
+  expect run_command("{reader} bad") == refusal(1, "not a {reader}: {reason}")
+}
+
+fn flipped(file: [u8], at: Size, bits: u8) -> List<u8> {
+  var damaged = copy file
+  damaged[at] ^= bits
+  damaged
 }
 
 test "maze draws a maze" with scenarios {
@@ -138,8 +149,6 @@ test "jingle prints a score" with scenarios {
   })
 }
 
-const forged_report: [u8] = embed "../test/forged.out"
-
 test "show draws the route in the maze, and prints the tune" with scenarios {
   with_tool(() => {
     write_file("forged", samples.forged())
@@ -164,18 +173,6 @@ test "a file of more than 1 MiB is refused before any reader sees it" with scena
     expect run_command("{command} film")
       == refusal(2, "\"film\": it has more than 1,048,576 bytes, which is the most that's read")
   })
-}
-
-// Expects the reader's own command to refuse the file, and for this reason.
-fn expect_refused(reader: Str, file: [u8], reason: Str) {
-  write_file("bad", file)
-  expect run_command("{reader} bad") == refusal(1, "not a {reader}: {reason}")
-}
-
-fn flipped(file: [u8], at: Size, bits: u8) -> List<u8> {
-  var damaged = copy file
-  damaged[at] ^= bits
-  damaged
 }
 
 test "maze says what's wrong with a damaged file" with scenarios {
@@ -230,114 +227,6 @@ test "show refuses a route that crosses a wall, though each reader accepts it" w
   })
 }
 
-test "make writes a file that the readers open, and shows what show does" with scenarios {
-  with_tool(() => {
-    made = run_command("make out --width 9 --height 8 --seed 5")
-    shown = run_command("show out")
-    expect made.exit_code == 0 and shown.exit_code == 0
-    expect shown.stdout.starts_with("A maze of 9 by 8")
-    expect made.stdout.starts_with("{shown.stdout}Seed 5 took ")
-    for reader in ["maze", "route", "jingle"] { expect run_command("{reader} out").exit_code == 0 }
-  })
-}
-
-test "make prints the seed that it picked, which forges the same file again" with scenarios {
-  with_tool(() => {
-    made = run_command("make first")
-    seed = made.stdout.lines().last()?.words().get(1) else panic("no seed was printed")
-    expect run_command("make second --seed {seed}") == made
-    expect read_file_bytes("first") == read_file_bytes("second")
-    expect read_file_bytes("first")?.size == 266
-  })
-}
-
-test "a search that runs out of budget says so, and writes nothing" with scenarios {
-  with_tool(() => {
-    write_file("old", "keep me")
-    (budget, spent) = each((0, "0 choices"), (1, "1 choice"), (2, "2 choices"), (50, "50 choices"))
-    gave_up = refusal(1, "seed 1 used up its budget of {spent}, so nothing was written")
-    expect run_command("make new --seed 1 --budget {budget}") == gave_up
-    expect run_command("make old --seed 1 --budget {budget}") == gave_up
-    expect read_file("new") is none and read_file("old") == "keep me"
-  })
-}
-
-test "no budget but 1 is spoken of in the singular" with scenarios {
-  with_tool(() => {
-    for budget in 0..=101 {
-      complaint = run_command("make out --seed 1 --budget {budget}").stderr
-      expect complaint.contains(" {budget} choices,") == (budget != 1)
-    }
-  })
-}
-
-test "a large budget is reported as it was given, without commas" with scenarios {
-  with_tool(() => {
-    expect run_command("make out --width 16 --height 16 --seed 1 --budget 1000")
-      == refusal(1, "seed 1 used up its budget of 1000 choices, so nothing was written")
-  })
-}
-
-test "bad options and a place that can't be written are refused" with scenarios {
-  with_tool(() => {
-    options = each("--width 6", "--height 17", "--budget -1", "--seed x")
-    expect run_command("make out {options}").exit_code == 2 and read_file("out") is none
-    expect run_command("make nowhere/out") == refusal(2, "\"nowhere/out\": no such file or folder")
-  })
-}
-
-test "make won't send its file to standard output, where the report goes" with scenarios {
-  with_tool(() => {
-    expect run_command("make /dev/stdout --seed 1")
-      == refusal(2, "the file can't go to standard output, since the report is printed there")
-  })
-}
-
-test "make won't send its file to standard error, and says so before it searches" with scenarios {
-  with_tool(() => {
-    arguments = each("/dev/stderr --seed 1", "/dev/fd/2 --seed 1 --budget 0")
-    expect run_command("make {arguments}")
-      == refusal(2, "the file can't go to standard error, since complaints are printed there")
-  })
-}
-
-const seed_3_report: [u8] = embed "../test/seed_3.out"
-
-test "make /dev/null shows a seed just as a make that keeps it does" with scenarios {
-  with_tool(() => {
-    shown = seed_3_report.utf8_lossy()
-    for place in ["/dev/null", "prize"] {
-      expect run_command("make {place} --width 7 --height 7 --seed 3")
-        == CommandResult { stdout: "{shown}Seed 3 took 68 choices, and met 0 contradictions.\n" }
-    }
-
-    expect run_command("show prize") == CommandResult { stdout: shown }
-  })
-}
-
-test "make stops if a comparison breaks" with Fs, Disk, FileInfo, FileControl = FakeDisk.new() {
-  reason = each<system.FsError>(:other, :too_many)
-  FileInfo.stat.answer_next(:failed(reason))
-  var out = ""
-  expect make("prize", Make { seed: 1 }, edit out) fails io.Error { .. }
-  expect not Fs.files.has("prize")
-}
-
-test "whatever fails during make, the file is the old one or the new one" with scenarios {
-  with_tool(() => {
-    write_file("out", samples.forged())
-    check_all_or_nothing("make out --width 7 --height 7 --seed 1", reads: ["show out"])
-  })
-}
-
-test "a file that's shown while it's forged is the old one or the new one" with scenarios {
-  with_tool(() => {
-    write_file("out", samples.forged())
-    other = each("show out", "make out --width 8 --height 7 --seed 2")
-    check_concurrent("make out --width 7 --height 7 --seed 1", other)
-  })
-}
-
 test "sketch prints a file's whole sketch" with scenarios {
   with_tool(() => {
     expect run_command("make prize --width 8 --height 7 --seed 3").exit_code == 0
@@ -374,19 +263,4 @@ test "sketch refuses what show refuses, in the same way" with scenarios {
     refused = run_command("show {file}")
     expect refused.exit_code != 0 and run_command("sketch {file}") == refused
   })
-}
-
-test "make won't write its file over the sketch" with scenarios {
-  with_tool(() => {
-    write_file("plan", samples.monogram)
-    expect run_command("make {each("plan", "./plan")} --sketch plan --seed 3")
-      == refusal(2, "the file can't be the sketch, since it would replace it")
-    expect read_file("plan") == samples.monogram
-  })
-}
-
-const readme: [u8] = embed "../README.md"
-
-test "the README's sketch is the one that's tested" {
-  expect readme.contains(samples.monogram.lines().map(line => "    {line}\n").join(""))
 }

@@ -1,5 +1,5 @@
 // The commands that read a file. The tests of `make` use `with_tool` too.
-import server/scenarios { CommandResult, read_file, read_file_bytes, run_command, write_file }
+import server/scenarios { CommandResult, run_command, write_file }
 import ./refusals { refusal }
 import ./samples
 

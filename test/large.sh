@@ -1,23 +1,17 @@
 #!/bin/sh
 # Gives the built program, $PROGRAM, files that don't fit in memory, and the largest that it reads.
 set -eu
+. "$(dirname "$0")/helpers.sh"
 
-expect_too_large() {
-  code=0
-  "$PROGRAM" "$1" "$2" > out 2> err || code=$?
-  if [ "$code" != 2 ] || [ -s out ] || ! grep -q 'more than 1,048,576 bytes' err; then
-    echo "$1 $2: expected it to be refused as too large, but got exit code $code: $(cat err)"
-    exit 1
-  fi
-}
+too_large='more than 1,048,576 bytes'
 
 # This takes no room on the disk. It goes first, since without a limit it fails at once, where an
 # endless file would use up the machine's memory.
 truncate -s 1T disk_image
 for command in maze route jingle show sketch; do
-  expect_too_large "$command" disk_image
-  expect_too_large "$command" /dev/zero
-  yes | expect_too_large "$command" /dev/stdin
+  expect_refusal 2 "$too_large" "$PROGRAM" "$command" disk_image
+  expect_refusal 2 "$too_large" "$PROGRAM" "$command" /dev/zero
+  yes | expect_refusal 2 "$too_large" "$PROGRAM" "$command" /dev/stdin
 done
 
 # This jingle has a bar on I and a bar on V, over and over, and then unread bytes up to the limit.
@@ -32,4 +26,4 @@ truncate -s 1M symphony
 test "$(grep -c '^ *lead |' score)" = 15888
 
 printf x >> symphony
-expect_too_large jingle symphony
+expect_refusal 2 "$too_large" "$PROGRAM" jingle symphony

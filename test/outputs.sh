@@ -2,6 +2,7 @@
 # Has the built program, $PROGRAM, forge into places that aren't plain new files. Whatever the name,
 # it has to deliver a good file, or else fail and deliver nothing.
 set -u
+. "$(dirname "$0")/helpers.sh"
 
 wrong=0
 
@@ -17,10 +18,7 @@ judge() {
   wrong=1
 }
 
-forge() {
-  "$PROGRAM" make "$1" --seed 1
-  echo $? > code
-}
+forge() { run "$PROGRAM" make "$1" --seed 1; }
 
 ln -s /dev/stdout link
 ln -s /dev folder
@@ -36,34 +34,35 @@ for name in $names; do
   judge "$name, to a pipe"
 done
 
-# Expects exit code 2, and that the files after the first two arguments hold just this refusal.
-expect_refused() {
-  what=$1 refusal=$2
-  shift 2
-  cat "$@" > arrived
-  [ "$(cat code)" = 2 ] && echo "$refusal" | cmp -s - arrived && return
-  echo "$what: expected a refusal, but got exit code $(cat code) and $(wc -c < arrived) bytes"
-  wrong=1
+# Expects the last make to have exited with 2, and just this refusal to have arrived in these files.
+expect_only() {
+  expect_code 2
+  refusal=$1
+  shift
+  cat "$@" | cmp -s - "$refusal" || fail "$(cat command): expected just $refusal in $*"
 }
 
-to_output="forge: the file can't go to standard output, since the report is printed there"
-to_error="forge: the file can't go to standard error, since complaints are printed there"
+save_output_refusals
 
+# The file would go to the report's file or pipe, by one name or another.
 forge /dev/stderr > got 2>&1
-expect_refused "/dev/stderr, joined to the report" "$to_output" got
+expect_only to_output got
 forge /dev/fd/3 3>&1 2> err | cat > got
-expect_refused "/dev/fd/3, in the report's pipe" "$to_output" got err
+expect_only to_output got err
 forge /dev/fd/3 3> got > got 2> err
-expect_refused "/dev/fd/3, in the report's file" "$to_output" got err
-forge /dev/stderr > /dev/full 2> got
-expect_refused "/dev/stderr, with no room for the report" "$to_error" got
+expect_only to_output got err
 forge got > got 2> err
-expect_refused "the file that the report goes to" "$to_output" got err
+expect_only to_output got err
 ln got hard_link
 forge hard_link > got 2> err
-expect_refused "a hard link to the report's file" "$to_output" hard_link err
+expect_only to_output hard_link err
+
+# It would go to standard error alone, whether or not there's room for the report.
+forge /dev/stderr > /dev/full 2> got
+expect_only to_error got
 forge /dev/stderr > report 2> got
-expect_refused /dev/stderr "$to_error" report got
+expect_only to_error report got
+
 forge /dev/fd/3 > report 2> err 3> got
 judge /dev/fd/3
 

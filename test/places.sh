@@ -3,10 +3,10 @@
 # forge into each by several names. It has to refuse the places where it prints, and a pipe, which
 # can't be saved to. Any other has to get the very bytes of the file.
 set -u
+. "$(dirname "$0")/helpers.sh"
 
 "$PROGRAM" make good --seed 1 > report || exit 1
-echo "forge: the file can't go to standard output, since the report is printed there" > to_output
-echo "forge: the file can't go to standard error, since complaints are printed there" > to_error
+save_output_refusals
 echo "forge: \"/dev/fd/3\": it's a pipe, a socket or a device that can't be used here" > to_pipe
 lost='forge: output was lost: "standard output"' written='but the file was written, with seed 1'
 echo "$lost: the disk is full, $written" > lost_full

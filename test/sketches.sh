@@ -2,19 +2,10 @@
 # Forges from sketches with the built program, $PROGRAM: at every size and at the promised speed,
 # with the largest sketch, and with other names for it.
 set -eu
+. "$(dirname "$0")/helpers.sh"
 
 forge() { timeout 10 "$PROGRAM" make "$@"; }
-
-expect_refusal() {
-  expected_code=$1 words=$2
-  shift 2
-  code=0
-  forge "$@" 2> err || code=$?
-  if [ "$code" != "$expected_code" ] || [ "$(wc -l < err)" != 1 ] || ! grep -qF "$words" err; then
-    echo "make $*: expected exit code $expected_code and '$words', but got $code: $(cat err)" >&2
-    exit 1
-  fi
-}
+forge_into_plan() { forge "$@" >> plan; }
 
 # A file's own sketch is found whole, without its bars and without its grid.
 for width in $(seq 7 16); do
@@ -42,7 +33,7 @@ done
     esac
   done
 } > winding
-expect_refusal 1 'budget of 100000' unmade --sketch winding
+expect_refusal 1 'budget of 100000' forge unmade --sketch winding
 
 # The largest whole mazes are judged with no search: one that winds through nearly every cell, and
 # a forged one whose tune has been swapped for another's.
@@ -58,19 +49,20 @@ expect_refusal 1 'budget of 100000' unmade --sketch winding
   done
 } > serpentine
 expect_refusal 1 "grid's only route has 240 steps, and the file has room for 239" \
-  unmade --sketch serpentine --budget 0
+  forge unmade --sketch serpentine --budget 0
 forge other --width 16 --height 16 --seed 1 > made
 { "$PROGRAM" sketch other | grep -v '^#'; grep '^#' whole; } > swapped
-expect_refusal 1 "no file can meet the sketch: its tune" unmade --sketch swapped --budget 0
+expect_refusal 1 "no file can meet the sketch: its tune" \
+  forge unmade --sketch swapped --budget 0
 
 # A sketch may have 1 MiB, and may come through a pipe.
 { cat whole; yes ''; } | head -c 1048576 > padded
 forge prize --sketch whole --seed 1 > made
 cat padded | forge prize --sketch /dev/stdin --seed 1 | cmp - made
 echo >> padded
-expect_refusal 2 'more than 1,048,576 bytes' unmade --sketch padded
+expect_refusal 2 'more than 1,048,576 bytes' forge unmade --sketch padded
 yes '#' | head -c 1048576 > padded
-expect_refusal 2 'line 1 ' unmade --sketch padded
+expect_refusal 2 'line 1 ' forge unmade --sketch padded
 test ! -e unmade
 
 # Neither the file nor the report goes to the sketch, by any name.
@@ -79,9 +71,9 @@ ln plan hard_link
 ln -s plan soft_link
 mkdir folder
 for name in plan hard_link soft_link folder/../plan "$PWD/plan" /dev/stdin; do
-  expect_refusal 2 "can't be the sketch" "$name" --sketch plan < plan
-  expect_refusal 2 "can't be the sketch" plan --sketch "$name" < plan
-  expect_refusal 2 "can't go to the sketch" unmade --sketch "$name" < plan >> plan
+  expect_refusal 2 "can't be the sketch" forge "$name" --sketch plan < plan
+  expect_refusal 2 "can't be the sketch" forge plan --sketch "$name" < plan
+  expect_refusal 2 "can't go to the sketch" forge_into_plan unmade --sketch "$name" < plan
 done
 cmp plan whole
 test ! -e unmade
@@ -89,8 +81,7 @@ test ! -e unmade
 # If standard error goes to the sketch, a complaint is added to it, and nothing else is.
 forge prize --sketch plan --seed 1 > made 2>> plan
 cmp plan whole
-code=0
-forge unmade --sketch plan --seed 1 --budget 0 2>> plan || code=$?
-test "$code" = 1
+run forge unmade --sketch plan --seed 1 --budget 0 2>> plan
+expect_code 1
 echo 'forge: seed 1 used up its budget of 0 choices, so nothing was written:' \
   'the sketch may have no file, or may be too hard for the search' | cat whole - | cmp - plan

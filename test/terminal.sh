@@ -1,6 +1,7 @@
 #!/bin/sh
 # Runs the built program, $PROGRAM, on a terminal, which has a name of its own and also /dev/tty.
 set -u
+. "$(dirname "$0")/helpers.sh"
 
 if ! script -qec true /dev/null < /dev/null > screen 2>&1; then
   echo "this needs util-linux's script command, and a terminal for it to open" > "$SKIP_FILE"
@@ -8,8 +9,7 @@ if ! script -qec true /dev/null < /dev/null > screen 2>&1; then
 fi
 
 "$PROGRAM" make good --seed 1 > report || exit 1
-echo "forge: the file can't go to standard output, since the report is printed there" > to_output
-echo "forge: the file can't go to standard error, since complaints are printed there" > to_error
+save_output_refusals
 
 wrong=0
 

@@ -144,7 +144,7 @@ These are refused before any search, with one line on standard error.
 | Exit code | The sketch |
 |-|-|
 | 2 | can't be read, or has more than 1 MiB |
-| 2 | is malformed or has too many bars, and the line at fault is named |
+| 2 | is malformed or has too many bars, and the line of the first fault is named |
 | 2 | has a grid that disagrees with `--width` or `--height` |
 | 2 | is the file to forge or is where standard output goes, by any name |
 | 1 | has doors that form a loop, or walls that cut off a cell |
@@ -207,7 +207,7 @@ search found, and that has then passed these checks.
 - Its route leads from the entrance to the exit, visits no cell twice and crosses no wall.
 - More than half of its bytes matter to more than one reader. A byte matters to a reader if flipping
   one of its bits makes that reader refuse the file, or read something else.
-- It has every wall, door, cell, key, chord and note of the sketch, and the tempo that was asked for.
+- It has every wall, door, cell, key, chord and note of the sketch, and any tempo that was given.
 
 The search isn't proved to find only good files. If it found a bad one, `make` would crash without
 writing it.
@@ -216,8 +216,8 @@ writing it.
 - Each reader accepts just the files that follow its format, and reads what their bytes spell. No
   file can make one run forever, or crash if there's enough memory. Only `stet release` proves the
   part about crashes.
-- `make` searches once, with the size, seed, tempo and budget that it was given. The search makes no
-  more choices than its budget, and gives up only when it has made them all.
+- `make` searches at most once, with the size, seed, tempo and budget that it was given. A search
+  that ends has made no more choices than its budget, and gives up only when it has made them all.
 - Undoing a choice puts back exactly the values that were possible before it. This relies on each
   choice ruling out some value, which is checked on every call.
 - A tempo is refused for the maze's height only if no file of that height can have it. `make` never
@@ -230,8 +230,8 @@ writing it.
 **These are only tested.**
 - The options and a sketch's text are read as they should be, each command calls the right reader,
   and a file of 1 MiB fits in memory.
-- The search ends without a crash, and quickly finds a file at every size and for the sketches named
-  above. Its routes are of the usual length, and it rules out no good file.
+- The search ends without a crash, finds a file quickly at every size, and finds the sketches that
+  it's said to above. Its routes are of the usual length, and it rules out no good file.
 - A seed keeps its file, and `--tempo` changes nothing but the tempo.
 - The right sketches are refused, and none is called impossible if a file meets it. A whole maze is
   refused just if it has no file.
